@@ -1,0 +1,27 @@
+// Fits a valley to the canvas. It's seen from straight above through a fisheye lens, so the horizon
+// is a circle and the sky lies all round it.
+import ./grid { squares }
+import ./terrain { Terrain }
+import ./vector { Vector, middle_of }
+
+// How far out the peaks and the sun reach, as a multiple of the horizon's radius.
+const sky_reach = 1.26
+
+// `center` and `radius` describe the horizon in pixels, and `scale` is the pixels across a square.
+// `focus` is the point of the valley that's drawn at the center.
+pub data Camera { center: Vector, radius: F64, scale: F64, focus: Vector }
+
+pub fn Camera.new(terrain: Terrain, width: F64, height: F64) -> Camera {
+  places = squares.filter(square => terrain.at(square) != :tundra).map(middle_of)
+  focus = Vector(midrange(places.map(place => place.x)), midrange(places.map(place => place.y)))
+  farthest = places.map(place => place.minus(focus).length()).max() else 0.0
+  radius = min(width, height) / 2.0 / sky_reach
+  Camera {
+    center: Vector(width / 2.0, height / 2.0),
+    radius,
+    scale: radius / (farthest + 0.85),
+    focus,
+  }
+}
+
+fn midrange(numbers: [F64]) -> F64 { ((numbers.min() else 0.0) + (numbers.max() else 0.0)) / 2.0 }

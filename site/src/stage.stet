@@ -1,0 +1,30 @@
+// The canvas, and the loop that keeps it drawn.
+import browser
+import ./camera { Camera }
+import ./draw/picture
+import ./levels { levels }
+import ./valley { Valley }
+
+pub view Stage() {
+  <canvas role="img" aria-label="The valley" on.mount={await animate(element)}></canvas>
+}
+
+fn animate(canvas: HTMLCanvasElement) {
+  valley = levels[0].start()
+  loop {
+    _ = await Window.next_frame()
+    paint(canvas, valley)
+  }
+}
+
+fn paint(canvas: HTMLCanvasElement, valley: Valley) {
+  pen = canvas.get_context("2d") else return
+
+  // Past two pixels to a point, the picture costs more to draw and looks no better.
+  density = min(window.device_pixel_ratio, 2.0)
+  width = (F64(canvas.client_width) * density).to_int_clamped(1, 8192)
+  height = (F64(canvas.client_height) * density).to_int_clamped(1, 8192)
+  if canvas.width != width { canvas.width = width }
+  if canvas.height != height { canvas.height = height }
+  picture.draw(pen, Camera(valley.terrain, F64(width), F64(height)), valley)
+}
