@@ -3,21 +3,21 @@ import browser
 import ./camera { Camera }
 import ./draw/picture
 import ./levels { levels }
-import ./valley { Valley }
+import ./scene { Scene }
 
 pub view Stage() {
   <canvas role="img" aria-label="The valley" on.mount={await animate(element)}></canvas>
 }
 
 fn animate(canvas: HTMLCanvasElement) {
-  valley = levels[0].start()
+  scene = Scene(levels[0].start())
   loop {
     _ = await Window.next_frame()
-    paint(canvas, valley)
+    paint(canvas, scene)
   }
 }
 
-fn paint(canvas: HTMLCanvasElement, valley: Valley) {
+fn paint(canvas: HTMLCanvasElement, scene: Scene) {
   pen = canvas.get_context("2d") else return
 
   // Past two pixels to a point, the picture costs more to draw and looks no better.
@@ -26,5 +26,5 @@ fn paint(canvas: HTMLCanvasElement, valley: Valley) {
   height = (F64(canvas.client_height) * density).to_int_clamped(1, 8192)
   if canvas.width != width { canvas.width = width }
   if canvas.height != height { canvas.height = height }
-  picture.draw(pen, Camera(valley.terrain, F64(width), F64(height)), valley)
+  picture.draw(pen, Camera(scene.valley.terrain, F64(width), F64(height)), scene)
 }

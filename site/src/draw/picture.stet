@@ -1,15 +1,44 @@
 // Draws one whole frame.
 import browser
+import math { tau }
 import ../camera { Camera }
-import ../valley { Valley }
+import ../scene { Scene }
+import ./ground
+import ./pieces
+import ./shadows
 import ./shapes { Pen, at }
 import ./sky
+import ./sled
 
-pub fn draw(pen: Pen, camera: Camera, valley: Valley) {
+pub fn draw(pen: Pen, camera: Camera, scene: Scene) {
   pen.line_cap = :round
   pen.line_join = :round
   at(pen, camera.center, () => {
     pen.scale(camera.radius, camera.radius)
-    sky.draw(pen, camera.center.times(1.0 / camera.radius), F64(Int(valley.sun)))
+    sky.draw(pen, camera.center.times(1.0 / camera.radius), scene.sun)
   })
+
+  at(pen, camera.center, () => {
+    pen.scale(camera.scale, camera.scale)
+    pen.translate(-camera.focus.x, -camera.focus.y)
+    ground.draw(pen, scene)
+    within_horizon(pen, camera, () => shadows.draw(pen, scene))
+    draw_standing(pen, scene)
+  })
+}
+
+fn within_horizon(pen: Pen, camera: Camera, paint: fn()) {
+  pen.save()
+  pen.begin_path()
+  pen.arc(camera.focus.x, camera.focus.y, camera.radius / camera.scale, 0, tau)
+  pen.clip()
+  paint()
+  pen.restore()
+}
+
+// Nearer things cover farther ones, except that nothing may hide the sled.
+fn draw_standing(pen: Pen, scene: Scene) {
+  for piece in scene.pieces.sorted_by(piece => piece.place.y) { pieces.draw(pen, piece, scene) }
+
+  sled.draw(pen, scene)
 }

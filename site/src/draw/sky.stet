@@ -87,8 +87,8 @@ fn Slope.outline(self, corners: [(F64, F64)]) -> List<(F64, F64)> {
 const plant_colors: List<Text> = ["#a9a06b70", "#3f436055", "#c9788a70", "#77855f80"]
 
 fn draw_tundra(pen: Pen, bearing: F64) {
-  disc(pen, blend(0x51466a, 0x62667a, daylight(bearing)), 0.0, 0.0, 1.005)
-  disc(pen, blend(0x6d566c, 0x7d7c74, daylight(bearing)), 0.0, 0.0, 0.985)
+  disc(pen, blend(0x35345f, 0x3b4a6c, daylight(bearing)), 0.0, 0.0, 1.005)
+  disc(pen, blend(0x45416b, 0x4a6070, daylight(bearing)), 0.0, 0.0, 0.985)
   for plant in 0..200 {
     place = along(scatter(plant, 2) * 8.0).times(0.62 + 0.34 * scatter(plant, 3))
     size = 0.004 + 0.017 * scatter(plant, 4).powi(2)
