@@ -2,17 +2,74 @@
 
 @palette { color: #ffc46b; gray: cool }
 
+:root {
+  --font-heading: "Iowan Old Style", "Palatino Linotype", Palatino, Charter, serif;
+  --font-size: 0.95rem;
+  --radius: 10px;
+  --night: #151a3a;
+  --dusk: #222954;
+  --mist: #b3bce0;
+  --snow: #fff8ec;
+  --gold: #ffc46b;
+  --panel-width: min(23rem, 44vw);
+}
+
+html, body { background: var(--night); }
+
+button:not(.primary, .ghost) {
+  background: var(--dusk);
+  border-color: #ffffff26;
+
+  &:enabled:hover { background: #323b73; }
+}
+
+button { touch-action: manipulation; }
+
 .game {
-  height: 100dvh;
+  display: flex;
+  flex-direction: column;
+  gap: 1.25rem;
+  width: var(--panel-width);
+  min-height: 100dvh;
+  padding: 1.25rem 1.5rem;
+  outline: none;
+}
+
+.masthead {
+  display: flex;
+  align-items: center;
+
+  & h1 {
+    max-width: 8.5rem;
+    margin-inline-end: auto;
+    font: italic 400 1.15rem / 1.1 var(--font-heading);
+    color: var(--gold);
+  }
 }
 
 .stage {
-  position: relative;
-  height: 100%;
+  position: fixed;
+  inset: 0 0 0 var(--panel-width);
 }
 
 canvas {
   position: absolute;
   width: 100%;
   height: 100%;
+}
+
+/* On a phone, the picture sits between the briefing and the controls. */
+@media (max-width: 760px) and (orientation: portrait) {
+  .game {
+    gap: 0.7rem;
+    width: auto;
+    padding: 0.6rem 1rem 1.5rem;
+  }
+
+  .stage {
+    position: relative;
+    inset: auto;
+    height: min(100vw, 62dvh);
+    margin-inline: -1rem;
+  }
 }

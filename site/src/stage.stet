@@ -2,7 +2,7 @@
 import browser
 import ./camera { Camera }
 import ./draw/picture
-import ./levels { levels }
+import ./game
 import ./scene { Scene }
 
 pub view Stage() {
@@ -10,10 +10,9 @@ pub view Stage() {
 }
 
 fn animate(canvas: HTMLCanvasElement) {
-  scene = Scene(levels[0].start())
   loop {
     _ = await Window.next_frame()
-    paint(canvas, scene)
+    paint(canvas, Scene(game.valley))
   }
 }
 

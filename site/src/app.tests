@@ -1,0 +1,45 @@
+import test_tabs
+import ./play_helpers { drive, figures, open_game, report }
+
+with test_tabs
+
+test "each move counts, and eight of them take the sun right round" {
+  tab = open_game()
+  expect figures(tab) == "Moves 0, Par 6, Sun E 6 am"
+  suns = ["SE 9 am", "S Noon", "SW 3 pm", "W 6 pm", "NW 9 pm", "N Midnight", "NE 3 am", "E 6 am"]
+  for turn, key in ["d", "w", "d", "d", "s", "s", "a", "a"] {
+    tab.press(key)
+    expect figures(tab) == "Moves {turn + 1}, Par 6, Sun {suns[turn]}"
+  }
+}
+
+test "a refused move says why, and costs nothing" {
+  tab = open_game()
+  expect report(tab) == "You can go north or east."
+  drive(tab, "s")
+  expect report(tab) == "That's slush. The sled needs snow that's firm already."
+  drive(tab, "w")
+  expect report(tab) == "There's no snow that way."
+  drive(tab, "ee")
+  expect report(tab) == "A boulder is in the way."
+  expect figures(tab) == "Moves 1, Par 6, Sun SE 9 am"
+}
+
+test "a stranded sled is told to undo, whatever it tries" {
+  tab = open_game()
+  drive(tab, "enewn")
+  expect report(tab) == "Stranded! The sled has nowhere to go, so undo a move."
+  tab.click("Undo")
+  expect figures(tab) == "Moves 3, Par 6, Sun SW 3 pm"
+}
+
+test "a restart can be undone, even if it's pressed twice" {
+  tab = open_game()
+  expect tab.is_disabled("Undo") and tab.is_disabled("Restart")
+  drive(tab, "ene")
+  tab.click("Restart")
+  tab.press("r")
+  expect figures(tab) == "Moves 0, Par 6, Sun E 6 am"
+  tab.press("z")
+  expect figures(tab) == "Moves 3, Par 6, Sun SW 3 pm"
+}

@@ -1,0 +1,34 @@
+// The keyboard.
+import widgets/shortcuts { Command }
+import ./compass { Direction }
+import ./game
+
+pub type Order = steer(Direction) | undo | restart
+
+pub const commands: List<Command<Order>> = [
+  Command { id: :steer(:north), label: "Go north", keys: "up" },
+  Command { id: :steer(:west), label: "Go west", keys: "left" },
+  Command { id: :steer(:south), label: "Go south", keys: "down" },
+  Command { id: :steer(:east), label: "Go east", keys: "right" },
+  Command { id: :undo, label: "Undo", keys: "z" },
+  Command { id: :restart, label: "Restart", keys: "r" },
+]
+
+const alternatives: List<Command<Order>> = [
+  Command { id: :steer(:north), label: "Go north", keys: "w" },
+  Command { id: :steer(:west), label: "Go west", keys: "a" },
+  Command { id: :steer(:south), label: "Go south", keys: "s" },
+  Command { id: :steer(:east), label: "Go east", keys: "d" },
+  Command { id: :undo, label: "Undo", keys: "mod+z" },
+]
+
+var listener = shortcuts.Listener()
+
+pub fn press(key: KeyEvent) {
+  order = @listener.press(key, commands + alternatives) else return
+  match order {
+    :steer(direction) => game.steer(direction)
+    :undo => game.undo_move()
+    :restart => game.restart()
+  }
+}

@@ -1,0 +1,64 @@
+.briefing, .controls {
+  display: grid;
+  gap: 0.75rem;
+}
+
+.briefing { gap: 0.3rem; }
+
+h2 {
+  font: 400 1.85rem / 1.15 var(--font-heading);
+  color: var(--snow);
+}
+
+.note {
+  color: var(--mist);
+  line-height: 1.5;
+}
+
+.eyebrow, dt {
+  font-size: 0.72rem;
+  font-weight: 600;
+  letter-spacing: 0.1em;
+  text-transform: uppercase;
+  color: var(--mist);
+}
+
+.figures {
+  display: grid;
+  grid-auto-flow: column;
+  grid-auto-columns: 1fr;
+  gap: 0;
+  white-space: nowrap;
+
+  & div { display: block; }
+  & div:last-child { grid-column: span 2; }
+  & dd { font: 400 1.85rem / 1.2 var(--font-heading); color: var(--snow); }
+  & small { font: 0.85rem var(--font-sans); color: var(--mist); }
+}
+
+/* It has room for two lines, so that the buttons below it stay put. */
+.report {
+  display: flex;
+  align-items: center;
+  min-height: 3.5rem;
+  padding: 0 0.9rem;
+  border-radius: var(--radius);
+  background: #ffffff10;
+  line-height: 1.35;
+
+  &.trouble { background: #f4805f2e; color: #ffd3c2; }
+}
+
+.actions {
+  display: grid;
+  grid-auto-flow: column;
+  grid-auto-columns: 1fr;
+  gap: 0.5rem;
+
+  & button { min-height: 2.75rem; padding-inline: 0.4rem; }
+}
+
+@media (max-width: 760px) and (orientation: portrait) {
+  h2, .figures dd { font-size: 1.4rem; }
+  .note { font-size: 0.88rem; line-height: 1.4; }
+}

@@ -1,0 +1,37 @@
+// The words and controls beside the canvas.
+import icons { Icon }
+import ./game
+import ./levels { levels }
+
+pub view Briefing() {
+  <section class="briefing">
+    <p class="eyebrow">"Valley {game.level_number} of {levels.size}"</p>
+    <h2>{game.level.name}</h2>
+    <p class="note">{game.level.note}</p>
+  </section>
+}
+
+pub view Controls() {
+  <section class="controls">
+    <dl class="figures">
+      <div><dt>"Moves"</dt><dd>{game.moves}</dd></div>
+      <div><dt>"Par"</dt><dd>{game.level.par}</dd></div>
+      <div>
+        <dt>"Sun"</dt><dd>"{game.valley.sun.initials} "<small>{game.valley.sun.time}</small></dd>
+      </div>
+    </dl>
+    <p class="report" class.trouble={game.is_in_trouble} role="status">{game.status}</p>
+    <div class="actions">
+      <button
+        class.primary={game.valley.is_stranded()}
+        disabled={not game.can_undo}
+        on.click={game.undo_move()}
+      >
+        <Icon name={icons.undo_2}/>"Undo"
+      </button>
+      <button disabled={game.moves == 0} on.click={game.restart()}>
+        <Icon name={icons.rotate_ccw}/>"Restart"
+      </button>
+    </div>
+  </section>
+}

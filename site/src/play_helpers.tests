@@ -1,0 +1,26 @@
+import test_tabs { BrowserTab, css, open_tab }
+
+// The way through the first valley, in par.
+pub const first_route = "eneese"
+
+// Few frames make for a quick test.
+pub fn open_game() -> BrowserTab {
+  tab = open_tab("/")
+  tab.set_frame_rate(5)
+  tab
+}
+
+table arrow_key(initial: u8) -> Str {
+  'n'  => "up"
+  'e'  => "right"
+  's'  => "down"
+  else => "left"
+}
+
+pub fn drive(tab: BrowserTab, route: Str) {
+  for initial in route.bytes { tab.press(arrow_key(initial)) }
+}
+
+pub fn figures(tab: BrowserTab) -> Text { tab.texts(css(".figures div")).join(", ") }
+
+pub fn report(tab: BrowserTab) -> Text { tab.texts(css(".report")).join("") }

@@ -1,0 +1,25 @@
+// What the page says about the game.
+import ./compass { Direction }
+import ./valley { Refusal, Valley }
+
+pub fn for_refusal(refusal: Refusal) -> Str {
+  match refusal {
+    :slush => "That's slush. The sled needs snow that's firm already."
+    :stuck_crate => "The crate won't budge. It needs open snow behind it."
+    :already_home => "You're at the hut."
+    :obstacle(:water) => "That's open water."
+    :obstacle(:boulder) => "A boulder is in the way."
+    :obstacle(:spruce) => "A spruce is in the way."
+    :obstacle(_) => "There's no snow that way."
+  }
+}
+
+pub fn for_position(valley: Valley) -> Text {
+  if valley.is_home() { return "You're at the hut." }
+  if valley.is_stranded() {
+    return "Stranded! The sled has nowhere to go, so undo a move."
+  }
+
+  ways = Direction.all.filter(way => valley.can_move(way)).map(way => way.name)
+  "You can go {ways.join(" or ")}."
+}
