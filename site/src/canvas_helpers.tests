@@ -2,6 +2,9 @@
 import test_tabs { BrowserTab, TestColor, css }
 
 const sun_color = TestColor { r: 255, g: 253, b: 240, a: 255 }
+const parka_color = TestColor { r: 29, g: 42, b: 92, a: 255 }
+pub const snowflake_color = TestColor { r: 58, g: 85, b: 184, a: 255 }
+pub const arrow_color = TestColor { r: 226, g: 59, b: 56, a: 255 }
 
 // The compass points at which the sun's disc is drawn.
 pub fn suns_drawn(tab: BrowserTab) -> List<Text> {
@@ -40,6 +43,23 @@ pub fn Framing.pixel(self, tab: BrowserTab, x: F64, y: F64) -> (F64, F64) {
 pub fn Framing.color(self, tab: BrowserTab, x: F64, y: F64) -> TestColor {
   (left, top) = @pixel(tab, x, y)
   tab.color_at(css("canvas"), left, top)
+}
+
+pub fn Framing.has_sled(self, tab: BrowserTab, x: Int, y: Int) -> Bool {
+  @color(tab, F64(x), F64(y) - 0.027) == parka_color
+}
+
+// The squares that have this color in their middle, in reading order.
+pub fn Framing.squares_with(self, tab: BrowserTab, color: TestColor) -> List<(Int, Int)> {
+  last = (@middle * 2.0).to_int_clamped(0, 8)
+  var found = List<(Int, Int)>()
+  for y in 0..=last {
+    for x in 0..=last {
+      if @color(tab, F64(x), F64(y) - 0.02) == color { found.push((x, y)) }
+    }
+  }
+
+  found
 }
 
 // In `rows`, F is frozen, t is thawing, a dot is slush and ~ is water. Other squares aren't read.

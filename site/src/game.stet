@@ -10,10 +10,12 @@ pub var level_number = 1
 pub var trip = Trip(levels[0].start())
 var history = undo.History<Trip>.new()
 var refusal: Refusal? = none
+var bump: Direction? = none
 
 pub live level = levels[@level_number - 1]
 pub live valley = @trip.valley
 pub live moves = @trip.route.size
+pub live facing = @trip.route.last() else Direction.east
 pub live can_undo = @history.can_undo()
 pub live is_in_trouble = not @valley.is_home() and (@refusal is not none or @valley.is_stranded())
 
@@ -25,8 +27,12 @@ pub live status = if @refusal is some(refusal) and not @valley.is_stranded() {
 
 pub fn steer(direction: Direction) {
   @refusal = @valley.refusal(direction)
+  if @refusal is not none and not @valley.is_home() { @bump = direction }
   @history.change(edit @trip, it => { _ = it.move(direction) })
 }
+
+// The direction of a refused move that the picture has yet to show.
+pub fn take_bump() -> Direction? { @bump.take() }
 
 pub fn undo_move() {
   @history.undo(edit @trip)

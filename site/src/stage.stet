@@ -10,9 +10,21 @@ pub view Stage() {
 }
 
 fn animate(canvas: HTMLCanvasElement) {
+  var scene = Scene(game.valley), level_number = game.level_number
+  var last_frame = await Window.next_frame()
   loop {
-    _ = await Window.next_frame()
-    paint(canvas, Scene(game.valley))
+    paint(canvas, scene)
+    now = await Window.next_frame()
+    if Window.matches_media("(prefers-reduced-motion: reduce)")
+        or level_number != game.level_number {
+      scene = Scene.still(game.valley, game.facing)
+    } else {
+      if game.take_bump() is some(direction) { scene.bump(direction) }
+      scene.follow(game.valley, game.facing, (now - last_frame) / 1000.0)
+    }
+
+    level_number = game.level_number
+    last_frame = now
   }
 }
 
@@ -25,5 +37,5 @@ fn paint(canvas: HTMLCanvasElement, scene: Scene) {
   height = (F64(canvas.client_height) * density).to_int_clamped(1, 8192)
   if canvas.width != width { canvas.width = width }
   if canvas.height != height { canvas.height = height }
-  picture.draw(pen, Camera(scene.valley.terrain, F64(width), F64(height)), scene)
+  picture.draw(pen, Camera(scene.valley.terrain, F64(width), F64(height)), scene, game.trip.path())
 }

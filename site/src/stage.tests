@@ -1,11 +1,35 @@
-import test_tabs { open_tab, wait }
-import ./canvas_helpers { five_wide, suns_drawn }
+import test_tabs { wait }
+import ./canvas_helpers { arrow_color, five_wide, snowflake_color, suns_drawn }
+import ./play_helpers { drive, open_game }
 
 with test_tabs
 
 test "the first valley opens with the sun in the east, and its shade to the west" {
-  tab = open_tab("/")
-  wait(100ms)
+  tab = open_game()
+  wait(1s)
   expect suns_drawn(tab) == ["E"]
   five_wide.expect_ground(tab, [" T..", "t....", "SFoFH", ".t.t.", " T.."])
+}
+
+test "the sun, the shade and the sled follow a move, and an undo" {
+  tab = open_game()
+  tab.set_reduced_motion(each(false, true))
+  drive(tab, "en")
+  wait(2s)
+  expect suns_drawn(tab) == ["S"]
+  five_wide.expect_ground(tab, [" T..", ".SFtF", ".Fo.H", "tF...", " T.."])
+  expect five_wide.has_sled(tab, 1, 1) and not five_wide.has_sled(tab, 1, 2)
+  tab.press("z")
+  wait(2s)
+  expect suns_drawn(tab) == ["SE"]
+  five_wide.expect_ground(tab, [" T..", ".F.F.", ".SotH", "F....", " T.."])
+  expect five_wide.has_sled(tab, 1, 2)
+}
+
+test "snowflakes mark the next shade, and arrows mark the moves that are allowed" {
+  tab = open_game()
+  drive(tab, "ene")
+  wait(2s)
+  expect five_wide.squares_with(tab, snowflake_color) == [(2, 0), (3, 0), (3, 2), (2, 4), (3, 4)]
+  expect five_wide.squares_with(tab, arrow_color) == [(1, 1), (3, 1)]
 }

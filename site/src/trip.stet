@@ -1,5 +1,6 @@
 // One attempt at a valley.
 import ./compass { Direction }
+import ./grid { Square }
 import ./valley { Valley }
 
 pub type Trip {
@@ -34,4 +35,12 @@ pub fn Trip.positions(self) -> List<Valley> {
   }
 
   positions
+}
+
+// The squares that the sled has stood on, in order.
+pub fn Trip.path(self) -> List<Square> {
+  var path: List<Square> = [@start.sled]
+  for turn, direction in @route { path.push(path[turn].next(direction)) }
+
+  path
 }

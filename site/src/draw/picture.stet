@@ -2,15 +2,17 @@
 import browser
 import math { tau }
 import ../camera { Camera }
+import ../grid { Square }
 import ../scene { Scene }
 import ./ground
+import ./marks
 import ./pieces
 import ./shadows
 import ./shapes { Pen, at }
 import ./sky
 import ./sled
 
-pub fn draw(pen: Pen, camera: Camera, scene: Scene) {
+pub fn draw(pen: Pen, camera: Camera, scene: Scene, path: [Square]) {
   pen.line_cap = :round
   pen.line_join = :round
   at(pen, camera.center, () => {
@@ -23,7 +25,10 @@ pub fn draw(pen: Pen, camera: Camera, scene: Scene) {
     pen.translate(-camera.focus.x, -camera.focus.y)
     ground.draw(pen, scene)
     within_horizon(pen, camera, () => shadows.draw(pen, scene))
+    marks.draw_tracks(pen, scene, path)
     draw_standing(pen, scene)
+    marks.draw_coming_shade(pen, scene)
+    marks.draw_choices(pen, scene)
   })
 }
 

@@ -3,11 +3,18 @@ import browser
 import math { tau }
 import ../scene { Scene }
 import ../vector { Vector, along }
-import ./shapes { Pen, at, block, disc, line, oval }
+import ./color { Color }
+import ./shapes { Pen, at, block, disc, line, oval, scatter }
 
 pub fn draw(pen: Pen, scene: Scene) {
   facing = along(scene.heading)
   at(pen, scene.sled, () => {
+    if scene.seconds_home > 0.0 { draw_sparks(pen, scene.seconds_home) }
+
+    // At the hut, the sled draws up by the door.
+    parked = min(scene.seconds_home * 3.0, 1.0)
+    pen.translate(-0.2 * parked, 0.3 * parked)
+    pen.scale(1.0 - 0.5 * parked, 1.0 - 0.5 * parked)
     at(pen, Vector(0.0, 0.05), () => draw_runners(pen, scene.heading))
     at(pen, facing.times(-0.06), () => draw_rider(pen, facing))
   })
@@ -37,4 +44,13 @@ fn draw_rider(pen: Pen, facing: Vector) {
   disc(pen, "#fff8ec", x, -0.26, 0.13)
   disc(pen, "#d9976c", x * 1.3, -0.255, 0.085)
   for eye in [-0.033, 0.033] { disc(pen, "#2a1a2a", x * 1.6 + eye, -0.265, 0.014) }
+}
+
+fn draw_sparks(pen: Pen, seconds: F64) {
+  spread = 1.0 - (-3.0 * seconds).exp()
+  for spark in 0..48 {
+    place = along(F64(spark) / 6.0).times(spread * (0.6 + 1.5 * scatter(spark, 1)))
+    color = Color(if spark % 3 == 0 { 0xffffff } else { 0xffc53d }).css(opacity: 2.0 - seconds)
+    disc(pen, color, place.x, place.y + 0.15 * seconds * seconds, 0.02 + 0.035 * scatter(spark, 2))
+  }
 }
