@@ -16,6 +16,8 @@
 
 html, body { background: var(--night); }
 
+h1, h2, p, dl { margin: 0; }
+
 button:not(.primary, .ghost) {
   background: var(--dusk);
   border-color: #ffffff26;
@@ -32,6 +34,7 @@ button { touch-action: manipulation; }
   width: var(--panel-width);
   min-height: 100dvh;
   padding: 1.25rem 1.5rem;
+  background: var(--night);
   outline: none;
 }
 
@@ -56,6 +59,10 @@ canvas {
   position: absolute;
   width: 100%;
   height: 100%;
+  cursor: pointer;
+  touch-action: none;
+  user-select: none;
+  -webkit-tap-highlight-color: transparent;
 }
 
 /* On a phone, the picture sits between the briefing and the controls. */

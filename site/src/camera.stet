@@ -24,4 +24,9 @@ pub fn Camera.new(terrain: Terrain, width: F64, height: F64) -> Camera {
   }
 }
 
+// The point of the valley that's drawn at a pixel.
+pub fn Camera.place_at(self, pixel: Vector) -> Vector {
+  pixel.minus(@center).times(1.0 / @scale).plus(@focus)
+}
+
 fn midrange(numbers: [F64]) -> F64 { ((numbers.min() else 0.0) + (numbers.max() else 0.0)) / 2.0 }

@@ -3,10 +3,19 @@ import browser
 import ./camera { Camera }
 import ./draw/picture
 import ./game
+import ./pointer
 import ./scene { Scene }
 
 pub view Stage() {
-  <canvas role="img" aria-label="The valley" on.mount={await animate(element)}></canvas>
+  <canvas
+    role="img"
+    aria-label="The valley"
+    on.mount={await animate(element)}
+    on.pointerdown={pointer.press(event)}
+    on.pointermove={}
+    on.pointerup={pointer.release(event)}
+    on.pointercancel={pointer.cancel()}
+  ></canvas>
 }
 
 fn animate(canvas: HTMLCanvasElement) {
