@@ -18,7 +18,7 @@ html, body { background: var(--night); }
 
 h1, h2, p, dl { margin: 0; }
 
-button:not(.primary, .ghost) {
+button:where(:not(.primary, .ghost)) {
   background: var(--dusk);
   border-color: #ffffff26;
 

@@ -1,4 +1,4 @@
-import test_tabs
+import test_tabs { css }
 import ./play_helpers { drive, figures, open_game, report }
 
 with test_tabs
@@ -42,4 +42,18 @@ test "a restart can be undone, even if it's pressed twice" {
   expect figures(tab) == "Moves 0, Par 6, Sun E 6 am"
   tab.press("z")
   expect figures(tab) == "Moves 3, Par 6, Sun SW 3 pm"
+}
+
+test "looking ahead is free, and a move is judged by the snow as it is now" {
+  tab = open_game()
+  tab.click("+7")
+  tab.press("e")
+  expect tab.texts(css(".forecast strong")) == ["In 7 moves"]
+  for _ in 0..6 { tab.press("q") }
+  expect tab.texts(css(".forecast strong")) == ["In 1 move"]
+
+  // The square to the south will be firm then, but isn't yet.
+  drive(tab, "s")
+  expect tab.count(css(".forecast")) == 0
+  expect figures(tab) == "Moves 0, Par 6, Sun E 6 am"
 }

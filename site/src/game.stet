@@ -6,18 +6,22 @@ import ./trip { Trip }
 import ./valley { Refusal }
 import ./words
 
+pub const farthest_look = 7
+
 pub var level_number = 1
 pub var trip = Trip(levels[0].start())
+pub var moves_ahead = 0
 var history = undo.History<Trip>.new()
 var refusal: Refusal? = none
 var bump: Direction? = none
 
 pub live level = levels[@level_number - 1]
 pub live valley = @trip.valley
+pub live shown_valley = @valley.forecast(@moves_ahead)
 pub live moves = @trip.route.size
 pub live facing = @trip.route.last() else Direction.east
 pub live can_undo = @history.can_undo()
-pub live is_in_trouble = not @valley.is_home() and (@refusal is not none or @valley.is_stranded())
+pub live is_in_trouble = @refusal is not none or @valley.is_stranded()
 
 pub live status = if @refusal is some(refusal) and not @valley.is_stranded() {
   Text(words.for_refusal(refusal))
@@ -26,9 +30,15 @@ pub live status = if @refusal is some(refusal) and not @valley.is_stranded() {
 }
 
 pub fn steer(direction: Direction) {
+  if @valley.is_home() { return }
   @refusal = @valley.refusal(direction)
-  if @refusal is not none and not @valley.is_home() { @bump = direction }
-  @history.change(edit @trip, it => { _ = it.move(direction) })
+  if @refusal is none {
+    @history.change(edit @trip, it => { _ = it.move(direction) })
+    settle()
+  } else {
+    @bump = direction
+    @moves_ahead = 0
+  }
 }
 
 // The direction of a refused move that the picture has yet to show.
@@ -36,11 +46,19 @@ pub fn take_bump() -> Direction? { @bump.take() }
 
 pub fn undo_move() {
   @history.undo(edit @trip)
-  @refusal = none
+  settle()
 }
 
 // This is a step in the history, so a slip of the finger can be undone.
 pub fn restart() {
   @history.change(edit @trip, it => { it = Trip(it.start) })
+  settle()
+}
+
+pub fn look_ahead(count: Int) { @moves_ahead = count.clamp(0, farthest_look) }
+
+// This follows every change to the trip, and drops what was only true of the position before.
+fn settle() {
   @refusal = none
+  @moves_ahead = 0
 }

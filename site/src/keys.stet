@@ -3,7 +3,7 @@ import widgets/shortcuts { Command }
 import ./compass { Direction }
 import ./game
 
-pub type Order = steer(Direction) | undo | restart
+pub type Order = steer(Direction) | undo | restart | look(Int)
 
 pub const commands: List<Command<Order>> = [
   Command { id: :steer(:north), label: "Go north", keys: "up" },
@@ -12,6 +12,8 @@ pub const commands: List<Command<Order>> = [
   Command { id: :steer(:east), label: "Go east", keys: "right" },
   Command { id: :undo, label: "Undo", keys: "z" },
   Command { id: :restart, label: "Restart", keys: "r" },
+  Command { id: :look(1), label: "Look further ahead", keys: "e" },
+  Command { id: :look(-1), label: "Look less far", keys: "q" },
 ]
 
 const alternatives: List<Command<Order>> = [
@@ -30,5 +32,6 @@ pub fn press(key: KeyEvent) {
     :steer(direction) => game.steer(direction)
     :undo => game.undo_move()
     :restart => game.restart()
+    :look(step) => game.look_ahead(game.moves_ahead + step)
   }
 }

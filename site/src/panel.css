@@ -58,6 +58,18 @@ h2 {
   & button { min-height: 2.75rem; padding-inline: 0.4rem; }
 }
 
+.look-ahead {
+  display: grid;
+  grid-template-columns: 1.5fr repeat(7, 1fr);
+  gap: 0.4rem 3px;
+  margin-top: 0.4rem;
+
+  & p { grid-column: 1 / -1; display: flex; justify-content: space-between; align-items: baseline; }
+  & small { color: var(--mist); }
+  & button { min-width: 0; padding: 0; border-radius: 6px; font-size: 0.85rem; }
+  & button:enabled[aria-pressed="true"] { background: #c4dafc; color: var(--night); }
+}
+
 @media (max-width: 760px) and (orientation: portrait) {
   h2, .figures dd { font-size: 1.4rem; }
   .note { font-size: 0.88rem; line-height: 1.4; }

@@ -33,5 +33,17 @@ pub view Controls() {
         <Icon name={icons.rotate_ccw}/>"Restart"
       </button>
     </div>
+    <LookAhead/>
   </section>
+}
+
+view LookAhead() {
+  <div class="look-ahead" role="group" aria-label="Look ahead">
+    <p><span class="eyebrow">"Look ahead"</span><small>"or drag the sun"</small></p>
+    for count in 0..=game.farthest_look {
+      <button aria-pressed={count == game.moves_ahead} on.click={game.look_ahead(count)}>
+        if count == 0 { "Now" } else { "+{count}" }
+      </button>
+    }
+  </div>
 }

@@ -1,24 +1,38 @@
-// The mouse and the finger. A tap steers toward itself, and a swipe steers along itself.
+// The mouse and the finger. A tap steers toward itself, and a swipe steers along itself. Holding
+// the sky pulls the sun there, to look ahead.
 import ./camera { Camera }
-import ./compass { Direction }
+import ./compass { Direction, Sun }
 import ./game
 import ./vector { Vector, middle_of }
 
 const swipe_pixels = 24.0
 
 // A press that began at `start`, and hasn't been let go.
-data Gesture { pointer: Int, start: Vector }
+data Gesture { pointer: Int, start: Vector, is_on_sky: Bool }
 
 var gesture: Gesture? = none
 
 pub fn press(event: PointerEvent) {
   if event.button != 0 { return }
-  @gesture = Gesture { pointer: event.id, start: Vector(event.x, event.y) }
+  cancel()
+  (camera, start) = (camera_for(event), Vector(event.x, event.y))
+  is_on_sky = start.minus(camera.center).length() > camera.radius
+  @gesture = Gesture { pointer: event.id, start, is_on_sky }
+  drag(event)
+}
+
+pub fn drag(event: PointerEvent) {
+  held = gesture_of(event) else return
+  if not held.is_on_sky { return }
+  bearing = Vector(event.x, event.y).minus(camera_for(event).center).bearing()
+  point = Sun.north.after(bearing.round().to_int_clamped(0, 8))
+  game.look_ahead(game.valley.sun.moves_until(point))
 }
 
 pub fn release(event: PointerEvent) {
   held = gesture_of(event) else return
   cancel()
+  if held.is_on_sky { return }
   swipe = Vector(event.x, event.y).minus(held.start)
   from_sled = camera_for(event).place_at(held.start).minus(middle_of(game.valley.sled))
   if swipe.length() >= swipe_pixels {
@@ -28,7 +42,10 @@ pub fn release(event: PointerEvent) {
   }
 }
 
-pub fn cancel() { @gesture = none }
+pub fn cancel() {
+  if @gesture?.is_on_sky == true { game.look_ahead(0) }
+  @gesture = none
+}
 
 fn gesture_of(event: PointerEvent) -> Gesture? {
   if @gesture?.pointer == event.id { @gesture } else { none }

@@ -1,5 +1,5 @@
-import test_tabs { BrowserTab, css }
-import ./canvas_helpers { five_wide }
+import test_tabs { BrowserTab, css, wait }
+import ./canvas_helpers { arrow_color, five_wide, suns_drawn }
 import ./play_helpers { figures, open_game, report }
 
 with test_tabs
@@ -44,4 +44,35 @@ test "a right click doesn't steer" {
   tab = open_game()
   tab.right_click(css("canvas"))
   expect figures(tab) == "Moves 0, Par 6, Sun E 6 am"
+}
+
+test "dragging the sun shows the snow to come, until it's let go" {
+  tab = open_game()
+  point_at(tab, 5.6, 2.0)
+  tab.pointer_down()
+  point_at(tab, -1.6, 2.0)
+  wait(2s)
+  expect tab.texts(css(".forecast")) == ["In 4 moves if no crate is pushed"]
+  expect suns_drawn(tab) == ["W"]
+  five_wide.expect_ground(tab, [" TFF", "...tt", "S.oFH", "..t..", " TFF"])
+  point_at(tab, 2.0, 5.6)
+  wait(1s)
+  expect five_wide.squares_with(tab, arrow_color).is_empty()
+  tab.pointer_up()
+  wait(2s)
+  expect five_wide.squares_with(tab, arrow_color) == [(0, 1), (1, 2)]
+  expect suns_drawn(tab) == ["E"] and figures(tab) == "Moves 0, Par 6, Sun E 6 am"
+}
+
+test "the sun goes back if its drag is interrupted, or another finger takes over" {
+  tab = open_game()
+  tab.finger_down(css("canvas"), 20.0, 400.0)
+  expect tab.count(css(".forecast")) == 1
+  if each(true, false) {
+    tab.cancel_touch()
+  } else {
+    tab.finger_down(css("canvas"), 450.0, 400.0, finger: 2)
+  }
+
+  expect tab.count(css(".forecast")) == 0
 }

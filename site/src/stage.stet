@@ -12,10 +12,16 @@ pub view Stage() {
     aria-label="The valley"
     on.mount={await animate(element)}
     on.pointerdown={pointer.press(event)}
-    on.pointermove={}
+    on.pointermove={pointer.drag(event)}
     on.pointerup={pointer.release(event)}
     on.pointercancel={pointer.cancel()}
   ></canvas>
+  if game.moves_ahead > 0 {
+    <p class="forecast" role="status">
+      <strong>"In {game.moves_ahead.with_noun("move", "moves")}"</strong>
+      " if no crate is pushed"
+    </p>
+  }
 }
 
 fn animate(canvas: HTMLCanvasElement) {
@@ -26,10 +32,10 @@ fn animate(canvas: HTMLCanvasElement) {
     now = await Window.next_frame()
     if Window.matches_media("(prefers-reduced-motion: reduce)")
         or level_number != game.level_number {
-      scene = Scene.still(game.valley, game.facing)
+      scene = Scene.still(game.shown_valley, game.facing)
     } else {
       if game.take_bump() is some(direction) { scene.bump(direction) }
-      scene.follow(game.valley, game.facing, (now - last_frame) / 1000.0)
+      scene.follow(game.shown_valley, game.facing, (now - last_frame) / 1000.0)
     }
 
     level_number = game.level_number
@@ -46,5 +52,11 @@ fn paint(canvas: HTMLCanvasElement, scene: Scene) {
   height = (F64(canvas.client_height) * density).to_int_clamped(1, 8192)
   if canvas.width != width { canvas.width = width }
   if canvas.height != height { canvas.height = height }
-  picture.draw(pen, Camera(scene.valley.terrain, F64(width), F64(height)), scene, game.trip.path())
+  picture.draw(
+    pen,
+    Camera(scene.valley.terrain, F64(width), F64(height)),
+    scene,
+    game.trip.path(),
+    is_forecast: game.moves_ahead > 0,
+  )
 }

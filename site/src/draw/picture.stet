@@ -12,7 +12,7 @@ import ./shapes { Pen, at }
 import ./sky
 import ./sled
 
-pub fn draw(pen: Pen, camera: Camera, scene: Scene, path: [Square]) {
+pub fn draw(pen: Pen, camera: Camera, scene: Scene, path: [Square], is_forecast: Bool = false) {
   pen.line_cap = :round
   pen.line_join = :round
   at(pen, camera.center, () => {
@@ -28,7 +28,7 @@ pub fn draw(pen: Pen, camera: Camera, scene: Scene, path: [Square]) {
     marks.draw_tracks(pen, scene, path)
     draw_standing(pen, scene)
     marks.draw_coming_shade(pen, scene)
-    marks.draw_choices(pen, scene)
+    if not is_forecast { marks.draw_choices(pen, scene) }
   })
 }
 
