@@ -65,6 +65,16 @@ canvas {
   -webkit-tap-highlight-color: transparent;
 }
 
+dialog { background: var(--night); }
+
+.dialog-title {
+  display: flex;
+  align-items: center;
+  gap: 1rem;
+
+  & h2 { margin-inline-end: auto; font: 400 1.7rem var(--font-heading); }
+}
+
 /* On a phone, the picture sits between the briefing and the controls. */
 @media (max-width: 760px) and (orientation: portrait) {
   .game {

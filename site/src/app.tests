@@ -1,5 +1,5 @@
 import test_tabs { css }
-import ./play_helpers { drive, figures, open_game, report }
+import ./play_helpers { choose_valley, drive, figures, open_game, report }
 
 with test_tabs
 
@@ -23,6 +23,13 @@ test "a refused move says why, and costs nothing" {
   drive(tab, "ee")
   expect report(tab) == "A boulder is in the way."
   expect figures(tab) == "Moves 1, Par 6, Sun SE 9 am"
+}
+
+test "a crate can't be pushed into the water" {
+  tab = open_game()
+  choose_valley(tab, 8)
+  drive(tab, "ne")
+  expect report(tab) == "The crate won't budge. It needs open snow behind it."
 }
 
 test "a stranded sled is told to undo, whatever it tries" {

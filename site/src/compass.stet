@@ -1,5 +1,6 @@
 // The eight points that the sun visits, and the four ways that a sled can go.
 // On the map, x grows toward the east and y toward the south.
+import json { Json }
 
 pub table Sun | dx: Int | dy: Int | initials: Str | time: Str {
   north       | 0       | -1      | "N"           | "Midnight"
@@ -18,6 +19,8 @@ pub table Direction | dx: Int | dy: Int {
   south             | 0       | 1
   west              | -1      | 0
 }
+
+Direction is Json
 
 // Where the sun stands after this many moves. A negative number looks back.
 pub fn Sun.after(self, moves: Int) -> Sun {

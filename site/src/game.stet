@@ -2,6 +2,7 @@
 import extra/undo
 import ./compass { Direction }
 import ./levels { levels }
+import ./progress
 import ./trip { Trip }
 import ./valley { Refusal }
 import ./words
@@ -29,16 +30,44 @@ pub live status = if @refusal is some(refusal) and not @valley.is_stranded() {
   words.for_position(@valley)
 }
 
+task resume {
+  bookmark = progress.bookmark
+  index = levels.find_where(other => other.name == bookmark.level) else return
+  begin(index + 1, bookmark.route)
+}
+
+// Choosing the valley that's being played doesn't throw its moves away.
+pub fn open_level(number: Int) {
+  if number != @level_number or @valley.is_home() { begin(number, []) }
+}
+
+fn begin(number: Int, route: [Direction]) {
+  @level_number = number
+  @trip = Trip(@level.start())
+  @history.clear()
+  for direction in route {
+    if not @valley.can_move(direction) { break }
+    make_move(direction)
+  }
+
+  settle()
+}
+
 pub fn steer(direction: Direction) {
   if @valley.is_home() { return }
   @refusal = @valley.refusal(direction)
   if @refusal is none {
-    @history.change(edit @trip, it => { _ = it.move(direction) })
+    make_move(direction)
     settle()
   } else {
     @bump = direction
     @moves_ahead = 0
   }
+}
+
+fn make_move(direction: Direction) {
+  @history.change(edit @trip, it => { _ = it.move(direction) })
+  if @valley.is_home() { progress.record_score(@level, @moves) }
 }
 
 // The direction of a refused move that the picture has yet to show.
@@ -61,4 +90,5 @@ pub fn look_ahead(count: Int) { @moves_ahead = count.clamp(0, farthest_look) }
 fn settle() {
   @refusal = none
   @moves_ahead = 0
+  progress.set_bookmark(@level, @trip.route)
 }

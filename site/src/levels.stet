@@ -3,6 +3,8 @@ import ./chart
 import ./compass { Sun }
 import ./valley { Valley }
 
+pub const most_stars = 3
+
 // `par` is the fewest moves that reach the hut, which the tests confirm by searching.
 pub data Level { name: Text, note: Text, sun: Sun, par: Int, chart: Text }
 
@@ -12,7 +14,7 @@ pub fn Level.start(self) -> Valley {
 
 // Three stars for par, and two for arriving within one more turn of the sun.
 pub fn Level.stars(self, moves: Int) -> Int {
-  if moves <= @par { 3 } else if moves <= @par + 8 { 2 } else { 1 }
+  if moves <= @par { most_stars } else if moves <= @par + 8 { 2 } else { 1 }
 }
 
 pub const levels: List<Level> = [

@@ -24,3 +24,8 @@ pub fn drive(tab: BrowserTab, route: Str) {
 pub fn figures(tab: BrowserTab) -> Text { tab.texts(css(".figures div")).join(", ") }
 
 pub fn report(tab: BrowserTab) -> Text { tab.texts(css(".report")).join("") }
+
+pub fn choose_valley(tab: BrowserTab, number: Int) {
+  tab.click("Valleys")
+  tab.click(css("dialog li:nth-child({number}) button"))
+}

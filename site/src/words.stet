@@ -23,3 +23,8 @@ pub fn for_position(valley: Valley) -> Text {
   ways = Direction.all.filter(way => valley.can_move(way)).map(way => way.name)
   "You can go {ways.join(" or ")}."
 }
+
+pub fn for_score(moves_over_par: Int) -> Text {
+  if moves_over_par == 0 { return "There's no shorter way." }
+  "There's a way that's {moves_over_par.with_noun("move", "moves")} shorter."
+}

@@ -1,0 +1,35 @@
+.atlas { width: 50rem; }
+
+ol {
+  display: grid;
+  grid-template-columns: repeat(auto-fill, minmax(min(10rem, 45%), 1fr));
+  gap: 0.6rem;
+  margin: 0;
+  padding: 0;
+  list-style: none;
+}
+
+li { display: grid; margin: 0; }
+
+li button {
+  display: grid;
+  justify-items: center;
+  gap: 0.3rem;
+  height: auto;
+  padding: 0.6rem 0.3rem 0.75rem;
+  white-space: normal;
+
+  &[aria-current="true"] { border-color: var(--gold); }
+}
+
+small, .total { color: var(--mist); }
+
+.map { width: 5.5rem; height: 5.5rem; }
+.tile-tundra { fill: none; }
+.tile-snow { fill: #d9e2fa; }
+.tile-water { fill: #2b7594; }
+.tile-boulder { fill: #6d6885; }
+.tile-spruce { fill: #2f8a62; }
+.tile-crate { fill: #f0a030; }
+.tile-hut { fill: #e23b38; }
+.sled { fill: none; stroke: #ff6b62; stroke-width: 0.22; }

@@ -1,0 +1,88 @@
+import test_tabs { BrowserTab, css, wait }
+import ./canvas_helpers { seven_wide }
+import ./play_helpers { choose_valley, drive, figures, first_route, open_game, report }
+
+with test_tabs
+
+fn arrival(tab: BrowserTab) -> List<Text> {
+  [tab.name_of(css(".arrival .stars"))] + tab.texts(css(".arrival h2, .arrival p"))
+}
+
+test "arriving in par earns three stars, and Enter goes on to the next valley" {
+  tab = open_game()
+  drive(tab, first_route + "w")
+  expect arrival(tab) == ["3 of 3 stars", "Home in 6 moves", "There's no shorter way."]
+  tab.press("enter")
+  expect tab.is_visible("Stepping Stones") and tab.is_disabled("Undo")
+  expect figures(tab) == "Moves 0, Par 9, Sun NE 3 am"
+}
+
+test "a longer trip earns fewer stars, and doesn't spoil the best" {
+  tab = open_game()
+  drive(tab, first_route)
+  tab.click("Play again")
+  drive(tab, "eneesswwnneese")
+  expect arrival(tab)
+    == ["2 of 3 stars", "Home in 14 moves", "There's a way that's 8 moves shorter."]
+  tab.reload()
+  tab.click("Valleys")
+  expect tab.texts(css("dialog small"))[..2] == ["Best 6 · Par 6", "Par 9"]
+  expect tab.texts(css(".total")) == ["3 of 36 stars"]
+}
+
+test "a pushed crate takes its shade along, and is still there after a reload" {
+  tab = open_game()
+  choose_valley(tab, 4)
+  drive(tab, "eeee")
+  if each(false, true) { tab.reload() }
+  wait(2s)
+  expect figures(tab) == "Moves 4, Par 7, Sun SE 9 am"
+  seven_wide.expect_ground(tab, [
+    "  ~.F", " ~.FtH", "....F..", "..ttS#.", "......~", " ...~~", "  .~~",
+  ])
+  drive(tab, "ee")
+  expect report(tab) == "Stranded! The sled has nowhere to go, so undo a move."
+  for _ in 0..2 { tab.click("Undo") }
+  expect figures(tab) == "Moves 3, Par 7, Sun E 6 am"
+}
+
+test "keys don't steer behind a dialog, and choosing the open valley keeps its moves" {
+  tab = open_game()
+  drive(tab, "e")
+  tab.click("Valleys")
+  drive(tab, "n")
+  tab.press("enter")
+  expect tab.count(css("dialog")) == 0 and figures(tab) == "Moves 1, Par 6, Sun SE 9 am"
+}
+
+test "two tabs play their own games, and both scores are kept" {
+  (first, second) = (open_game(), open_game())
+  drive(first, "ene")
+  choose_valley(second, 4)
+  drive(second, "eeeene")
+  drive(first, "ese")
+  drive(second, "n")
+  first.click("Valleys")
+  expect first.texts(css(".total")) == ["6 of 36 stars"]
+}
+
+test "a saved game is followed only as far as it keeps the rules" {
+  (saved, expected) = each(
+    (`{"level":"Follow the Shade","route":["east","east","north"]}`, "Moves 1, Par 6, Sun SE 9 am"),
+    (`{"level":"Atlantis","route":["east"]}`, "Moves 0, Par 6, Sun E 6 am"),
+    ("nonsense", "Moves 0, Par 6, Sun E 6 am"),
+  )
+  tab = open_game()
+  tab.store(:local, "bookmark", saved)
+  tab.reload()
+  expect figures(tab) == expected
+}
+
+test "the last valley ends with the total, and leads back to the list" {
+  tab = open_game()
+  choose_valley(tab, 12)
+  drive(tab, "nnenwwnwewwswneeeswnwwseeeesennnnnwn")
+  expect tab.is_visible("That was the last valley. You have 3 of 36 stars.")
+  tab.click("All valleys")
+  expect tab.texts(css("dialog small")).last() == "Best 36 · Par 36"
+}

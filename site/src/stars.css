@@ -1,0 +1,10 @@
+.stars {
+  display: inline-flex;
+  gap: 0.12em;
+  color: #ffffff45;
+}
+
+.stars span { display: flex; }
+.stars :global(svg) { width: 1em; height: 1em; }
+.earned { color: var(--gold); }
+.earned :global(svg) { fill: currentColor; }
