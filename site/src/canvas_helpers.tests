@@ -4,6 +4,7 @@ import test_tabs { BrowserTab, TestColor, css }
 const sun_color = TestColor { r: 255, g: 253, b: 240, a: 255 }
 const parka_color = TestColor { r: 29, g: 42, b: 92, a: 255 }
 pub const snowflake_color = TestColor { r: 58, g: 85, b: 184, a: 255 }
+pub const halo_color = TestColor { r: 255, g: 197, b: 61, a: 255 }
 pub const arrow_color = TestColor { r: 226, g: 59, b: 56, a: 255 }
 
 // The compass points at which the sun's disc is drawn.

@@ -3,6 +3,7 @@ import extra/undo
 import ./compass { Direction }
 import ./levels { levels }
 import ./progress
+import ./solver { Hint }
 import ./trip { Trip }
 import ./valley { Refusal }
 import ./words
@@ -12,6 +13,7 @@ pub const farthest_look = 7
 pub var level_number = 1
 pub var trip = Trip(levels[0].start())
 pub var moves_ahead = 0
+pub var hint: Hint? = none
 var history = undo.History<Trip>.new()
 var refusal: Refusal? = none
 var bump: Direction? = none
@@ -22,13 +24,9 @@ pub live shown_valley = @valley.forecast(@moves_ahead)
 pub live moves = @trip.route.size
 pub live facing = @trip.route.last() else Direction.east
 pub live can_undo = @history.can_undo()
-pub live is_in_trouble = @refusal is not none or @valley.is_stranded()
-
-pub live status = if @refusal is some(refusal) and not @valley.is_stranded() {
-  Text(words.for_refusal(refusal))
-} else {
-  words.for_position(@valley)
-}
+pub live is_dead_end = @hint is some(:go_back(_))
+pub live is_in_trouble = @refusal is not none or @is_dead_end or @valley.is_stranded()
+pub live status = words.for_status(@valley, @refusal, @hint)
 
 task resume {
   bookmark = progress.bookmark
@@ -61,6 +59,7 @@ pub fn steer(direction: Direction) {
     settle()
   } else {
     @bump = direction
+    @hint = none
     @moves_ahead = 0
   }
 }
@@ -84,11 +83,22 @@ pub fn restart() {
   settle()
 }
 
+// At a dead end, asking a second time takes the advice and goes back.
+pub fn ask_for_hint() {
+  if @hint is some(:go_back(count)) {
+    for _ in 0..count { undo_move() }
+  } else {
+    settle()
+    @hint = solver.hint(@trip.positions())
+  }
+}
+
 pub fn look_ahead(count: Int) { @moves_ahead = count.clamp(0, farthest_look) }
 
 // This follows every change to the trip, and drops what was only true of the position before.
 fn settle() {
   @refusal = none
+  @hint = none
   @moves_ahead = 0
   progress.set_bookmark(@level, @trip.route)
 }

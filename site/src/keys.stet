@@ -3,7 +3,7 @@ import widgets/shortcuts { Command }
 import ./compass { Direction }
 import ./game
 
-pub type Order = steer(Direction) | undo | restart | look(Int)
+pub type Order = steer(Direction) | undo | restart | hint | look(Int)
 
 pub const commands: List<Command<Order>> = [
   Command { id: :steer(:north), label: "Go north", keys: "up" },
@@ -12,6 +12,7 @@ pub const commands: List<Command<Order>> = [
   Command { id: :steer(:east), label: "Go east", keys: "right" },
   Command { id: :undo, label: "Undo", keys: "z" },
   Command { id: :restart, label: "Restart", keys: "r" },
+  Command { id: :hint, label: "Hint", keys: "h" },
   Command { id: :look(1), label: "Look further ahead", keys: "e" },
   Command { id: :look(-1), label: "Look less far", keys: "q" },
 ]
@@ -32,6 +33,7 @@ pub fn press(key: KeyEvent) {
     :steer(direction) => game.steer(direction)
     :undo => game.undo_move()
     :restart => game.restart()
+    :hint => game.ask_for_hint()
     :look(step) => game.look_ahead(game.moves_ahead + step)
   }
 }

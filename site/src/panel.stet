@@ -32,6 +32,10 @@ pub view Controls() {
       <button disabled={game.moves == 0} on.click={game.restart()}>
         <Icon name={icons.rotate_ccw}/>"Restart"
       </button>
+      <button disabled={game.valley.is_home()} on.click={game.ask_for_hint()}>
+        <Icon name={icons.lightbulb}/>
+        if game.is_dead_end { "Go back" } else { "Hint" }
+      </button>
     </div>
     <LookAhead/>
   </section>

@@ -6,13 +6,8 @@ pub type Hint = go(direction: Direction, moves_left: Int) | go_back(moves: Int)
 
 data Branch { valley: Valley, route: List<Direction> }
 
-// Gives a shortest route to the hut, or none if there's no way there.
-pub fn shortest_route(valley: Valley) -> List<Direction>? {
-  var seen = Set<Valley>()
-  search(valley, edit seen)
-}
-
-// Searches breadth first, and leaves out any position that has been seen.
+// Gives a shortest route to the hut, or none if there's no way there. It searches breadth first,
+// and leaves out any position that has been seen.
 fn search(start: Valley, edit seen: Set<Valley>) -> List<Direction>? {
   var queue = Deque<Branch>()
   queue.push_back(Branch { valley: start, route: [] })

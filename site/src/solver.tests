@@ -1,6 +1,11 @@
 import ./chart
 import ./levels { levels }
 
+fn shortest_route(valley: Valley) -> List<Direction>? {
+  var seen = Set<Valley>()
+  search(valley, edit seen)
+}
+
 // Tries every sequence of moves, and remembers nothing. It gives up only where the hut is more
 // squares away than there are moves left.
 fn can_arrive_within(valley: Valley, moves: Int) -> Bool {

@@ -6,6 +6,12 @@ import ./game
 import ./pointer
 import ./scene { Scene }
 
+live guides = picture.Guides {
+  path: game.trip.path(),
+  shows_choices: game.moves_ahead == 0,
+  hinted: if game.hint is some(:go(direction, _)) { direction } else { none },
+}
+
 pub view Stage() {
   <canvas
     role="img"
@@ -52,11 +58,5 @@ fn paint(canvas: HTMLCanvasElement, scene: Scene) {
   height = (F64(canvas.client_height) * density).to_int_clamped(1, 8192)
   if canvas.width != width { canvas.width = width }
   if canvas.height != height { canvas.height = height }
-  picture.draw(
-    pen,
-    Camera(scene.valley.terrain, F64(width), F64(height)),
-    scene,
-    game.trip.path(),
-    is_forecast: game.moves_ahead > 0,
-  )
+  picture.draw(pen, Camera(scene.valley.terrain, F64(width), F64(height)), scene, @guides)
 }

@@ -1,8 +1,24 @@
 // What the page says about the game.
 import ./compass { Direction }
+import ./solver { Hint }
 import ./valley { Refusal, Valley }
 
-pub fn for_refusal(refusal: Refusal) -> Str {
+pub fn for_status(valley: Valley, refusal: Refusal?, hint: Hint?) -> Text {
+  if hint is some(advice) { return for_hint(advice) }
+  if refusal is some(reason) and not valley.is_stranded() { return for_refusal(reason) }
+  for_position(valley)
+}
+
+fn for_hint(hint: Hint) -> Text {
+  match hint {
+    :go(direction, moves) =>
+      "Go {direction.name}. The hut is {moves.with_noun("move", "moves")} away."
+    :go_back(moves) =>
+      "There's no way to the hut from here. Go back {moves.with_noun("move", "moves")}."
+  }
+}
+
+fn for_refusal(refusal: Refusal) -> Str {
   match refusal {
     :slush => "That's slush. The sled needs snow that's firm already."
     :stuck_crate => "The crate won't budge. It needs open snow behind it."
@@ -14,7 +30,7 @@ pub fn for_refusal(refusal: Refusal) -> Str {
   }
 }
 
-pub fn for_position(valley: Valley) -> Text {
+fn for_position(valley: Valley) -> Text {
   if valley.is_home() { return "You're at the hut." }
   if valley.is_stranded() {
     return "Stranded! The sled has nowhere to go, so undo a move."

@@ -35,12 +35,19 @@ fn draw_snowflake(pen: Pen) {
   }
 }
 
-pub fn draw_choices(pen: Pen, scene: Scene) {
+pub fn draw_choices(pen: Pen, scene: Scene, hinted: Direction?) {
   for direction in Direction.all {
-    if scene.valley.can_move(direction) {
-      at(pen, top_of(scene.valley.sled.next(direction)), () => draw_arrow(pen, direction))
-    }
+    if not scene.valley.can_move(direction) { continue }
+    at(pen, top_of(scene.valley.sled.next(direction)), () => {
+      if hinted == direction { draw_halo(pen, scene.seconds) }
+      draw_arrow(pen, direction)
+    })
   }
+}
+
+fn draw_halo(pen: Pen, seconds: F64) {
+  disc(pen, "#ffc53d70", 0.0, 0.0, 0.38 + 0.04 * (seconds * 4.0).sin())
+  disc(pen, "#ffc53d", 0.0, 0.0, 0.28)
 }
 
 fn draw_arrow(pen: Pen, direction: Direction) {

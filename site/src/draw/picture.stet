@@ -2,6 +2,7 @@
 import browser
 import math { tau }
 import ../camera { Camera }
+import ../compass { Direction }
 import ../grid { Square }
 import ../scene { Scene }
 import ./ground
@@ -12,7 +13,10 @@ import ./shapes { Pen, at }
 import ./sky
 import ./sled
 
-pub fn draw(pen: Pen, camera: Camera, scene: Scene, path: [Square], is_forecast: Bool = false) {
+// Where the sled has been, and what to show of where it can go.
+pub data Guides { path: List<Square>, shows_choices: Bool, hinted: Direction? }
+
+pub fn draw(pen: Pen, camera: Camera, scene: Scene, guides: Guides) {
   pen.line_cap = :round
   pen.line_join = :round
   at(pen, camera.center, () => {
@@ -25,10 +29,10 @@ pub fn draw(pen: Pen, camera: Camera, scene: Scene, path: [Square], is_forecast:
     pen.translate(-camera.focus.x, -camera.focus.y)
     ground.draw(pen, scene)
     within_horizon(pen, camera, () => shadows.draw(pen, scene))
-    marks.draw_tracks(pen, scene, path)
+    marks.draw_tracks(pen, scene, guides.path)
     draw_standing(pen, scene)
     marks.draw_coming_shade(pen, scene)
-    if not is_forecast { marks.draw_choices(pen, scene) }
+    if guides.shows_choices { marks.draw_choices(pen, scene, guides.hinted) }
   })
 }
 

@@ -1,0 +1,42 @@
+import test_tabs { wait }
+import ./canvas_helpers { five_wide, halo_color }
+import ./levels { levels }
+import ./play_helpers { choose_valley, drive, figures, open_game, report }
+
+with test_tabs
+
+test "following the hints crosses each valley in par" {
+  set_time_limit(300s)
+  index = each(0..levels.size)
+  tab = open_game()
+  choose_valley(tab, index + 1)
+  for left in reverse 1..=levels[index].par {
+    tab.press("h")
+    advice = report(tab)
+    expect advice.contains(". The hut is {left} move")
+    drive(tab, advice[3..4])
+  }
+
+  expect tab.is_visible("Home in {levels[index].par} moves") and tab.is_disabled("Hint")
+}
+
+test "a hint lights up its square, and goes once the sled moves" {
+  tab = open_game()
+  drive(tab, "ene")
+  tab.click("Hint")
+  wait(1s)
+  expect report(tab) == "Go east. The hut is 3 moves away."
+  expect five_wide.color(tab, 3.23, 1.0) == halo_color
+  expect five_wide.color(tab, 1.23, 1.0) != halo_color
+  drive(tab, "e")
+  expect report(tab) == "You can go north or east or south."
+}
+
+test "at a dead end, the hint offers to go back to where there was still a way" {
+  tab = open_game()
+  drive(tab, "enew")
+  tab.click("Hint")
+  expect report(tab) == "There's no way to the hut from here. Go back 1 move."
+  tab.click("Go back")
+  expect figures(tab) == "Moves 3, Par 6, Sun SW 3 pm"
+}
