@@ -9,6 +9,10 @@ test "following the hints crosses each valley in par" {
   set_time_limit(300s)
   index = each(0..levels.size)
   tab = open_game()
+
+  // A small, still picture is quicker to paint.
+  tab.resize(390, 800)
+  tab.set_reduced_motion(true)
   choose_valley(tab, index + 1)
   for left in reverse 1..=levels[index].par {
     tab.press("h")

@@ -8,6 +8,9 @@ import ./vector { Vector, middle_of }
 // The share of a gap that's left after a second is e to the minus this.
 const briskness = 9.0
 
+// How long the sparks fly when the sled reaches the hut.
+pub const welcome_seconds = 2.0
+
 // Something that stands on the ground. It belongs on `square`, and is drawn at `place`.
 pub data Piece { tile: Tile, square: Square, place: Vector }
 
@@ -59,7 +62,7 @@ pub fn Scene.follow(edit self, valley: Valley, facing: Direction, seconds: F64) 
   }
 
   @seconds += seconds
-  @seconds_home = if valley.is_home() { @seconds_home + seconds } else { 0.0 }
+  @seconds_home = if valley.is_home() { min(@seconds_home + seconds, welcome_seconds) } else { 0.0 }
 }
 
 // The scene once everything has come to rest.

@@ -6,6 +6,12 @@ import ./game
 import ./pointer
 import ./scene { Scene }
 
+// While the player thinks, only the smoke and the glints move, and they needn't drain a battery.
+const idle_frame_rate = 15.0
+
+// All that decides what's on the canvas. It's painted again only when this changes.
+data Frame { scene: Scene, guides: picture.Guides, width: Int, height: Int }
+
 live guides = picture.Guides {
   path: game.trip.path(),
   shows_choices: game.moves_ahead == 0,
@@ -31,32 +37,43 @@ pub view Stage() {
 }
 
 fn animate(canvas: HTMLCanvasElement) {
-  var scene = Scene(game.valley), level_number = game.level_number
-  var last_frame = await Window.next_frame()
+  var scene = Scene.still(game.shown_valley, game.facing), level_number = game.level_number
+  var painted: Frame? = none
+  var last_time = await Window.next_frame()
   loop {
-    paint(canvas, scene)
+    frame = frame_for(canvas, scene)
+    if painted != frame { paint(canvas, frame) }
+    painted = frame
+
     now = await Window.next_frame()
-    if Window.matches_media("(prefers-reduced-motion: reduce)")
-        or level_number != game.level_number {
+    is_still = Window.matches_media("(prefers-reduced-motion: reduce)")
+    if game.take_bump() is some(direction) { scene.bump(direction) }
+    if is_still or level_number != game.level_number {
       scene = Scene.still(game.shown_valley, game.facing)
     } else {
-      if game.take_bump() is some(direction) { scene.bump(direction) }
-      scene.follow(game.shown_valley, game.facing, (now - last_frame) / 1000.0)
+      scene.follow(game.shown_valley, game.facing, (now - last_time) / 1000.0)
     }
 
     level_number = game.level_number
-    last_frame = now
+    last_time = now
   }
 }
 
-fn paint(canvas: HTMLCanvasElement, scene: Scene) {
-  pen = canvas.get_context("2d") else return
-
+fn frame_for(canvas: HTMLCanvasElement, scene: Scene) -> Frame {
   // Past two pixels to a point, the picture costs more to draw and looks no better.
   density = min(window.device_pixel_ratio, 2.0)
-  width = (F64(canvas.client_width) * density).to_int_clamped(1, 8192)
-  height = (F64(canvas.client_height) * density).to_int_clamped(1, 8192)
-  if canvas.width != width { canvas.width = width }
-  if canvas.height != height { canvas.height = height }
-  picture.draw(pen, Camera(scene.valley.terrain, F64(width), F64(height)), scene, @guides)
+  Frame {
+    scene: Scene { ..scene, seconds: (scene.seconds * idle_frame_rate).floor() / idle_frame_rate },
+    guides: @guides,
+    width: (F64(canvas.client_width) * density).to_int_clamped(1, 8192),
+    height: (F64(canvas.client_height) * density).to_int_clamped(1, 8192),
+  }
+}
+
+fn paint(canvas: HTMLCanvasElement, frame: Frame) {
+  pen = canvas.get_context("2d") else return
+  if canvas.width != frame.width { canvas.width = frame.width }
+  if canvas.height != frame.height { canvas.height = frame.height }
+  camera = Camera(frame.scene.valley.terrain, F64(frame.width), F64(frame.height))
+  picture.draw(pen, camera, frame.scene, frame.guides)
 }

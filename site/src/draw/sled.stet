@@ -1,7 +1,7 @@
 // The sled and its rider. The unit here is one square.
 import browser
 import math { tau }
-import ../scene { Scene }
+import ../scene { Scene, welcome_seconds }
 import ../vector { Vector, along }
 import ./color { Color }
 import ./shapes { Pen, at, block, disc, line, oval, scatter }
@@ -50,7 +50,8 @@ fn draw_sparks(pen: Pen, seconds: F64) {
   spread = 1.0 - (-3.0 * seconds).exp()
   for spark in 0..48 {
     place = along(F64(spark) / 6.0).times(spread * (0.6 + 1.5 * scatter(spark, 1)))
-    color = Color(if spark % 3 == 0 { 0xffffff } else { 0xffc53d }).css(opacity: 2.0 - seconds)
+    color = Color(if spark % 3 == 0 { 0xffffff } else { 0xffc53d })
+      .css(opacity: welcome_seconds - seconds)
     disc(pen, color, place.x, place.y + 0.15 * seconds * seconds, 0.02 + 0.035 * scatter(spark, 2))
   }
 }
