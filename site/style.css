@@ -41,6 +41,7 @@ button { touch-action: manipulation; }
 .masthead {
   display: flex;
   align-items: center;
+  gap: 0.2rem;
 
   & h1 {
     max-width: 8.5rem;

@@ -1,25 +1,40 @@
 import icons { Icon }
+import widgets/tooltips
 import ./arrival { Arrival }
 import ./atlas { Atlas }
 import ./game
+import ./help { Legend, Rules }
 import ./keys
 import ./panel { Briefing, Controls }
 import ./stage { Stage }
 
+type DialogName = atlas | rules
+
 view Page() {
-  var shows_atlas = false
+  var open_dialog: DialogName? = none
 
   <main class="game dark" on.keydown={keys.press(event)}>
     <header class="masthead">
       <h1>"Snow Under the Midnight Sun"</h1>
-      <button on.click={@shows_atlas = true}><Icon name={icons.map}/>"Valleys"</button>
+      <button
+        class="ghost icon"
+        aria-label="How to play"
+        data-tip="How to play"
+        on.click={@open_dialog = :rules}
+      >
+        <Icon name={icons.circle_question_mark}/>
+      </button>
+      <button on.click={@open_dialog = :atlas}><Icon name={icons.map}/>"Valleys"</button>
     </header>
     <Briefing/>
     <div class="stage">
       <Stage/>
-      if game.valley.is_home() { <Arrival on.browse={@shows_atlas = true}/> }
+      if game.valley.is_home() { <Arrival on.browse={@open_dialog = :atlas}/> }
     </div>
     <Controls/>
-    if @shows_atlas { <Atlas on.close={@shows_atlas = false}/> }
+    <Legend/>
+    if @open_dialog == :atlas { <Atlas on.close={@open_dialog = none}/> }
+    if @open_dialog == :rules { <Rules on.close={@open_dialog = none}/> }
+    <tooltips.Tooltips/>
   </main>
 }

@@ -64,3 +64,31 @@ test "looking ahead is free, and a move is judged by the snow as it is now" {
   expect tab.count(css(".forecast")) == 0
   expect figures(tab) == "Moves 0, Par 6, Sun E 6 am"
 }
+
+test "the rules open and close, and the keys work again afterward" {
+  tab = open_game()
+  tab.click("How to play")
+  expect tab.has_text(css("dialog"), "Two turns of sun make slush.")
+  expect tab.has_text(css("dialog"), "Look further ahead")
+  tab.press("escape")
+  drive(tab, "e")
+  expect figures(tab) == "Moves 1, Par 6, Sun SE 9 am"
+}
+
+test "the picture is described in words" {
+  tab = open_game()
+  drive(tab, "en")
+  expect tab.name_of(css("canvas"))
+    == "The sun is in the south. From the sled: spruce 1 north, "
+      + "boulder 1 east and 1 south, hut 3 east and 1 south, spruce 3 south."
+}
+
+test "the page fits a phone, either way up" {
+  tab = open_game()
+  (width, height) = each((360, 740), (740, 360))
+  tab.resize(width, height)
+  box = tab.bounding_box(css("canvas"))
+  expect not tab.overflows_horizontally(css("html"))
+    and not tab.overflows_horizontally(css(".controls"))
+  expect box.y + box.height <= F64(height) and min(box.width, box.height) >= 340.0
+}

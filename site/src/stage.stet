@@ -5,6 +5,7 @@ import ./draw/picture
 import ./game
 import ./pointer
 import ./scene { Scene }
+import ./words
 
 // While the player thinks, only the smoke and the glints move, and they needn't drain a battery.
 const idle_frame_rate = 15.0
@@ -21,7 +22,7 @@ live guides = picture.Guides {
 pub view Stage() {
   <canvas
     role="img"
-    aria-label="The valley"
+    aria-label={words.for_picture(game.shown_valley)}
     on.mount={await animate(element)}
     on.pointerdown={pointer.press(event)}
     on.pointermove={pointer.drag(event)}

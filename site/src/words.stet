@@ -1,5 +1,6 @@
 // What the page says about the game.
 import ./compass { Direction }
+import ./grid { Square, squares }
 import ./solver { Hint }
 import ./valley { Refusal, Valley }
 
@@ -43,4 +44,20 @@ fn for_position(valley: Valley) -> Text {
 pub fn for_score(moves_over_par: Int) -> Text {
   if moves_over_par == 0 { return "There's no shorter way." }
   "There's a way that's {moves_over_par.with_noun("move", "moves")} shorter."
+}
+
+// The picture, for someone who can't see it.
+pub fn for_picture(valley: Valley) -> Text {
+  things = squares.filter(square => valley.terrain.at(square) is not :snow | :tundra)
+  places = things.map(square => "{valley.terrain.at(square).name} {offset(valley.sled, square)}")
+  "The sun is in the {valley.sun.name}. From the sled: {places.join(", ")}."
+}
+
+fn offset(from: Square, to: Square) -> Text {
+  legs = Direction.all.filter_map(way => {
+    distance = (to.x - from.x) * way.dx + (to.y - from.y) * way.dy
+    if distance > 0 { some("{distance} {way.name}") } else { none }
+  })
+
+  if legs.is_empty() { "here" } else { legs.join(" and ") }
 }
