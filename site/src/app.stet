@@ -6,6 +6,7 @@ import ./game
 import ./help { Legend, Rules }
 import ./keys
 import ./panel { Briefing, Controls }
+import ./sound
 import ./stage { Stage }
 
 type DialogName = atlas | rules
@@ -16,6 +17,7 @@ view Page() {
   <main class="game dark" on.keydown={keys.press(event)}>
     <header class="masthead">
       <h1>"Snow Under the Midnight Sun"</h1>
+      <SoundButton/>
       <button
         class="ghost icon"
         aria-label="How to play"
@@ -37,4 +39,12 @@ view Page() {
     if @open_dialog == :rules { <Rules on.close={@open_dialog = none}/> }
     <tooltips.Tooltips/>
   </main>
+}
+
+view SoundButton() {
+  label = if sound.is_on { "Turn sound off" } else { "Turn sound on" }
+
+  <button class="ghost icon" aria-label={label} data-tip={label} on.click={sound.toggle()}>
+    <Icon name={if sound.is_on { icons.volume_2 } else { icons.volume_x }}/>
+  </button>
 }

@@ -92,3 +92,16 @@ test "the page fits a phone, either way up" {
     and not tab.overflows_horizontally(css(".controls"))
   expect box.y + box.height <= F64(height) and min(box.width, box.height) >= 340.0
 }
+
+test "sound stays off after a reload" {
+  tab = open_game()
+  tab.click("Turn sound off")
+  tab.reload()
+  tab.click("Turn sound on")
+  expect tab.is_visible("Turn sound off")
+}
+
+test "random use doesn't break the page" {
+  set_time_limit(120s)
+  open_game().run_random_steps(60)
+}

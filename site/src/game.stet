@@ -4,6 +4,7 @@ import ./compass { Direction }
 import ./levels { levels }
 import ./progress
 import ./solver { Hint }
+import ./sound
 import ./trip { Trip }
 import ./valley { Refusal }
 import ./words
@@ -57,10 +58,12 @@ pub fn steer(direction: Direction) {
   if @refusal is none {
     make_move(direction)
     settle()
+    if @valley.is_home() { sound.play_arrival() } else { sound.play_move(@valley.sun) }
   } else {
     @bump = direction
     @hint = none
     @moves_ahead = 0
+    sound.play_bump()
   }
 }
 
