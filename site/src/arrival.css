@@ -7,7 +7,7 @@
   margin-inline: auto;
   padding: 1.1rem;
   border-radius: 18px;
-  background: #151a3af2;
+  background: var(--night);
   box-shadow: 0 12px 40px #151a3a80;
   text-align: center;
   animation: rise 0.7s ease-out;

@@ -10,7 +10,9 @@ pub view Legend() {
       <li><i class="frozen"></i><b>"Shaded"</b>" Firm."</li>
       <li><i class="thawing"></i><b>"Thawing"</b>" Firm for this move."</li>
       <li><i class="slush"></i><b>"Slush"</b>" Too soft to enter."</li>
-      <li><i class="slush"><Icon name={icons.snowflake}/></i><b>"Next"</b>" Shaded after one slide."</li>
+      <li>
+        <i class="slush"><Icon name={icons.asterisk}/></i><b>"Next"</b>" Shade is coming here."
+      </li>
     </ul>
     <p>"Steer with the arrow keys, or tap or swipe."</p>
   </section>
@@ -24,7 +26,9 @@ pub view Rules(on.close) {
     </div>
     <div class="columns">
       <ol class="wide">
-        <li><b>"Reach the red hut"</b>" in as few moves as you can. Par is the fewest possible."</li>
+        <li>
+          <b>"Reach the red hut"</b>" in as few moves as you can. Par is the fewest possible."
+        </li>
         <li>
           <b>"Each move swings the sun"</b>
           " one compass point clockwise, so eight moves bring it back. You can't stand and wait."

@@ -153,7 +153,7 @@ pub const levels: List<Level> = [
   },
   Level {
     name: "Meltwater Lake",
-    note: "One crate will get you up the shore. You'll need the other to get down the far side.",
+    note: "One crate will get you up the shore. The other can shade your way down the far side.",
     sun: :east,
     par: 26,
     chart: """

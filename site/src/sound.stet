@@ -5,11 +5,11 @@ import ./compass { Sun }
 
 // A pentatonic scale in hertz, which is lowest at midnight and highest at noon.
 table pitch(sun: Sun) -> F64 {
-  :north => 293.66
+  :north                   => 293.66
   :northeast or :northwest => 329.63
-  :east or :west => 392.0
+  :east or :west           => 392.0
   :southeast or :southwest => 440.0
-  :south => 493.88
+  :south                   => 493.88
 }
 
 live setting = storage.slot("sound", true)
@@ -25,7 +25,9 @@ pub fn play_move(sun: Sun) { chime(pitch(sun), seconds: 0.9) }
 pub fn play_bump() { chime(130.81, seconds: 0.18) }
 
 pub fn play_arrival() {
-  for step, frequency in [392.0, 493.88, 587.33, 783.99] { chime(frequency, seconds: 1.8, delay: F64(step) * 0.11) }
+  for step, frequency in [392.0, 493.88, 587.33, 783.99] {
+    chime(frequency, seconds: 1.8, delay: F64(step) * 0.11)
+  }
 }
 
 fn chime(frequency: F64, seconds: F64 = 1.0, delay: F64 = 0.0) {

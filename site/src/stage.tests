@@ -33,3 +33,13 @@ test "snowflakes mark the next shade, and arrows mark the moves that are allowed
   expect five_wide.squares_with(tab, snowflake_color) == [(2, 0), (3, 0), (3, 2), (2, 4), (3, 4)]
   expect five_wide.squares_with(tab, arrow_color) == [(1, 1), (3, 1)]
 }
+
+test "a stranded rider raises the alarm" {
+  tab = open_game()
+  drive(tab, "en")
+  wait(2s)
+  expect five_wide.color(tab, 1.42, 0.4) != arrow_color
+  drive(tab, "ew")
+  wait(2s)
+  expect five_wide.color(tab, 1.42, 0.4) == arrow_color
+}

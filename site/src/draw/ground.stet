@@ -12,7 +12,7 @@ pub fn draw(pen: Pen, scene: Scene) {
   floor = squares.filter(square => terrain.at(square) != :tundra)
   water = squares.filter(square => terrain.at(square) == :water)
   fill_region(pen, "#8b86ab", floor, 0.09)
-  fill_region(pen, blend(0xd3b0bd, 0xc9c4c9, daylight(scene.sun)), floor, 0.04)
+  fill_region(pen, blend(0xd3b0bd, 0xd3c6c6, daylight(scene.sun)), floor, 0.04)
   fill_region(pen, "#5f9aa8", water, -0.02)
   fill_region(pen, "#1d566f", water, -0.08)
   for square in floor {
@@ -56,13 +56,13 @@ fn draw_ripples(pen: Pen, seed: Int, seconds: F64) {
 }
 
 fn draw_slush(pen: Pen, seed: Int, seconds: F64) {
-  slab(pen, "#4c52801f", 0.0, 0.0, 0.93, 0.18)
+  slab(pen, "#4c528018", 0.0, 0.0, 0.93, 0.18)
   for puddle in 0..3 {
     x = 0.4 * (scatter(seed, puddle) - 0.5)
     y = 0.25 * F64(puddle - 1) + 0.1 * (scatter(seed, puddle + 3) - 0.5)
     width = 0.08 + 0.13 * scatter(seed, puddle + 6)
     oval(pen, "#ffffff2e", x, y + 0.012, width + 0.02, width * 0.42 + 0.016)
-    oval(pen, "#5aa3b866", x, y, width, width * 0.42)
+    oval(pen, "#5aa3b84d", x, y, width, width * 0.42)
     glint = 0.3 + 0.35 * (seconds * 1.3 + 20.0 * scatter(seed, puddle + 9)).sin()
     oval(pen, Color(0xfff3d9).css(opacity: glint), x + width * 0.2, y, width * 0.4, 0.011)
   }

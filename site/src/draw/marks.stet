@@ -5,7 +5,7 @@ import ../compass { Direction }
 import ../grid { Square, squares }
 import ../scene { Scene }
 import ../vector { Vector, along, middle_of }
-import ./shapes { Pen, at, disc, line, polygon }
+import ./shapes { Pen, at, disc, label, line, polygon }
 
 pub fn draw_tracks(pen: Pen, scene: Scene, path: [Square]) {
   // The last stretch ends at the sled, which may still be on its way.
@@ -30,12 +30,16 @@ pub fn draw_coming_shade(pen: Pen, scene: Scene) {
 
 fn draw_snowflake(pen: Pen) {
   for arm in 0..3 {
-    tip = along(F64(arm) * 8.0 / 6.0).times(0.105)
-    line(pen, "#3a55b8", 0.03, [(tip.x, tip.y), (-tip.x, -tip.y)])
+    tip = along(F64(arm) * 8.0 / 6.0).times(0.13)
+    line(pen, "#3a55b8", 0.038, [(tip.x, tip.y), (-tip.x, -tip.y)])
   }
 }
 
 pub fn draw_choices(pen: Pen, scene: Scene, hinted: Direction?) {
+  if scene.valley.is_stranded() {
+    at(pen, scene.sled.plus(Vector(0.3, -0.6)), () => draw_alarm(pen))
+  }
+
   for direction in Direction.all {
     if not scene.valley.can_move(direction) { continue }
     at(pen, top_of(scene.valley.sled.next(direction)), () => {
@@ -43,6 +47,12 @@ pub fn draw_choices(pen: Pen, scene: Scene, hinted: Direction?) {
       draw_arrow(pen, direction)
     })
   }
+}
+
+fn draw_alarm(pen: Pen) {
+  polygon(pen, "#e23b38", [(-0.16, 0.05), (-0.19, 0.23), (0.0, 0.15)])
+  disc(pen, "#e23b38", 0.0, 0.0, 0.19)
+  label(pen, "#ffffff", 0.27, "!")
 }
 
 fn draw_halo(pen: Pen, seconds: F64) {

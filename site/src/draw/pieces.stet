@@ -64,6 +64,8 @@ const tiers = [(0.13, 0.37, -0.48), (-0.2, 0.29, -0.76), (-0.52, 0.2, -1.04)]
 fn draw_spruce(pen: Pen, light: Light) {
   block(pen, "#4b2f2c", -0.05, 0.0, 0.1, 0.27)
   for (base, width, tip) in tiers {
+    // This backs the seam between the two halves.
+    line(pen, "#296358", 0.02, [(0.0, tip + 0.05), (0.0, base + 0.04)])
     for (edge, sunshine) in [(-width, light.left), (width, light.right)] {
       snow_line = base + (tip - base) * 0.36
       polygon(pen, blend(0x143c48, 0x3f8a68, sunshine), [

@@ -13,7 +13,7 @@ fn profile(tile: Tile) -> List<(F64, F64)> {
       (1.0, 0.0),
     ]
     :boulder => [(0.0, 0.32), (0.55, 0.33), (0.8, 0.27), (0.95, 0.15), (1.0, 0.04)]
-    :hut => [(0.0, 0.34), (0.68, 0.34), (0.68, 0.4), (1.0, 0.0)]
+    :hut => [(0.0, 0.35), (0.8, 0.35), (1.0, 0.0)]
     else => [(0.0, 0.3), (0.95, 0.3)]
   }
 }
