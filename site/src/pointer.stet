@@ -21,6 +21,12 @@ pub fn press(event: PointerEvent) {
   drag(event)
 }
 
+// The first half of a double click may have opened this valley, by a button that's now gone. The
+// second half then lands on the canvas, and isn't meant as a move.
+pub fn ignore_stray_click(event: PointerEvent) {
+  if event.click_count > 1 and game.moves == 0 { cancel() }
+}
+
 pub fn drag(event: PointerEvent) {
   held = gesture_of(event) else return
   if not held.is_on_sky { return }

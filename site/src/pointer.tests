@@ -76,3 +76,10 @@ test "the sun goes back if its drag is interrupted, or another finger takes over
 
   expect tab.count(css(".forecast")) == 0
 }
+
+test "a double click on a valley in the list doesn't also make its first move" {
+  tab = open_game()
+  tab.click("Valleys")
+  tab.double_click(css("dialog li:nth-child(4) button"))
+  expect figures(tab) == "Moves 0, Par 7, Sun NW 9 pm"
+}
