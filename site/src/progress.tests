@@ -24,8 +24,10 @@ test "a longer trip earns fewer stars, and doesn't spoil the best" {
   drive(tab, "eneesswwnneese")
   expect arrival(tab)
     == ["2 of 3 stars", "Home in 14 moves", "There's a way that's 8 moves shorter."]
+  expect tab.count(css(".arrival .earned")) == 2
   tab.reload()
   tab.click("Valleys")
+  expect tab.count(css("dialog .earned")) == 3
   expect tab.texts(css("dialog small"))[..2] == ["Best 6 · Par 6", "Par 9"]
   expect tab.texts(css(".total")) == ["3 of 36 stars"]
 }
@@ -40,6 +42,8 @@ test "a pushed crate takes its shade along, and is still there after a reload" {
   seven_wide.expect_ground(tab, [
     "  ~.F", " ~.FtH", "....F..", "..ttS#.", "......~", " ...~~", "  .~~",
   ])
+  lid = seven_wide.color(tab, 5.07, 2.45)
+  expect (lid.r, lid.g, lid.b) == (255, 212, 136)
   drive(tab, "ee")
   expect report(tab) == "Stranded! The sled has nowhere to go, so undo a move."
   for _ in 0..2 { tab.click("Undo") }

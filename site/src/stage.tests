@@ -43,3 +43,16 @@ test "a stranded rider raises the alarm" {
   wait(2s)
   expect five_wide.color(tab, 1.42, 0.4) == arrow_color
 }
+
+test "each shadow is drawn as far as its shade reaches" {
+  tab = open_game()
+  tab.click("+6")
+  wait(2s)
+
+  // The sun is in the north. Blue snow has a red of 196, and a shadow darkens it.
+  for (x, y) in [(1.0, 1.2), (1.0, 2.2), (1.0, 2.75), (2.0, 3.2), (4.0, 3.2)] {
+    expect five_wide.color(tab, x, y).r < 160
+  }
+
+  expect five_wide.color(tab, 2.0, 3.58).r > 180
+}
