@@ -76,6 +76,10 @@ dialog { background: var(--night); }
   & h2 { margin-inline-end: auto; font: 400 1.7rem var(--font-heading); }
 }
 
+@media (max-height: 720px) {
+  .game { gap: 0.7rem; padding-block: 0.7rem; }
+}
+
 /* On a phone, the picture sits between the briefing and the controls. */
 @media (max-width: 760px) and (orientation: portrait) {
   .game {

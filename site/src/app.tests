@@ -93,6 +93,13 @@ test "the page fits a phone, either way up" {
   expect box.y + box.height <= F64(height) and min(box.width, box.height) >= 340.0
 }
 
+test "the whole panel fits a small laptop" {
+  tab = open_game()
+  tab.resize(1024, 640)
+  legend = tab.bounding_box(css(".legend"))
+  expect legend.y + legend.height <= 640.0
+}
+
 test "sound stays off after a reload" {
   tab = open_game()
   tab.click("Turn sound off")

@@ -37,3 +37,8 @@ i {
 .slush { background: #cbb1ba; }
 
 .rules { width: 50rem; --gap: 2rem; --column-width: 13rem; }
+
+@media (max-height: 720px) {
+  .legend { padding-top: 0.7rem; }
+  ul { gap: 0.25rem; }
+}
