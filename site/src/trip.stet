@@ -1,21 +1,28 @@
 // One attempt at a valley.
 import ./compass { Direction }
 import ./grid { Square }
-import ./valley { Valley }
+import ./valley { Valley, moved, played, plays_partway }
 
 pub type Trip {
   pub readonly start: Valley,
   pub readonly valley: Valley,
   pub readonly route: List<Direction>,
 }
+  // The valley is the start with the route played, and the rules allowed every move of it.
+  claim played(@start, @route) == @valley
   // The sun keeps step with the count of moves, so eight of them bring it back to where it began.
   claim @valley.sun == @start.sun.after(@route.size)
   claim (@valley.sun == @start.sun) == (@route.size % 8 == 0)
 
-pub fn Trip.new(take start: Valley) -> Trip { Trip { valley: start, start, route: [] } }
+pub fn Trip.new(take start: Valley) -> Trip {
+  claim result.start == start and result.valley == start and result.route.is_empty()
+
+  Trip { valley: start, start, route: [] }
+}
 
 pub fn Trip.move(edit self, direction: Direction) -> Bool {
   claim result == (old @valley).can_move(direction) and @start == old @start
+  claim @valley == moved(old @valley, direction)
 
   // A move that's refused costs nothing.
   claim if result { @route == old @route + [direction] } else { identical(self, old self) }
@@ -27,9 +34,15 @@ pub fn Trip.move(edit self, direction: Direction) -> Bool {
 
 // The valley at the start, and after each move.
 pub fn Trip.positions(self) -> List<Valley> {
+  claim result.size == @route.size + 1 and result[@route.size] == @valley
+  claim every turn in 0..result.size { played(@start, @route[..turn]) == result[turn] }
+
   var valley = copy @start
   var positions: List<Valley> = [valley]
-  for direction in @route {
+  for done, direction in @route {
+    invariant positions.size == done + 1 and positions[done] == valley
+    invariant every turn in 0..=done { played(@start, @route[..turn]) == positions[turn] }
+
     if not valley.move(direction) { panic("a move that was made can't be made again") }
     positions.push(valley)
   }
@@ -39,8 +52,17 @@ pub fn Trip.positions(self) -> List<Valley> {
 
 // The squares that the sled has stood on, in order.
 pub fn Trip.path(self) -> List<Square> {
+  claim result.size == @route.size + 1 and result[@route.size] == @valley.sled
+  claim every turn in 0..result.size { played(@start, @route[..turn])?.sled == result[turn] }
+
   var path: List<Square> = [@start.sled]
-  for turn, direction in @route { path.push(path[turn].next(direction)) }
+  for done, direction in @route {
+    invariant path.size == done + 1
+    invariant every turn in 0..=done { played(@start, @route[..turn])?.sled == path[turn] }
+
+    proof plays_partway(@start, @route, done + 1)
+    path.push(path[done].next(direction))
+  }
 
   path
 }

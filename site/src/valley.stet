@@ -139,15 +139,31 @@ pub fn Valley.move(edit self, direction: Direction) -> Bool {
   true
 }
 
-// The valley as it will be after this many moves, if none of them pushes a crate.
-pub fn Valley.forecast(self, moves: Size) -> Valley {
-  if moves == 0 { self } else { Valley(@terrain, @sun.after(moves), @sled) }
-}
-
-spec fn moved(valley: Valley, direction: Direction) -> Valley {
+// The valley after a move, which is the same valley if that move is refused.
+pub spec fn moved(valley: Valley, direction: Direction) -> Valley {
   var after = valley
   _ = after.move(direction)
   after
+}
+
+// The valley that a route leads to, or none if one of its moves is refused.
+pub spec fn played(start: Valley, route: [Direction]) -> Valley? {
+  last = route.last() else return start
+  before = try played(start, route[..route.size - 1])
+  if before.can_move(last) { moved(before, last) } else { none }
+}
+
+// If a route can be played, so can its first moves.
+pub proof fn plays_partway(start: Valley, route: [Direction], turn: Int) {
+  require played(start, route) is not none and 0 <= turn <= route.size
+  claim played(start, route[..turn]) is not none
+
+  if turn < route.size { plays_partway(start, route[..route.size - 1], turn) }
+}
+
+// The valley as it will be after this many moves, if none of them pushes a crate.
+pub fn Valley.forecast(self, moves: Size) -> Valley {
+  if moves == 0 { self } else { Valley(@terrain, @sun.after(moves), @sled) }
 }
 
 // The forecast comes true. A slide leaves the snow of every later turn as firm as was foretold.
