@@ -163,6 +163,9 @@ pub proof fn plays_partway(start: Valley, route: [Direction], turn: Int) {
 
 // The valley as it will be after this many moves, if none of them pushes a crate.
 pub fn Valley.forecast(self, moves: Size) -> Valley {
+  claim if moves == 0 { result == self }
+  claim result.sun == @sun.after(moves) and result.terrain == @terrain and result.sled == @sled
+
   if moves == 0 { self } else { Valley(@terrain, @sun.after(moves), @sled) }
 }
 
@@ -175,4 +178,24 @@ pub proof fn forecast_comes_true(before: Valley, direction: Direction, later: u8
       after.forecast(later).is_firm(square) == before.forecast(Int(later) + 1).is_firm(square)
     }
   }
+}
+
+// Whether none of a route's moves goes into a crate.
+spec fn only_slides(start: Valley, route: [Direction]) -> Bool {
+  every turn in 0..route.size {
+    played(start, route[..turn]) is some(before)
+      and before.terrain.at(before.sled.next(route[turn])) != :crate
+  }
+}
+
+// Whichever way the sled slides, and however far, the valley that those moves really make has the
+// forecast's sun and ground, and its snow on every square.
+pub proof fn forecast_matches_play(start: Valley, route: [Direction]) {
+  require only_slides(start, route)
+  claim if played(start, route) is some(real) {
+    foretold = start.forecast(route.size)
+    real.sun == foretold.sun and real.terrain == foretold.terrain and real.snow == foretold.snow
+  }
+
+  if route.size > 0 { forecast_matches_play(start, route[..route.size - 1]) }
 }
