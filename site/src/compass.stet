@@ -49,6 +49,12 @@ claim every sun: Sun {
     and sun.after(1).dy == (sun.dx + sun.dy).clamp(-1, 1)
 }
 
+// The sled's four ways point where the sun does at midnight, 6 am, noon and 6 pm.
+claim every way: Direction {
+  sun = Sun.north.after(2 * Int(way))
+  way.name == sun.name and way.dx == sun.dx and way.dy == sun.dy
+}
+
 expect Sun.northwest.after(1) == :north
 expect Sun.north.after(-1) == :northwest
 expect Sun.west.moves_until(:east) == 4

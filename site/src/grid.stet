@@ -20,5 +20,16 @@ pub fn Square.next(self, direction: Direction) -> Square {
   Square { x: @x + direction.dx, y: @y + direction.dy }
 }
 
+// The rules' claims go over the numbers, so each square on the grid has to have exactly one.
+pub proof fn numbers_each_square_once(index: Int, square: Square) {
+  claim if 0 <= index < square_count {
+    Square.at(index).is_on_grid() and Square.at(index).index() == index
+  }
+
+  claim if square.is_on_grid() {
+    0 <= square.index() < square_count and Square.at(square.index()) == square
+  }
+}
+
 expect squares[11] == Square { x: 2, y: 1 } and squares[11].index() == 11
 expect not Square { x: 8, y: 0 }.next(:east).is_on_grid()

@@ -14,6 +14,9 @@ pub fn Level.start(self) -> Valley {
 
 // Three stars for par, and two for arriving within one more turn of the sun.
 pub fn Level.stars(self, moves: Int) -> Int {
+  claim 1 <= result <= 3
+  claim (result == 3) == (moves <= @par) and (result == 1) == (moves - @par > 8)
+
   if moves <= @par { most_stars } else if moves <= @par + 8 { 2 } else { 1 }
 }
 

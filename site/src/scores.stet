@@ -10,5 +10,10 @@ pub fn Scores.record(edit self, level: Str, moves: Int) {
   // No best is ever lost or made worse.
   claim every name, best in old @bests { @bests.get(name) is some(now) and now <= best }
 
+  // No other valley gains a score, or has its own changed.
+  claim every other: Text {
+    other == level or @bests.get(other) == (old @bests).get(other)
+  }
+
   @bests[level] = min(moves, @bests.get(level) else moves)
 }

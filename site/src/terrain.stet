@@ -18,6 +18,9 @@ const tallest = 3
 pub data Terrain { tiles: List<Tile> } where tiles.size == square_count
 
 pub fn Terrain.at(self, square: Square) -> Tile {
+  claim every index in 0..square_count { square != Square.at(index) or result == @tiles[index] }
+  claim square.is_on_grid() or result == :tundra
+
   if square.is_on_grid() { @tiles[square.index()] } else { :tundra }
 }
 

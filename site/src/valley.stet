@@ -59,6 +59,7 @@ fn weather(snow: [Snow], terrain: Terrain, sun: Sun) -> List<Snow> {
 
 pub fn Valley.snow_at(self, square: Square) -> Snow {
   require square.is_on_grid()
+  claim (result == :frozen) == @terrain.is_shaded(square, @sun)
 
   @snow[square.index()]
 }
@@ -67,9 +68,26 @@ pub fn Valley.is_firm(self, square: Square) -> Bool {
   square.is_on_grid() and @snow_at(square) != :slush
 }
 
-pub fn Valley.is_home(self) -> Bool { @terrain.at(@sled) == :hut }
+pub fn Valley.is_home(self) -> Bool {
+  claim result == (@terrain.tiles[@sled.index()] == :hut)
+
+  @terrain.at(@sled) == :hut
+}
 
 pub fn Valley.refusal(self, direction: Direction) -> Refusal? {
+  spec ahead = @sled.next(direction)
+
+  // The player is never given a reason that isn't so.
+  claim if result is some(reason) {
+    match reason {
+      :already_home => @is_home()
+      :obstacle(thing) =>
+        @terrain.at(ahead) == thing and thing is :tundra | :water | :boulder | :spruce
+      :slush => @terrain.at(ahead) == :snow and @snow_at(ahead) == :slush
+      :stuck_crate => @terrain.at(ahead) == :crate and @terrain.at(ahead.next(direction)) != :snow
+    }
+  }
+
   if @is_home() { return :already_home }
   target = @sled.next(direction)
   tile = @terrain.at(target)
