@@ -1,32 +1,91 @@
 // Finds the way to the hut, for hints.
 import ./compass { Direction }
-import ./valley { Valley }
+import ./valley { Valley, moved, played }
+
+part proofs/solver
 
 pub type Hint = go(direction: Direction, moves_left: Int) | go_back(moves: Int)
 
 data Branch { valley: Valley, route: List<Direction> }
 
+pub spec fn leads_home(start: Valley, route: [Direction]) -> Bool {
+  played(start, route) is some(end) and end.is_home()
+}
+
+pub spec fn is_shortest_way(start: Valley, route: [Direction]) -> Bool {
+  leads_home(start, route)
+    and every other: List<Direction> { not leads_home(start, other) or other.size >= route.size }
+}
+
+pub spec fn is_dead_end(valley: Valley) -> Bool {
+  every route: List<Direction> { not leads_home(valley, route) }
+}
+
 // Gives a shortest route to the hut, or none if there's no way there. It searches breadth first,
 // and leaves out any position that has been seen.
 fn search(start: Valley, edit seen: Set<Valley>) -> List<Direction>? {
+  proved require is_closed(seen)
+  claim if result is some(route) {
+    is_shortest_way(start, route)
+  } else {
+    is_dead_end(start) and is_closed(seen)
+  }
+
   var queue = Deque<Branch>()
   queue.push_back(Branch { valley: start, route: [] })
   seen.add(start)
+  spec var depth = 0
+  spec var waiting = queue.items()
   while queue.pop_front() is some(branch) {
+    invariant waiting == queue.items() and seen.has(start) and is_frontier(waiting, start, depth)
+    invariant every known: Valley { is_accounted_for(known, seen, waiting) }
+
+    proof pops_nearest(waiting, seen, start, depth)
+    prove queue.items() == waiting[1..]
+    spec depth = branch.route.size
     if branch.valley.is_home() { return branch.route }
-    for direction in Direction.all {
+    for tried, direction in Direction.all {
+      invariant seen.has(start)
+        and is_frontier(queue.items(), start, depth)
+        and covers(seen, start, depth)
+      invariant has_tried(branch.valley, tried, seen)
+      invariant every known: Valley {
+        known == branch.valley or is_accounted_for(known, seen, queue.items())
+      }
+
+      proof is_new_only_if_farther(seen, start, depth, moved(branch.valley, direction))
       var valley = copy branch.valley
       if valley.move(direction) and seen.add(valley) {
         queue.push_back(Branch { valley, route: branch.route + [direction] })
+        prove queue.items()[queue.size - 1].valley == moved(branch.valley, direction)
+        prove played(start, queue.items()[queue.size - 1].route) == moved(branch.valley, direction)
       }
     }
+
+    spec waiting = queue.items()
   }
 
+  proof has_no_way_out(seen, start)
   none
 }
 
 // Advises someone who has been through these positions, and is now in the last of them.
 pub fn hint(positions: [Valley]) -> Hint? {
+  spec now = positions.size - 1
+  claim match result {
+    // It names the first move of a shortest way home, and that way's length.
+    some(:go(way, moves_left)) => any route: List<Direction> {
+      is_shortest_way(positions[now], route) and route.first() == way and route.size == moves_left
+    }
+    // It sends the player back only from a dead end, and just to the latest position with a way.
+    some(:go_back(moves)) => 0 < moves <= now
+      and not is_dead_end(positions[now - moves])
+      and every back in 0..moves { is_dead_end(positions[now - back]) }
+    // It has nothing to say only at the hut, or if there never was a way.
+    none =>
+      (every back in 0..=now { is_dead_end(positions[now - back]) }) or positions[now].is_home()
+  }
+
   // All that a failed search saw is a dead end, so the next search needn't look there again.
   var seen = Set<Valley>()
   for moves_back, valley in positions.reversed() {
