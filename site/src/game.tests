@@ -44,3 +44,20 @@ test "at a dead end, the hint offers to go back to where there was still a way" 
   tab.click("Go back")
   expect figures(tab) == "Moves 3, Par 6, Sun SW 3 pm"
 }
+
+test "going back takes off every move that it said it would, even after a thousand in circles" {
+  lead_in = `"east","north","south","east","east","south","north","south"`
+  lap = `,"south","east","east","north","south","west","west","north"`
+  tab = open_game()
+  tab.store(
+    :local,
+    "bookmark",
+    `{"level":"Special Delivery","route":[` + lead_in + lap.repeat(130) + "]}",
+  )
+  tab.reload()
+  expect figures(tab) == "Moves 1048, Par 16, Sun S Noon"
+  tab.click("Hint")
+  expect report(tab) == "There's no way to the hut from here. Go back 1,045 moves."
+  tab.click("Go back")
+  expect figures(tab) == "Moves 3, Par 16, Sun NW 9 pm"
+}

@@ -2,6 +2,7 @@
 import icons { Icon }
 import ./game
 import ./levels { levels }
+import ./session { farthest_look }
 
 pub view Briefing() {
   <section class="briefing">
@@ -44,7 +45,7 @@ pub view Controls() {
 view LookAhead() {
   <div class="look-ahead" role="group" aria-label="Look ahead">
     <p><span class="eyebrow">"Look ahead"</span><small>"or drag the sun"</small></p>
-    for count in 0..=game.farthest_look {
+    for count in 0..=farthest_look {
       <button aria-pressed={count == game.moves_ahead} on.click={game.look_ahead(count)}>
         if count == 0 { "Now" } else { "+{count}" }
       </button>

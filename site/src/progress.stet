@@ -4,6 +4,7 @@ import storage
 import ./compass { Direction }
 import ./levels { Level, levels }
 import ./scores { Scores }
+import ./session { Session }
 
 // Where the player left off. The moves are made again to get back there, so a saved game that has
 // been tampered with can't break a rule.
@@ -20,10 +21,9 @@ pub fn best(level: Level) -> Int? { @saved_scores.value.bests.get(level.name) }
 
 pub fn stars(level: Level) -> Int { best(level).map(moves => level.stars(moves)) else 0 }
 
-pub fn record_score(level: Level, moves: Int) {
-  @saved_scores.change(it => it.record(level.name, moves))
-}
-
-pub fn set_bookmark(level: Level, route: [Direction]) {
-  @saved_bookmark.set(Bookmark { level: level.name, route })
+// Keeps the player's place, and at the hut, the score.
+pub fn save(session: Session) {
+  (level, route) = (session.level().name, session.trip.route)
+  if session.trip.valley.is_home() { @saved_scores.change(it => it.record(level, route.size)) }
+  @saved_bookmark.set(Bookmark { level, route })
 }

@@ -82,8 +82,7 @@ pub fn hint(positions: [Valley]) -> Hint? {
       and not is_dead_end(positions[now - moves])
       and every back in 0..moves { is_dead_end(positions[now - back]) }
     // It has nothing to say only at the hut, or if there never was a way.
-    none =>
-      (every back in 0..=now { is_dead_end(positions[now - back]) }) or positions[now].is_home()
+    none => (every turn in 0..=now { is_dead_end(positions[turn]) }) or positions[now].is_home()
   }
 
   // All that a failed search saw is a dead end, so the next search needn't look there again.

@@ -20,6 +20,25 @@ pub fn Trip.new(take start: Valley) -> Trip {
   Trip { valley: start, start, route: [] }
 }
 
+// The trip has made this route's moves, up to the first that the rules refuse.
+pub spec fn Trip.has_followed(self, route: [Direction]) -> Bool {
+  @route.size <= route.size
+    and @route == route[..@route.size]
+    and (@route.size == route.size or not @valley.can_move(route[@route.size]))
+}
+
+pub fn Trip.along(take start: Valley, route: [Direction]) -> Trip {
+  claim result.start == start and result.has_followed(route)
+  claim played(start, route) is none or result.route == route
+
+  var trip = Trip(start)
+  for direction in route {
+    if not trip.move(direction) { break }
+  }
+
+  trip
+}
+
 pub fn Trip.move(edit self, direction: Direction) -> Bool {
   claim result == (old @valley).can_move(direction) and @start == old @start
   claim @valley == moved(old @valley, direction)

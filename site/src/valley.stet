@@ -199,21 +199,22 @@ pub proof fn forecast_comes_true(before: Valley, direction: Direction, later: u8
 }
 
 // Whether none of a route's moves goes into a crate.
-spec fn only_slides(start: Valley, route: [Direction]) -> Bool {
+pub spec fn only_slides(start: Valley, route: [Direction]) -> Bool {
   every turn in 0..route.size {
     played(start, route[..turn]) is some(before)
       and before.terrain.at(before.sled.next(route[turn])) != :crate
   }
 }
 
-// Whichever way the sled slides, and however far, the valley that those moves really make has the
-// forecast's sun and ground, and its snow on every square.
+// A forecast doesn't say where the sled will be. All the rest has to be right.
+pub spec fn Valley.foretells(self, real: Valley) -> Bool {
+  @sun == real.sun and @terrain == real.terrain and @snow == real.snow
+}
+
+// Whichever way the sled slides, and however far, those moves make the valley that was forecast.
 pub proof fn forecast_matches_play(start: Valley, route: [Direction]) {
   require only_slides(start, route)
-  claim if played(start, route) is some(real) {
-    foretold = start.forecast(route.size)
-    real.sun == foretold.sun and real.terrain == foretold.terrain and real.snow == foretold.snow
-  }
+  claim if played(start, route) is some(real) { start.forecast(route.size).foretells(real) }
 
   if route.size > 0 { forecast_matches_play(start, route[..route.size - 1]) }
 }

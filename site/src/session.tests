@@ -1,0 +1,65 @@
+// `advance` takes one of the moves that are open, so that a random trip gets somewhere.
+type Step = advance(u8) | steer(Direction) | undo | restart | hint | look(i8) | open(Bool) | reload
+
+test "a session agrees with a plain stack of trips" (steps: [Step; 40]) {
+  var session = Session(1, []), number = 1
+  var trips: List<Trip> = [Trip(levels[0].start())]
+  for step in steps {
+    var next = copy trips[trips.size - 1]
+    match step {
+      :advance(choice) => {
+        ways = Direction.all.filter(way => next.valley.can_move(way))
+        if ways.is_empty() { continue }
+        expect session.steer(ways[choice % ways.size]) and next.move(ways[choice % ways.size])
+        trips.push(next)
+      }
+      :steer(way) => {
+        _ = session.steer(way)
+        if next.move(way) { trips.push(next) }
+      }
+      :undo => {
+        session.undo()
+        if trips.size > 1 { trips.pop() }
+      }
+      :restart => {
+        session.restart()
+        if next.route.size > 0 { trips.push(Trip(next.start)) }
+      }
+      :hint => {
+        if session.hint is some(:go_back(moves)) { trips.truncate(trips.size - moves) }
+        session.ask_for_hint()
+      }
+      :look(count) => session.look_ahead(count)
+      :open(has_crate) => {
+        chosen = if has_crate { 4 } else { 1 }
+        session.open_level(chosen)
+        if chosen != number or next.valley.is_home() { trips = [Trip(levels[chosen - 1].start())] }
+        number = chosen
+      }
+      // Only the route is saved, so what came before a restart can't be brought back.
+      :reload => {
+        session = Session(number, next.route)
+        trips.remove_range(0, trips.size - 1 - next.route.size)
+      }
+    }
+
+    expect session.level_number == number and session.trip == trips.last()
+    expect session.can_undo() == (trips.size > 1)
+  }
+}
+
+test "undo goes on from where going back ended, and then through a restart" {
+  var session = Session(1, [:north])
+  session.restart()
+  for way in [Direction.east, :north, :east, :west] { expect session.steer(way) }
+  session.ask_for_hint()
+  session.ask_for_hint()
+
+  var routes = List<List<Direction>>()
+  while session.can_undo() {
+    session.undo()
+    routes.push(session.trip.route)
+  }
+
+  expect routes == [[:east, :north], [:east], [], [:north], []]
+}
