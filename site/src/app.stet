@@ -6,8 +6,16 @@ import ./game
 import ./help { Legend, Rules }
 import ./keys
 import ./panel { Briefing, Controls }
+import ./progress
+import ./scores { Scores }
 import ./sound
 import ./stage { Stage }
+
+// These cover every handler and task, including those that are added later. A score or a bookmark
+// is saved in one way only, and is always that of the session that's being played.
+claim before progress.save(saved) { identical(saved, game.current) }
+claim never uses Scores.record except [progress.save]
+claim never uses Storage.set except [progress.save, sound.toggle]
 
 type DialogName = atlas | rules
 

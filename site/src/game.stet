@@ -6,7 +6,7 @@ import ./session { Session }
 import ./sound
 import ./words
 
-var current = Session(1, [])
+pub var current = Session(1, [])
 var bump: Direction? = none
 
 pub live level_number = @current.level_number
@@ -36,6 +36,8 @@ pub fn open_level(number: Int) {
 }
 
 pub fn steer(direction: Direction) {
+  claim never uses Session.open_level
+
   if @valley.is_home() { return }
   if @current.steer(direction) {
     progress.save(@current)
@@ -50,18 +52,29 @@ pub fn steer(direction: Direction) {
 pub fn take_bump() -> Direction? { @bump.take() }
 
 pub fn undo_move() {
+  claim never uses Session.open_level
+
   @current.undo()
   progress.save(@current)
 }
 
 pub fn restart() {
+  claim never uses Session.open_level
+
   @current.restart()
   progress.save(@current)
 }
 
 pub fn ask_for_hint() {
+  claim never uses Session.open_level
+
   @current.ask_for_hint()
   progress.save(@current)
 }
 
-pub fn look_ahead(count: Int) { @current.look_ahead(count) }
+pub fn look_ahead(count: Int) {
+  claim @current.trip == (old @current).trip
+  claim @current.moves_ahead == count.clamp(0, session.farthest_look)
+
+  @current.look_ahead(count)
+}

@@ -5,7 +5,8 @@ import ./game
 
 pub type Order = steer(Direction) | undo | restart | hint | look(Int)
 
-pub const commands: List<Command<Order>> = [
+// These lists aren't constants, since the proof of app.stet's rule can't read a constant's keys.
+pub live commands: List<Command<Order>> = [
   Command { id: :steer(:north), label: "Go north", keys: "up" },
   Command { id: :steer(:west), label: "Go west", keys: "left" },
   Command { id: :steer(:south), label: "Go south", keys: "down" },
@@ -17,7 +18,7 @@ pub const commands: List<Command<Order>> = [
   Command { id: :look(-1), label: "Look less far", keys: "q" },
 ]
 
-const alternatives: List<Command<Order>> = [
+live alternatives: List<Command<Order>> = [
   Command { id: :steer(:north), label: "Go north", keys: "w" },
   Command { id: :steer(:west), label: "Go west", keys: "a" },
   Command { id: :steer(:south), label: "Go south", keys: "s" },
@@ -28,7 +29,7 @@ const alternatives: List<Command<Order>> = [
 var listener = shortcuts.Listener()
 
 pub fn press(key: KeyEvent) {
-  order = @listener.press(key, commands + alternatives) else return
+  order = @listener.press(key, @commands + @alternatives) else return
   match order {
     :steer(direction) => game.steer(direction)
     :undo => game.undo_move()

@@ -13,6 +13,8 @@ data Gesture { pointer: Int, start: Vector, is_on_sky: Bool }
 var gesture: Gesture? = none
 
 pub fn press(event: PointerEvent) {
+  claim game.current.trip == (old game.current).trip
+
   if event.button != 0 { return }
   cancel()
   (camera, start) = (camera_for(event), Vector(event.x, event.y))
@@ -28,6 +30,8 @@ pub fn ignore_stray_click(event: PointerEvent) {
 }
 
 pub fn drag(event: PointerEvent) {
+  claim game.current.trip == (old game.current).trip
+
   held = gesture_of(event) else return
   if not held.is_on_sky { return }
   bearing = Vector(event.x, event.y).minus(camera_for(event).center).bearing()
@@ -49,6 +53,8 @@ pub fn release(event: PointerEvent) {
 }
 
 pub fn cancel() {
+  claim game.current.trip == (old game.current).trip
+
   if @gesture?.is_on_sky == true { game.look_ahead(0) }
   @gesture = none
 }

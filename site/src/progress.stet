@@ -11,7 +11,7 @@ import ./session { Session }
 pub data Bookmark { level: Text = "", route: List<Direction> = [] }
 Bookmark is Json
 
-live saved_scores = storage.slot("scores", Scores {})
+live saved_scores = storage.slot("scores", Scores())
 live saved_bookmark = storage.slot("bookmark", Bookmark {}, shows_notice: false)
 
 pub live bookmark = @saved_bookmark.value
@@ -23,7 +23,6 @@ pub fn stars(level: Level) -> Int { best(level).map(moves => level.stars(moves))
 
 // Keeps the player's place, and at the hut, the score.
 pub fn save(session: Session) {
-  (level, route) = (session.level().name, session.trip.route)
-  if session.trip.valley.is_home() { @saved_scores.change(it => it.record(level, route.size)) }
-  @saved_bookmark.set(Bookmark { level, route })
+  if session.trip.valley.is_home() { @saved_scores.change(it => it.record(session)) }
+  @saved_bookmark.set(Bookmark { level: session.level().name, route: session.trip.route })
 }

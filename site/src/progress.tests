@@ -90,3 +90,32 @@ test "the last valley ends with the total, and leads back to the list" {
   tab.click("All valleys")
   expect tab.texts(css("dialog small")).last() == "Best 36 · Par 36"
 }
+
+test "a score is saved only at the hut, beside the others, and leaves out moves taken back" {
+  earlier = `{"bests":{"Follow the Shade":14}}`
+  tab = open_game()
+  tab.store(:local, "scores", earlier)
+  choose_valley(tab, 4)
+  drive(tab, "ee")
+  tab.click("Restart")
+  drive(tab, "weeeee")
+  tab.click("Undo")
+  drive(tab, "ne")
+  tab.click("Hint")
+  tab.click("+1")
+  expect tab.stored(:local, "scores") == earlier
+  drive(tab, "n")
+  expect tab.stored(:local, "scores") == `{"bests":{"Follow the Shade":14,"The Ferry":7}}`
+  for key in ["z", "r", "z"] { tab.press(key) }
+  choose_valley(tab, 2)
+  expect tab.stored(:local, "scores") == `{"bests":{"Follow the Shade":14,"The Ferry":7}}`
+}
+
+test "a shorter trip replaces the best" {
+  tab = open_game()
+  drive(tab, "eneesswwnneese")
+  choose_valley(tab, 1)
+  drive(tab, first_route)
+  tab.click("Valleys")
+  expect tab.texts(css("dialog small")).first() == "Best 6 · Par 6"
+}
