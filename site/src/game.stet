@@ -1,6 +1,5 @@
 // The page's one session, and the sounds and saves that go with each change to it.
 import ./compass { Direction }
-import ./levels { levels }
 import ./progress
 import ./session { Session }
 import ./sound
@@ -24,9 +23,7 @@ pub live is_in_trouble = @current.refusal is not none or @is_dead_end or @valley
 pub live status = words.for_status(@valley, @current.refusal, @hint)
 
 task resume {
-  bookmark = progress.bookmark
-  index = levels.find_where(other => other.name == bookmark.level) else return
-  @current = Session(index + 1, bookmark.route)
+  @current = progress.bookmark.resume() else return
   progress.save(@current)
 }
 

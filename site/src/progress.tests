@@ -119,3 +119,29 @@ test "a shorter trip replaces the best" {
   tab.click("Valleys")
   expect tab.texts(css("dialog small")).first() == "Best 6 · Par 6"
 }
+
+test "a reload finds the trip as the last action left it" {
+  (keys, expected) = each(
+    ("z", "Moves 3, Par 6, Sun SW 3 pm"),
+    ("r", "Moves 0, Par 6, Sun E 6 am"),
+    ("h h", "Moves 3, Par 6, Sun SW 3 pm"),
+    ("e e h", "Moves 4, Par 6, Sun W 6 pm"),
+  )
+  tab = open_game()
+  drive(tab, "enew")
+  for key in keys.words() { tab.press(key) }
+  tab.reload()
+  expect figures(tab) == expected
+}
+
+test "undo and restart stay in a newly opened valley, and so does a reload" {
+  tab = open_game()
+  drive(tab, "en")
+  choose_valley(tab, 4)
+  if each(false, true) { tab.reload() }
+  tab.press("z")
+  expect figures(tab) == "Moves 0, Par 7, Sun NW 9 pm"
+  drive(tab, "ee")
+  tab.press("r")
+  expect figures(tab) == "Moves 0, Par 7, Sun NW 9 pm"
+}

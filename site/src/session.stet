@@ -42,6 +42,7 @@ spec fn is_right_for(advice: Hint, trip: Trip) -> Bool {
 pub fn Session.new(level_number: Int, route: [Direction]) -> Session {
   require 1 <= level_number <= levels.size
   claim result.level_number == level_number and result.trip.has_followed(route)
+  claim played(levels[level_number - 1].start(), route) is none or result.trip.route == route
   claim result.is_settled()
   claim result.can_undo() == (result.trip.route.size > 0)
 
