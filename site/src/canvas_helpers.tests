@@ -63,6 +63,23 @@ pub fn Framing.squares_with(self, tab: BrowserTab, color: TestColor) -> List<(In
   found
 }
 
+// The borders between squares that the trail crosses, in reading order. It has a dot on each, which
+// is darker than the ground on both sides of it.
+pub fn Framing.trail(self, tab: BrowserTab) -> List<(F64, F64)> {
+  last = (@middle * 4.0).to_int_clamped(0, 16)
+  var found = List<(F64, F64)>()
+  for row in 0..=last {
+    for column in 1 - row % 2..=last by 2 {
+      (x, y) = (F64(column) / 2.0, F64(row) / 2.0)
+      (dx, dy) = if row % 2 == 0 { (0.0, 0.06) } else { (0.06, 0.0) }
+      beside = min(@color(tab, x - dx, y - dy).g, @color(tab, x + dx, y + dy).g)
+      if Int(beside) - @color(tab, x, y).g > 25 { found.push((x, y)) }
+    }
+  }
+
+  found
+}
+
 // In `rows`, F is frozen, t is thawing, a dot is slush and ~ is water. Other squares aren't read.
 pub fn Framing.expect_ground(self, tab: BrowserTab, rows: [Str]) {
   for y, row in rows {

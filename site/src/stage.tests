@@ -1,6 +1,10 @@
 import test_tabs { wait }
 import ./canvas_helpers { arrow_color, five_wide, snowflake_color, suns_drawn }
+import ./compass { Direction }
+import ./grid { Square }
+import ./levels { levels }
 import ./play_helpers { drive, open_game }
+import ./valley { Snow, Valley }
 
 with test_tabs
 
@@ -55,4 +59,52 @@ test "each shadow is drawn as far as its shade reaches" {
   }
 
   expect five_wide.color(tab, 2.0, 3.58).r > 180
+}
+
+test "the trail follows the moves, an undo and a restart" {
+  tab = open_game()
+  tab.set_reduced_motion(true)
+  drive(tab, "ene")
+  wait(1s)
+  expect five_wide.trail(tab) == [(1.5, 1.0), (1.0, 1.5), (0.5, 2.0)]
+  tab.press("z")
+  wait(1s)
+  expect five_wide.trail(tab) == [(1.0, 1.5), (0.5, 2.0)]
+  tab.press("r")
+  wait(1s)
+  expect five_wide.trail(tab).is_empty()
+}
+
+table symbol_for(snow: Snow) -> u8 {
+  :frozen  => 'F'
+  :thawing => 't'
+  :slush   => '.'
+}
+
+// The first valley's open snow, apart from a square that the sled hides.
+fn snow_rows(valley: Valley, hidden: Square) -> List<Text> {
+  List.filled_by(5, y => {
+    var row = ""
+    for x in 0..5 {
+      square = Square { x, y }
+      is_open = valley.terrain.at(square) == :snow and square != hidden
+      row.push(if is_open { symbol_for(valley.snow_at(square)) } else { ' ' })
+    }
+
+    row
+  })
+}
+
+test "each look ahead draws the sun and the snow that so many moves really make" {
+  tab = open_game()
+  tab.set_reduced_motion(true)
+  drive(tab, "e")
+  var real = levels[0].start()
+  for ahead, way in [Direction.east, :north, :east, :east, :south, :south, :west, :west] {
+    expect real.move(way)
+    tab.click(if ahead == 0 { "Now" } else { "+{ahead}" })
+    wait(1s)
+    expect suns_drawn(tab) == [real.sun.initials] and five_wide.has_sled(tab, 1, 2)
+    five_wide.expect_ground(tab, snow_rows(real, Square { x: 1, y: 2 }))
+  }
 }
