@@ -38,10 +38,11 @@ fn search(start: Valley, edit seen: Set<Valley>) -> List<Direction>? {
   spec var waiting = queue.items()
   while queue.pop_front() is some(branch) {
     invariant waiting == queue.items() and seen.has(start) and is_frontier(waiting, start, depth)
+
+    // This is why an empty queue means that there's no way home.
     invariant every known: Valley { is_accounted_for(known, seen, waiting) }
 
     proof pops_nearest(waiting, seen, start, depth)
-    prove queue.items() == waiting[1..]
     spec depth = branch.route.size
     if branch.valley.is_home() { return branch.route }
     for tried, direction in Direction.all {

@@ -97,7 +97,6 @@ proof fn pops_nearest(queue: [Branch], seen: Set<Valley>, start: Valley, depth: 
     known == first.valley or is_accounted_for(known, seen, queue[1..])
   }
 
-  prove every branch in queue { takes_at_least(start, branch.valley, first.route.size) }
   has_seen_all_nearer(seen, start, first.route.size)
 }
 
