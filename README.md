@@ -28,16 +28,33 @@ These are **proved**, for every valley and every move:
 - Snow is slush exactly when the sun has been on it for both of the last two turns.
 - The sled is never in the water, on bare ground, off the map, or inside anything but the hut.
 - A pushed crate goes one square on, and nothing else on the ground appears, vanishes or moves. A refused move changes nothing, and isn't counted.
-- A move that pushes nothing doesn't change which squares the forecast says will be firm on any turn that you can look ahead to.
-- Recording a score keeps the better of it and the old best, and never loses or worsens another.
+- The reason for a refusal is true.
+- A trip's valley is its start with its route played, and the rules allowed each of those moves. The trail's squares are those that the sled stood on.
+- A forecast has the sun, the ground and the snow that so many moves really make, whichever they are, if none pushes a crate. "Now" is the valley as it is.
+- A hint gives the first move of a shortest way home, and its length. It says to go back only at a dead end, and going back then ends at the latest position that still had a way. There's always a hint short of the hut, if the valley can be crossed.
+- Par earns three stars, up to eight moves more earns two, and any more earns one.
+
+These are **proved** of the session, which holds the open valley and the trip:
+
+- The trip is always one of the open valley, whatever a handler does. A hint that's showing is true of that trip.
+- Steering, undo, restart, hints and going back keep the same valley open.
+- Steering makes just the move that was asked for, if it's allowed. Restart goes to the start. Undo takes back the move or restart that was just made.
+- Looking ahead changes nothing else in the session, and pressing or dragging on the canvas changes no trip.
+- Whatever a handler does, a score is recorded only at the hut, under the open valley, with the number of moves in the trip. The better of it and the old best is kept, and no other valley's changes.
+- A bookmark leads back to the valley and the trip that it was made from. One that has been tampered with is followed up to its first refused move.
+
+**Where the proofs stop.** They're about calls that return, so they don't say that a hint comes quickly. They end at the values that are handed to the canvas, the views and the browser's storage. They don't say which action a key or a button asks for, or that its handler in game.stet passes that on and then saves. Scores that are edited in the browser's storage are believed.
+
+These are **checked at run time**, and panic if they're false: a valley's chart can be read, and the valley that's asked for is one of the twelve. The tests open all twelve.
 
 These are **only tested**:
 
 - The heights: 1 for a boulder or the hut, 2 for a crate and 3 for a spruce.
-- Each valley can be crossed in par and in no fewer moves, by two separate searches. Following the hints from the start makes par.
-- Reading the valleys' charts, and counting stars.
-- That the keys, the mouse and a finger ask for the right move, and that undo, restart and saving work.
-- What the page shows. The tests read back its figures and messages, and read the sun, snow, shadows, sled and marks from the canvas's pixels.
+- Each valley can be crossed in par and in no fewer moves, by the hints' search and by a separate one. Following the hints from the start makes par.
+- Reading the valleys' charts, and adding up their stars.
+- Any other undo, such as a second in a row or one after a reload, against a plain stack of trips.
+- That the keys, the buttons, the mouse and a finger do the right thing, and that each arrival and each change to the trip is saved and read back.
+- What the page shows. The tests read back its figures and messages, and read the sun, snow, shadows, sled, trail, marks and each look ahead from the canvas's pixels.
 
 Nothing checks how the chimes sound.
 
@@ -48,6 +65,7 @@ Nothing checks how the chimes sound.
 - A thing shades the square that it stands on. So the sled can follow a crate over slush, and can always enter the hut. The sled is too low to cast shade, and so are the distant mountains.
 - Snow that melts under the sled does it no harm, and a crate can be pushed onto slush.
 - A valley starts with the previous turn's shade still in its snow.
+- Undo remembers the last 1,000 steps. Going back from a dead end has no such limit.
 
 ## The code
 
@@ -55,8 +73,8 @@ It's all in site/src.
 
 | | |
 |-|-|
-| The rules, with no vars or views | compass, grid, terrain, valley, trip, scores |
-| The valleys and the hints | levels, chart, solver |
+| The rules, with no vars or views | compass, grid, terrain, valley, trip, session, scores |
+| The valleys and the hints | levels, chart, solver, and its lemmas in proofs/solver |
 | State, input and sound | game, progress, keys, pointer, sound |
 | The picture | stage has the canvas, scene eases it toward the game, camera fits it, and draw/ paints it |
 | The rest of the page | app, panel, arrival, atlas, help, stars, words |
