@@ -39,7 +39,7 @@ These are **proved** of the session, which holds the open valley and the trip:
 - The trip is always one of the open valley, whatever a handler does. A hint that's showing is true of that trip.
 - Steering, undo, restart, hints and going back keep the same valley open.
 - Steering makes just the move that was asked for, if it's allowed. Restart goes to the start. Undo takes back the move or restart that was just made.
-- Looking ahead changes nothing else in the session, and pressing or dragging on the canvas changes no trip.
+- Looking ahead changes nothing else in the session, and a press or a drag on the canvas changes no trip while it's held.
 - Whatever a handler does, a score is recorded only at the hut, under the open valley, with the number of moves in the trip. The better of it and the old best is kept, and no other valley's changes.
 - A bookmark leads back to the valley and the trip that it was made from. One that has been tampered with is followed up to its first refused move.
 
