@@ -1,6 +1,6 @@
 import test_tabs { BrowserTab, css, wait }
 import ./canvas_helpers { arrow_color, five_wide, suns_drawn }
-import ./play_helpers { figures, open_game, report }
+import ./play_helpers { drive, figures, open_game, report }
 
 with test_tabs
 
@@ -82,4 +82,22 @@ test "a double click on a valley in the list doesn't also make its first move" {
   tab.click("Valleys")
   tab.double_click(css("dialog li:nth-child(4) button"))
   expect figures(tab) == "Moves 0, Par 7, Sun NW 9 pm"
+}
+
+test "a double click that closes the rules in the middle of a trip makes no move" {
+  tab = open_game()
+  drive(tab, "en")
+  tab.click("How to play")
+  tab.double_click("Close")
+  expect figures(tab) == "Moves 2, Par 6, Sun S Noon"
+}
+
+test "the tap that reaches the hut doesn't also press the card that appears under it" {
+  tab = open_game()
+  tab.resize(740, 360)
+  drive(tab, "neeee")
+  (left, top) = five_wide.pixel(tab, 3.0, 4.7)
+  tab.finger_down(css("canvas"), left, top)
+  tab.finger_up()
+  expect figures(tab) == "Moves 6, Par 6, Sun N Midnight"
 }
