@@ -1,6 +1,6 @@
 import test_tabs { BrowserTab, css, wait }
-import ./canvas_helpers { arrow_color, five_wide, suns_drawn }
-import ./play_helpers { drive, figures, open_game, report }
+import ./canvas_helpers { arrow_color, five_wide, seven_wide, suns_drawn }
+import ./play_helpers { choose_valley, drive, figures, first_route, open_game, report }
 
 with test_tabs
 
@@ -100,4 +100,95 @@ test "the tap that reaches the hut doesn't also press the card that appears unde
   tab.finger_down(css("canvas"), left, top)
   tab.finger_up()
   expect figures(tab) == "Moves 6, Par 6, Sun N Midnight"
+}
+
+// A point of an element, in pixels from its top left corner.
+data Spot { target: Text, left: F64, top: F64 }
+
+// The point of a control that's nearest the valley's middle, and the point of the canvas under it.
+// That has to be on the ground, where a press steers.
+fn over_and_under(tab: BrowserTab, control: Str) -> (Spot, Spot) {
+  (box, canvas) = (tab.bounding_box(control), tab.bounding_box(css("canvas")))
+  (middle_x, middle_y) = (canvas.x + canvas.width / 2.0, canvas.y + canvas.height / 2.0)
+  x = middle_x.clamp(box.x + 8.0, box.x + box.width - 8.0)
+  y = middle_y.clamp(box.y + 8.0, box.y + box.height - 8.0)
+  expect (x - middle_x).hypot(y - middle_y) < min(canvas.width, canvas.height) / 2.52
+  over = Spot { target: control, left: x - box.x, top: y - box.y }
+  (over, Spot { target: css("canvas"), left: x - canvas.x, top: y - canvas.y })
+}
+
+type Device = mouse | finger
+
+fn Device.press(self, tab: BrowserTab, spot: Spot) {
+  if self == :mouse {
+    tab.point_at(spot.target, spot.left, spot.top)
+    tab.pointer_down()
+    tab.pointer_up()
+  } else {
+    tab.finger_down(spot.target, spot.left, spot.top)
+    tab.finger_up()
+  }
+}
+
+// `second` is the same place as `first`, in the element that the first press puts there.
+fn Device.double_press(self, tab: BrowserTab, first: Spot, second: Spot) {
+  if self == :mouse {
+    tab.point_at(first.target, first.left, first.top)
+    tab.double_click(first.target)
+  } else {
+    @press(tab, first)
+    @press(tab, second)
+  }
+}
+
+test "a double press on a control over the valley steers nothing, though a later press does" {
+  set_time_limit(120s)
+  (route, opener, control, expected) = each(
+    ("en", "How to play", "Close", "Moves 2, Par 6, Sun S Noon"),
+    ("en", "Valleys", css("dialog li:nth-child(4) button"), "Moves 0, Par 7, Sun NW 9 pm"),
+    (first_route, "", "Play again", "Moves 0, Par 6, Sun E 6 am"),
+    (first_route, "", "Next valley", "Moves 0, Par 9, Sun NE 3 am"),
+  )
+  device = each(Device.mouse, Device.finger)
+  tab = open_game()
+  tab.set_reduced_motion(true)
+  drive(tab, route)
+  if opener != "" { tab.click(opener) }
+  (over, under) = over_and_under(tab, control)
+  device.double_press(tab, over, under)
+  settled = (figures(tab), report(tab))
+  expect settled.0 == expected and settled.1.starts_with("You can go")
+  wait(1s)
+  device.press(tab, under)
+  expect (figures(tab), report(tab)) != settled
+}
+
+test "a single or double press that reaches the hut stops there, whatever appears under it" {
+  set_time_limit(120s)
+  tab = open_game()
+  tab.resize(390, 800)
+  tab.set_reduced_motion(true)
+  drive(tab, "neeees")
+  (over, under) = over_and_under(tab, each("Play again", "Next valley"))
+  tab.press("z")
+  device = each(Device.mouse, Device.finger)
+  if each(false, true) { device.double_press(tab, under, over) } else { device.press(tab, under) }
+  expect figures(tab) == "Moves 6, Par 6, Sun N Midnight"
+}
+
+test "quick presses on the valley all count, and a swipe counts once" {
+  tab = open_game()
+  tab.set_reduced_motion(true)
+  choose_valley(tab, 4)
+  wait(1s)
+  (left, top) = seven_wide.pixel(tab, 6.0, 3.0)
+  far_east = Spot { target: css("canvas"), left, top }
+  each(Device.mouse, Device.finger).double_press(tab, far_east, far_east)
+  expect figures(tab) == "Moves 2, Par 7, Sun NE 3 am"
+
+  tab.point_at(css("canvas"), left, top)
+  tab.pointer_down()
+  tab.point_at(css("canvas"), left + 30.0, top)
+  tab.pointer_up()
+  expect figures(tab) == "Moves 3, Par 7, Sun E 6 am"
 }
