@@ -12,6 +12,9 @@ data Gesture { pointer: Int, start: Vector, is_on_sky: Bool }
 
 var gesture: Gesture? = none
 
+// Where the last press was, if it ended as a tap whose click has yet to come.
+var tap: Vector? = none
+
 pub fn press(event: PointerEvent) {
   claim game.current.trip == (old game.current).trip
 
@@ -21,12 +24,6 @@ pub fn press(event: PointerEvent) {
   is_on_sky = start.minus(camera.center).length() > camera.radius
   @gesture = Gesture { pointer: event.id, start, is_on_sky }
   drag(event)
-}
-
-// The first half of a double click may have opened this valley, by a button that's now gone. The
-// second half then lands on the canvas, and isn't meant as a move.
-pub fn ignore_stray_click(event: PointerEvent) {
-  if event.click_count > 1 and game.moves == 0 { cancel() }
 }
 
 pub fn drag(event: PointerEvent) {
@@ -44,12 +41,19 @@ pub fn release(event: PointerEvent) {
   cancel()
   if held.is_on_sky { return }
   swipe = Vector(event.x, event.y).minus(held.start)
-  from_sled = camera_for(event).place_at(held.start).minus(middle_of(game.valley.sled))
   if swipe.length() >= swipe_pixels {
     game.steer(nearest_direction(swipe))
-  } else if max(from_sled.x.abs(), from_sled.y.abs()) > 0.5 {
-    game.steer(nearest_direction(from_sled))
+  } else {
+    @tap = held.start
   }
+}
+
+// A tap waits for its click, which would otherwise land on whatever the move puts under the finger.
+// The page also drops a click that's the second half of a double press on some other control.
+pub fn click(event: PointerEvent) {
+  pixel = @tap.take() else return
+  from_sled = camera_for(event).place_at(pixel).minus(middle_of(game.valley.sled))
+  if max(from_sled.x.abs(), from_sled.y.abs()) > 0.5 { game.steer(nearest_direction(from_sled)) }
 }
 
 pub fn cancel() {
@@ -57,6 +61,7 @@ pub fn cancel() {
 
   if @gesture?.is_on_sky == true { game.look_ahead(0) }
   @gesture = none
+  @tap = none
 }
 
 fn gesture_of(event: PointerEvent) -> Gesture? {

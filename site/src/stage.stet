@@ -25,9 +25,9 @@ pub view Stage() {
     aria-label={words.for_picture(game.shown_valley)}
     on.mount={await animate(element)}
     on.pointerdown={pointer.press(event)}
-    on.mousedown={pointer.ignore_stray_click(event)}
     on.pointermove={pointer.drag(event)}
     on.pointerup={pointer.release(event)}
+    on.click={pointer.click(event)}
     on.pointercancel={pointer.cancel()}
   ></canvas>
   if game.moves_ahead > 0 {
