@@ -61,3 +61,11 @@ test "going back takes off every move that it said it would, even after a thousa
   tab.click("Go back")
   expect figures(tab) == "Moves 3, Par 16, Sun NW 9 pm"
 }
+
+test "a double click on Hint at a dead end gives the advice, and takes no moves off" {
+  tab = open_game()
+  drive(tab, "enew")
+  tab.double_click("Hint")
+  expect figures(tab) == "Moves 4, Par 6, Sun W 6 pm"
+  expect report(tab) == "There's no way to the hut from here. Go back 1 move."
+}
