@@ -1,4 +1,4 @@
-import test_tabs { wait }
+import test_tabs { BrowserTab, css, wait }
 import ./canvas_helpers { five_wide, halo_color }
 import ./levels { levels }
 import ./play_helpers { choose_valley, drive, figures, open_game, report }
@@ -68,4 +68,35 @@ test "a double click on Hint at a dead end gives the advice, and takes no moves 
   tab.double_click("Hint")
   expect figures(tab) == "Moves 4, Par 6, Sun W 6 pm"
   expect report(tab) == "There's no way to the hut from here. Go back 1 move."
+}
+
+type Press = double_click | double_tap | held_key | held_enter
+
+fn Press.make(self, tab: BrowserTab) {
+  button = css(".actions button:last-child")
+  match self {
+    :double_click => tab.double_click(button)
+    :double_tap => for _ in 0..2 { tab.tap(button) }
+    :held_key | :held_enter => {
+      key = if self == :held_key { "h" } else { "enter" }
+      tab.key_down(key)
+      tab.key_repeat(key)
+      tab.key_up(key)
+    }
+  }
+}
+
+test "however it's pressed, the first press gives the advice and only the next one takes it" {
+  press = each(Press.double_click, Press.double_tap, Press.held_key, Press.held_enter)
+  tab = open_game()
+  tab.set_reduced_motion(true)
+  drive(tab, "enew")
+  if press == :held_enter { tab.focus("Hint") }
+  press.make(tab)
+  expect figures(tab) == "Moves 4, Par 6, Sun W 6 pm" and tab.is_visible("Go back")
+  wait(1s)
+  press.make(tab)
+  expect figures(tab) == "Moves 3, Par 6, Sun SW 3 pm"
+  expect report(tab) == "You can go east or west."
+  if press == :held_enter { expect tab.is_focused("Hint") }
 }
