@@ -34,7 +34,8 @@ pub fn press(key: KeyEvent) {
     :steer(direction) => game.steer(direction)
     :undo => game.undo_move()
     :restart => game.restart()
-    :hint => game.ask_for_hint()
+    // A held key would go back before the advice could be read.
+    :hint => if not key.repeat { game.ask_for_hint() }
     :look(step) => game.look_ahead(game.moves_ahead + step)
   }
 }

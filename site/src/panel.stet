@@ -33,13 +33,26 @@ pub view Controls() {
       <button disabled={game.moves == 0} on.click={game.restart()}>
         <Icon name={icons.rotate_ccw}/>"Restart"
       </button>
-      <button disabled={game.valley.is_home()} on.click={game.ask_for_hint()}>
-        <Icon name={icons.lightbulb}/>
-        if game.is_dead_end { "Go back" } else { "Hint" }
-      </button>
+      <HintButton/>
     </div>
     <LookAhead/>
   </section>
+}
+
+// The key makes Go back another control, so the second half of a double press on Hint misses it.
+view HintButton() {
+  <button
+    id="hint"
+    key={game.is_dead_end}
+    disabled={game.valley.is_home()}
+    on.click={
+      game.ask_for_hint()
+      Window.focus("hint")
+    }
+  >
+    <Icon name={icons.lightbulb}/>
+    if game.is_dead_end { "Go back" } else { "Hint" }
+  </button>
 }
 
 view LookAhead() {
