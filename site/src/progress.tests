@@ -145,3 +145,12 @@ test "undo and restart stay in a newly opened valley, and so does a reload" {
   tab.press("r")
   expect figures(tab) == "Moves 0, Par 7, Sun NW 9 pm"
 }
+
+test "Z in a tab with nothing to undo doesn't erase the trip that another tab saved" {
+  (idle, playing) = (open_game(), open_game())
+  choose_valley(playing, 4)
+  drive(playing, "eee")
+  idle.press("z")
+  playing.reload()
+  expect figures(playing) == "Moves 3, Par 7, Sun E 6 am"
+}
