@@ -154,3 +154,18 @@ test "Z in a tab with nothing to undo doesn't erase the trip that another tab sa
   playing.reload()
   expect figures(playing) == "Moves 3, Par 7, Sun E 6 am"
 }
+
+test "an action replaces another tab's bookmark exactly when it changes this tab's trip" {
+  set_time_limit(120s)
+  theirs = `{"level":"The Ford","route":["north"]}`
+  tab = open_game()
+  tab.set_reduced_motion(true)
+
+  // A number chooses that valley, and the rest are keys.
+  for step in "z r h e s 1 d d 1 h w d a h h z r r z d d s d h d 1 4 4".words() {
+    tab.store(:local, "bookmark", theirs)
+    before = figures(tab)
+    if step.to_int() is some(number) { choose_valley(tab, number) } else { tab.press(step) }
+    expect (tab.stored(:local, "bookmark") == theirs) == (figures(tab) == before)
+  }
+}
