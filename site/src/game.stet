@@ -3,6 +3,7 @@ import ./compass { Direction }
 import ./progress
 import ./session { Session }
 import ./sound
+import ./trip { Trip }
 import ./words
 
 pub var current = Session(1, [])
@@ -28,8 +29,9 @@ task resume {
 }
 
 pub fn open_level(number: Int) {
+  before = @current.trip
   @current.open_level(number)
-  progress.save(@current)
+  save_if_changed(before)
 }
 
 pub fn steer(direction: Direction) {
@@ -51,22 +53,25 @@ pub fn take_bump() -> Direction? { @bump.take() }
 pub fn undo_move() {
   claim never uses Session.open_level
 
+  before = @current.trip
   @current.undo()
-  progress.save(@current)
+  save_if_changed(before)
 }
 
 pub fn restart() {
   claim never uses Session.open_level
 
+  before = @current.trip
   @current.restart()
-  progress.save(@current)
+  save_if_changed(before)
 }
 
 pub fn ask_for_hint() {
   claim never uses Session.open_level
 
+  before = @current.trip
   @current.ask_for_hint()
-  progress.save(@current)
+  save_if_changed(before)
 }
 
 pub fn look_ahead(count: Int) {
@@ -74,4 +79,9 @@ pub fn look_ahead(count: Int) {
   claim @current.moves_ahead == count.clamp(0, session.farthest_look)
 
   @current.look_ahead(count)
+}
+
+// Another tab may have saved a later trip, which an action that does nothing here mustn't replace.
+fn save_if_changed(before: Trip) {
+  if @current.trip != before { progress.save(@current) }
 }
