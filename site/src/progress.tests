@@ -169,3 +169,16 @@ test "an action replaces another tab's bookmark exactly when it changes this tab
     expect (tab.stored(:local, "bookmark") == theirs) == (figures(tab) == before)
   }
 }
+
+test "the player is told once if the trip can't be saved, and again if the score can't" {
+  notice = "Your changes couldn't be saved on this device."
+  tab = open_game()
+  tab.set_storage_full(true)
+  drive(tab, "e")
+  expect tab.is_visible(notice)
+  tab.click("Dismiss")
+  drive(tab, "nees")
+  expect not tab.is_visible(notice)
+  drive(tab, "e")
+  expect tab.is_visible(notice) and tab.is_visible("Home in 6 moves")
+}
