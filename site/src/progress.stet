@@ -39,7 +39,7 @@ pub proof fn resumes_where_left(left: Session) {
 }
 
 live saved_scores = storage.slot("scores", Scores())
-live saved_bookmark = storage.slot("bookmark", Bookmark {}, shows_notice: false)
+live saved_bookmark = storage.slot("bookmark", Bookmark {})
 
 pub live bookmark = @saved_bookmark.value
 pub live total_stars = levels.sum(level => stars(level))
