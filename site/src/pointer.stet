@@ -12,8 +12,8 @@ data Gesture { pointer: Int, start: Vector, is_on_sky: Bool }
 
 var gesture: Gesture? = none
 
-// Where the last press was, if it ended as a tap whose click has yet to come.
-var tap: Vector? = none
+// The way that a tap points, until its click comes.
+var tap: Direction? = none
 
 pub fn press(event: PointerEvent) {
   claim game.current.trip == (old game.current).trip
@@ -41,19 +41,18 @@ pub fn release(event: PointerEvent) {
   cancel()
   if held.is_on_sky { return }
   swipe = Vector(event.x, event.y).minus(held.start)
+  from_sled = camera_for(event).place_at(held.start).minus(middle_of(game.valley.sled))
   if swipe.length() >= swipe_pixels {
     game.steer(nearest_direction(swipe))
-  } else {
-    @tap = held.start
+  } else if max(from_sled.x.abs(), from_sled.y.abs()) > 0.5 {
+    @tap = nearest_direction(from_sled)
   }
 }
 
 // A tap waits for its click, which would otherwise land on whatever the move puts under the finger.
 // The page also drops a click that's the second half of a double press on some other control.
-pub fn click(event: PointerEvent) {
-  pixel = @tap.take() else return
-  from_sled = camera_for(event).place_at(pixel).minus(middle_of(game.valley.sled))
-  if max(from_sled.x.abs(), from_sled.y.abs()) > 0.5 { game.steer(nearest_direction(from_sled)) }
+pub fn click() {
+  if @tap.take() is some(direction) { game.steer(direction) }
 }
 
 pub fn cancel() {
