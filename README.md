@@ -40,10 +40,10 @@ These are **proved** of the session, which holds the open valley and the trip:
 - Steering, undo, restart, hints and going back keep the same valley open.
 - Steering makes just the move that was asked for, if it's allowed. Restart goes to the start. Undo takes back the move or restart that was just made.
 - Looking ahead changes nothing else in the session, and a press or a drag on the canvas changes no trip while it's held.
-- Whatever a handler does, a score is recorded only at the hut, under the open valley, with the number of moves in the trip. The better of it and the old best is kept, and no other valley's changes.
+- Whatever a handler does, a score is recorded only at the hut, under the open valley, with the number of moves in the trip. Recording it keeps the better of it and the old best, and changes no other valley's. That it's recorded among the scores that were saved before, and not in a fresh set, is only tested.
 - A bookmark leads back to the valley and the trip that it was made from. One that has been tampered with is followed up to its first refused move.
 
-**Where the proofs stop.** They're about calls that return, so they don't say that a hint comes quickly. They end at the values that are handed to the canvas, the views and the browser's storage. They don't say which action a key or a button asks for, or that its handler in game.stet passes that on and then saves. Scores that are edited in the browser's storage are believed.
+**Where the proofs stop.** They're about calls that return, so they don't say that a hint comes quickly. They end at the values that are handed to the canvas, the views and the browser's storage. They don't say which action a key or a button asks for, or that its handler in game.stet passes that on and then saves.
 
 These are **checked at run time**, and panic if they're false: a valley's chart can be read, and the valley that's asked for is one of the twelve. The tests open all twelve.
 

@@ -12,7 +12,8 @@ import ./sound
 import ./stage { Stage }
 
 // These cover every handler and task, including those that are added later. A score or a bookmark
-// is saved in one way only, and is always that of the session that's being played.
+// is saved in one way only, and is always that of the session that's being played. What
+// progress.save then puts in storage is only tested.
 claim before progress.save(saved) { identical(saved, game.current) }
 claim never uses Scores.record except [progress.save]
 claim never uses Storage.set except [progress.save, sound.toggle]
