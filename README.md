@@ -9,14 +9,22 @@ A puzzle game on a canvas. Take a sled across twelve Arctic valleys, on snow tha
 
 It's written in Stet, and needs Node 22.15 or later. Stet's pages are experimental, and this one has been tried only in Chromium.
 
+## Questions for the owner
+
+1. **May a thing shade its own square?** The brief shades a square exactly when something stands *between* it and the sun. Here a crate or the hut also shades the snow beneath it, and the proof of the shade says so too. Without that, none of the twelve valleys can be crossed, so they'd need drawing again.
+2. **Should each valley keep its unfinished trip?** There's one bookmark. Opening another valley drops the trip, with no warning and no undo, and a move in one tab replaces the trip that another saved. A bookmark for each valley would keep one of each.
+3. **Should Undo bring back the moves that Go back took off?** Going back counts as so many undos, so they're gone. It could be one step, as a restart is.
+4. **Should impossible scores be ignored?** Those that are edited in the browser's storage are believed, so a best of -5 earns three stars and can't be beaten. One that isn't a number makes them all unreadable, and they start afresh, with the old text kept under "scores.unread".
+5. **Should a second finger cancel a gesture?** It takes over, so trying to pinch the picture counts as a swipe.
+
 ## Playing
 
 - **Steer** with the arrow keys or WASD, or by a tap or a swipe. Drive into a crate to push it.
 - **Read the snow.** Blue is shaded and white is thawing, and both bear the sled. The rest is slush. A snowflake marks where the shade falls next, if no crate moves.
 - **Look ahead** by dragging the sun, or with the buttons, or E and Q. It costs no moves.
-- **Z** undoes, **R** restarts and **H** gives a hint. At a dead end, the hint offers to go back to where there was still a way.
+- **Z** undoes, **R** restarts and **H** gives a hint. At a dead end, the hint offers to go back to where there was still a way. That takes a fresh press, so a double click or a held key won't do it.
 
-Par earns three stars, up to eight moves more earns two, and any other arrival earns one. Hints and undos are free, and every valley is open from the start. The browser remembers your best scores and where you left off.
+Par earns three stars, up to eight moves more earns two, and any other arrival earns one. Hints and undos are free, and every valley is open from the start. The browser remembers your best scores and the trip that was last changed, in whichever tab. The page says so if it can't save them.
 
 ## The rules
 
@@ -53,7 +61,8 @@ These are **only tested**:
 - Each valley can be crossed in par and in no fewer moves, by the hints' search and by a separate one. Following the hints from the start makes par.
 - Reading the valleys' charts, and adding up their stars.
 - Any other undo, such as a second in a row or one after a reload, against a plain stack of trips.
-- That the keys, the buttons, the mouse and a finger do the right thing, and that each arrival and each change to the trip is saved and read back.
+- That the keys, the buttons, the mouse and a finger do the right thing, and that one press acts on one thing.
+- That each arrival and each change to the trip is saved and read back, and that an action which changes nothing saves nothing.
 - What the page shows. The tests read back its figures and messages, and read the sun, snow, shadows, sled, trail, marks and each look ahead from the canvas's pixels.
 
 Nothing checks how the chimes sound.
@@ -81,4 +90,4 @@ It's all in site/src.
 
 To add a valley, draw its chart in levels.stet. The tests fail until its par is right.
 
-The page uses Stet's look, icons, dialog, tooltips, shortcuts and extra/undo. It leaves out toasts, because a message here is about one position and has to last exactly as long as that does. The card at the hut isn't a dialog, so that the route stays in view and Undo still works.
+The page uses Stet's look, icons, dialog, tooltips, shortcuts and extra/undo. It leaves out toasts, because a message here is about one position and has to last exactly as long as that does. The card at the hut isn't a dialog, so that Undo still works, and most of the route stays in view on a large screen.
