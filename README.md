@@ -9,14 +9,6 @@ A puzzle game on a canvas. Take a sled across twelve Arctic valleys, on snow tha
 
 It's written in Stet, and needs Node 22.15 or later. Stet's pages are experimental, and this one has been tried only in Chromium.
 
-## Questions for the owner
-
-1. **May a thing shade its own square?** The brief shades a square exactly when something stands *between* it and the sun. Here a crate or the hut also shades the snow beneath it, and the proof of the shade says so too. Without that, none of the twelve valleys can be crossed, so they'd need drawing again.
-2. **Should each valley keep its unfinished trip?** There's one bookmark. Opening another valley drops the trip, with no warning and no undo, and a move in one tab replaces the trip that another saved. A bookmark for each valley would keep one of each.
-3. **Should Undo bring back the moves that Go back took off?** Going back counts as so many undos, so they're gone. It could be one step, as a restart is.
-4. **Should impossible scores be ignored?** Those that are edited in the browser's storage are believed, so a best of -5 earns three stars and can't be beaten. One that isn't a number makes them all unreadable, and they start afresh, with the old text kept under "scores.unread".
-5. **Should a second finger cancel a gesture?** It takes over, so trying to pinch the picture counts as a swipe.
-
 ## Playing
 
 - **Steer** with the arrow keys or WASD, or by a tap or a swipe. Drive into a crate to push it.
@@ -71,7 +63,7 @@ Nothing checks how the chimes sound.
 
 - The sled moves one square north, east, south or west. It can't wait, since the brief's moves are slides and pushes, so it can be stranded.
 - Snow that has had one turn of sun is still firm. One turn of shade firms slush.
-- A thing shades the square that it stands on. So the sled can follow a crate over slush, and can always enter the hut. The sled is too low to cast shade, and so are the distant mountains.
+- A thing shades the square that it stands on, since it's between that snow and the sun. So the sled can follow a crate over slush, and can always enter the hut. The sled is too low to cast shade, and so are the distant mountains.
 - Snow that melts under the sled does it no harm, and a crate can be pushed onto slush.
 - A valley starts with the previous turn's shade still in its snow.
 - Undo remembers the last 1,000 steps. Going back from a dead end has no such limit.
