@@ -182,3 +182,41 @@ test "the player is told once if the trip can't be saved, and again if the score
   drive(tab, "e")
   expect tab.is_visible(notice) and tab.is_visible("Home in 6 moves")
 }
+
+test "looking at another valley keeps the trip, and Undo then takes its moves back" {
+  tab = open_game()
+  drive(tab, "ene")
+  choose_valley(tab, 4)
+  drive(tab, "ee")
+  tab.reload()
+  expect figures(tab) == "Moves 2, Par 7, Sun NE 3 am"
+  choose_valley(tab, 1)
+  expect figures(tab) == "Moves 3, Par 6, Sun SW 3 pm"
+  tab.click("Undo")
+  expect figures(tab) == "Moves 2, Par 6, Sun S Noon"
+}
+
+test "Next valley resumes another tab's trip, and a valley that was crossed opens afresh" {
+  (first, second) = (open_game(), open_game())
+  choose_valley(first, 2)
+  drive(first, "ee")
+  drive(second, "neeees")
+  second.click("Next valley")
+  expect figures(second) == "Moves 2, Par 9, Sun SE 9 am"
+  choose_valley(second, 1)
+  expect figures(second) == "Moves 0, Par 6, Sun E 6 am" and second.is_disabled("Undo")
+  second.click("Valleys")
+  expect second.texts(css("dialog small")).first() == "Best 6 · Par 6"
+}
+
+test "a trip that was saved as a lone bookmark outlasts a visit to another valley" {
+  tab = open_game()
+  tab.store(:local, "bookmark", `{"level":"The Ferry","route":["east","east"]}`)
+  tab.reload()
+  expect figures(tab) == "Moves 2, Par 7, Sun NE 3 am"
+  choose_valley(tab, 1)
+  drive(tab, "e")
+  tab.reload()
+  choose_valley(tab, 4)
+  expect figures(tab) == "Moves 2, Par 7, Sun NE 3 am"
+}
