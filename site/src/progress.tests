@@ -1,6 +1,10 @@
+import random
 import test_tabs { BrowserTab, css, wait }
 import ./canvas_helpers { seven_wide }
 import ./play_helpers { choose_valley, drive, figures, first_route, open_game, report }
+import ./solver
+import ./trip { Trip }
+import ./words
 
 with test_tabs
 
@@ -219,4 +223,51 @@ test "a trip that was saved as a lone bookmark outlasts a visit to another valle
   tab.reload()
   choose_valley(tab, 4)
   expect figures(tab) == "Moves 2, Par 7, Sun NE 3 am"
+}
+
+// A tab, and the valley and the trip that it should be showing.
+data Player { tab: BrowserTab, index: Int, trip: Trip }
+
+test "whatever two tabs do, each valley opens on the trip that was last changed there" {
+  set_time_limit(120s)
+  var dice = random.new(each(1, 2, 3))
+  var kept = levels.map(level => Trip(level.start())), latest = 0
+  var players = [open_game(), open_game()].map(tab => Player { tab, index: 0, trip: kept[0] })
+  for _ in 0..80 {
+    edit player = players[dice.below(2)]
+    before = copy player.trip
+    match dice.below(10) {
+      0..=2 => {
+        player.index = [0, 1, 3][dice.below(3)]
+        choose_valley(player.tab, player.index + 1)
+        latest = player.index
+        if kept[latest].valley.is_home() { kept[latest] = Trip(kept[latest].start) }
+        player.trip = kept[latest]
+      }
+      3 => {
+        player.tab.reload()
+        player.index = latest
+        player.trip = kept[latest]
+      }
+      4 => {
+        player.tab.press("r")
+        player.trip = Trip(before.start)
+      }
+      // Following the hints takes some trips all the way to the hut.
+      else => for _ in 0..=dice.below(4) {
+        some(:go(way, _)) = solver.hint([player.trip.valley]) else break
+        drive(player.tab, way.name[..1])
+        expect player.trip.move(way)
+      }
+    }
+
+    if player.trip != before {
+      latest = player.index
+      kept[latest] = player.trip
+    }
+
+    expect figures(player.tab)
+      .starts_with("Moves {player.trip.route.size}, Par {levels[player.index].par},")
+    expect player.tab.name_of(css("canvas")) == words.for_picture(player.trip.valley)
+  }
 }
