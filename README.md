@@ -16,7 +16,18 @@ It's written in Stet, and needs Node 22.15 or later. Stet's pages are experiment
 - **Look ahead** by dragging the sun, or with the buttons, or E and Q. It costs no moves.
 - **Z** undoes, **R** restarts and **H** gives a hint. At a dead end, the hint offers to go back to where there was still a way. That takes a fresh press, so a double click or a held key won't do it.
 
-Par earns three stars, up to eight moves more earns two, and any other arrival earns one. Hints and undos are free, and every valley is open from the start. The browser remembers your best scores and the trip that was last changed, in whichever tab. The page says so if it can't save them.
+Par earns three stars, up to eight moves more earns two, and any other arrival earns one. Hints and undos are free, and every valley is open from the start.
+
+## What's saved
+
+The browser remembers your best scores, and each valley's unfinished trip. The page says so if it can't save them.
+
+- Opening a valley, from the list or by Next valley, resumes its trip, and Undo then takes its moves back one by one. A valley whose trip ended at the hut opens afresh.
+- A reload returns to the valley that was last opened or played, in whichever tab, just as it was left, even at the hut.
+- If two tabs play one valley, the later change is kept. Choosing the valley that's open takes up the other tab's change, if there is one.
+- A trip that can't be read costs no other valley its trip.
+
+In storage, "routes" has a line for each valley's trip, "bookmark" has the latest valley and its trip, and "scores" has the bests. A trip that's only in "bookmark" counts too.
 
 ## The rules
 
@@ -41,6 +52,7 @@ These are **proved** of the session, which holds the open valley and the trip:
 - Steering makes just the move that was asked for, if it's allowed. Restart goes to the start. Undo takes back the move or restart that was just made.
 - Looking ahead changes nothing else in the session, and a press or a drag on the canvas changes no trip while it's held.
 - Whatever a handler does, a score is recorded only at the hut, under the open valley, with the number of moves in the trip. Recording it keeps the better of it and the old best, and changes no other valley's. That it's recorded among the scores that were saved before, and not in a fresh set, is only tested.
+- Opening a valley gives the trip of the route that it's handed, or a fresh one if that ended at the hut. Keeping one valley's route among the others changes none of theirs. That the right route is fetched and stored is only tested.
 - A bookmark leads back to the valley and the trip that it was made from. One that has been tampered with is followed up to its first refused move.
 
 **Where the proofs stop.** They're about calls that return, so they don't say that a hint comes quickly. They end at the values that are handed to the canvas, the views and the browser's storage. They don't say which action a key or a button asks for, or that its handler in game.stet passes that on and then saves.
@@ -54,7 +66,7 @@ These are **only tested**:
 - Reading the valleys' charts, and adding up their stars.
 - Any other undo, such as a second in a row or one after a reload, against a plain stack of trips.
 - That the keys, the buttons, the mouse and a finger do the right thing, and that one press acts on one thing.
-- That each arrival and each change to the trip is saved and read back, and that an action which changes nothing saves nothing.
+- That each arrival, each change to a trip and each opening of a valley is saved and read back, across reloads and tabs, and that no other action saves anything.
 - What the page shows. The tests read back its figures and messages, and read the sun, snow, shadows, sled, trail, marks and each look ahead from the canvas's pixels.
 
 Nothing checks how the chimes sound.

@@ -1,5 +1,6 @@
 // The page's one session, and the sounds and saves that go with each change to it.
 import ./compass { Direction }
+import ./levels { levels }
 import ./progress
 import ./session { Session }
 import ./sound
@@ -24,14 +25,17 @@ pub live is_in_trouble = @current.refusal is not none or @is_dead_end or @valley
 pub live status = words.for_status(@valley, @current.refusal, @hint)
 
 task resume {
-  @current = progress.bookmark.resume() else return
-  progress.save(@current)
+  if progress.bookmark.resume() is some(resumed) {
+    @current = resumed
+    progress.save(@current)
+  } else {
+    @current.open_level(1, progress.route(levels[0]))
+  }
 }
 
 pub fn open_level(number: Int) {
-  before = @current.trip
-  @current.open_level(number)
-  save_if_changed(before)
+  @current.open_level(number, progress.route(levels[number - 1]))
+  progress.save(@current)
 }
 
 pub fn steer(direction: Direction) {

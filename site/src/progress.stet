@@ -38,18 +38,63 @@ pub proof fn resumes_where_left(left: Session) {
   }
 }
 
+// The latest route in each valley, under the valley's name.
+type Routes { by_level: Map<Text, List<Direction>> = Map() }
+Routes is Json
+
+fn Routes.of(self, level: Str) -> List<Direction> { @by_level.get(level) else [] }
+
+fn Routes.keeping(take self, mark: Bookmark) -> Routes {
+  claim mark.level == "" or result.of(mark.level) == mark.route
+
+  // No other valley gains a trip, or has its own changed.
+  claim every other: Text {
+    other == mark.level or result.of(other) == (old self).of(other)
+  }
+
+  if mark.level != "" { @by_level[mark.level] = mark.route }
+  self
+}
+
+// Each valley has a line of its own, so one that can't be read costs no other its trip.
+fn write_routes(saved: Routes) -> Text {
+  saved.by_level.map((level, route) => json.encode(Bookmark { level, route })).join("\n")
+}
+
+fn read_routes(text: Str) -> Routes? {
+  var found = Routes {}
+  for line in text.lines() {
+    if json.try_decode<Bookmark>(line) is some(mark) { found = found.keeping(mark) }
+  }
+
+  found
+}
+
 live saved_scores = storage.slot("scores", Scores())
 live saved_bookmark = storage.slot("bookmark", Bookmark {})
+live saved_routes = storage.slot("routes", Routes {}, from_text: read_routes, to_text: write_routes)
 
 pub live bookmark = @saved_bookmark.value
 pub live total_stars = levels.sum(level => stars(level))
+
+// An earlier version of the page saves only the bookmark, so that has the last word on its valley.
+live routes = @saved_routes.value.keeping(@bookmark)
+
+pub fn route(level: Level) -> List<Direction> { @routes.of(level.name) }
 
 pub fn best(level: Level) -> Int? { @saved_scores.value.bests.get(level.name) }
 
 pub fn stars(level: Level) -> Int { best(level).map(moves => level.stars(moves)) else 0 }
 
-// Keeps the player's place, and at the hut, the score.
+// Keeps the player's place, the open valley's trip, and at the hut, the score.
 pub fn save(session: Session) {
   if session.trip.valley.is_home() { @saved_scores.change(it => it.record(session)) }
-  @saved_bookmark.set(Bookmark(session))
+
+  // A tab that was frozen may have missed a save, and would put back that valley's older trip.
+  @saved_bookmark.read_again()
+  (replaced, latest) = (@bookmark, Bookmark(session))
+  @saved_routes.change(it => it = it.keeping(replaced).keeping(latest))
+
+  // If there was no room for that, the bookmark may be the only copy of another valley's trip.
+  if replaced.level == latest.level or not @saved_routes.has_failed { @saved_bookmark.set(latest) }
 }

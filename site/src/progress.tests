@@ -159,7 +159,7 @@ test "Z in a tab with nothing to undo doesn't erase the trip that another tab sa
   expect figures(playing) == "Moves 3, Par 7, Sun E 6 am"
 }
 
-test "an action replaces another tab's bookmark exactly when it changes this tab's trip" {
+test "an action replaces another tab's bookmark exactly when it opens a valley or changes the trip" {
   set_time_limit(120s)
   theirs = `{"level":"The Ford","route":["north"]}`
   tab = open_game()
@@ -170,7 +170,8 @@ test "an action replaces another tab's bookmark exactly when it changes this tab
     tab.store(:local, "bookmark", theirs)
     before = figures(tab)
     if step.to_int() is some(number) { choose_valley(tab, number) } else { tab.press(step) }
-    expect (tab.stored(:local, "bookmark") == theirs) == (figures(tab) == before)
+    is_idle = step.to_int() is none and figures(tab) == before
+    expect (tab.stored(:local, "bookmark") == theirs) == is_idle
   }
 }
 
@@ -233,6 +234,13 @@ test "whatever two tabs do, each valley opens on the trip that was last changed 
   var dice = random.new(each(1, 2, 3))
   var kept = levels.map(level => Trip(level.start())), latest = 0
   var players = [open_game(), open_game()].map(tab => Player { tab, index: 0, trip: kept[0] })
+
+  // A small, still picture is quicker to paint.
+  for player in players {
+    player.tab.resize(390, 800)
+    player.tab.set_reduced_motion(true)
+  }
+
   for _ in 0..80 {
     edit player = players[dice.below(2)]
     before = copy player.trip
@@ -270,4 +278,67 @@ test "whatever two tabs do, each valley opens on the trip that was last changed 
       .starts_with("Moves {player.trip.route.size}, Par {levels[player.index].par},")
     expect player.tab.name_of(css("canvas")) == words.for_picture(player.trip.valley)
   }
+}
+
+test "a trip or a bookmark that can't be read costs no other valley its trip" {
+  tab = open_game()
+  drive(tab, "ene")
+  for number in [2, 4] {
+    choose_valley(tab, number)
+    drive(tab, "ee")
+  }
+
+  sound = `{"level":"Stepping Stones","route":["east","east"]}`
+  damaged = each(sound.replace("east", "up"), sound[..40], "null")
+  tab.store(:local, "routes", tab.stored(:local, "routes")?.replace(sound, damaged))
+  tab.store(:local, "bookmark", damaged)
+  tab.reload()
+  expect figures(tab) == "Moves 3, Par 6, Sun SW 3 pm"
+  choose_valley(tab, 2)
+  expect figures(tab) == "Moves 0, Par 9, Sun NE 3 am"
+  choose_valley(tab, 4)
+  expect figures(tab) == "Moves 2, Par 7, Sun NE 3 am"
+}
+
+test "while storage is full, each valley keeps its trip in the tab, and is saved once there's room" {
+  tab = open_game()
+  drive(tab, "e")
+  tab.set_storage_full(true)
+  drive(tab, "ne")
+  choose_valley(tab, 1)
+  expect figures(tab) == "Moves 3, Par 6, Sun SW 3 pm"
+  choose_valley(tab, 4)
+  drive(tab, "ee")
+  choose_valley(tab, 2)
+  choose_valley(tab, 1)
+  expect figures(tab) == "Moves 3, Par 6, Sun SW 3 pm"
+  tab.set_storage_full(false)
+  drive(tab, "e")
+  tab.reload()
+  choose_valley(tab, 4)
+  expect figures(tab) == "Moves 2, Par 7, Sun NE 3 am"
+}
+
+test "a tab that missed another's save doesn't put back that valley's older trip" {
+  tab = open_game()
+  drive(tab, "e")
+  later = `{"level":"Follow the Shade","route":["east","north"]}`
+  for key in ["routes", "bookmark"] { tab.store(:local, key, later, is_heard: false) }
+  choose_valley(tab, 4)
+  choose_valley(tab, 1)
+  expect figures(tab) == "Moves 2, Par 6, Sun S Noon"
+}
+
+test "a lone bookmark isn't replaced while there's no room to keep its trip" {
+  tab = open_game()
+  tab.store(:local, "bookmark", `{"level":"The Ferry","route":["east","east"]}`)
+
+  // This leaves room for one bookmark, and no more.
+  tab.store(:local, "filler", "x".repeat(5 * 1024 * 1024 - 80))
+  tab.reload()
+  expect tab.is_visible("Your changes couldn't be saved on this device.")
+  choose_valley(tab, 8)
+  tab.reload()
+  choose_valley(tab, 4)
+  expect figures(tab) == "Moves 2, Par 7, Sun NE 3 am"
 }

@@ -73,16 +73,18 @@ pub fn Session.shown_valley(self) -> Valley {
   @trip.valley.forecast(@moves_ahead)
 }
 
-// Choosing the valley that's being played doesn't throw its moves away.
-pub fn Session.open_level(edit self, number: Int) {
+// Resumes the trip that a valley has saved. If that's the one being played, its history is kept.
+pub fn Session.open_level(edit self, number: Int, saved: [Direction]) {
   require 1 <= number <= levels.size
-  claim if number == old @level_number and not (old @trip).valley.is_home() {
+  claim @level_number == number and @trip == Trip.unfinished(levels[number - 1].start(), saved)
+  claim if number == old @level_number and @trip == old @trip {
     identical(self, old self)
   } else {
-    @level_number == number and @trip.route.is_empty() and not @can_undo() and @is_settled()
+    @can_undo() == (@trip.route.size > 0) and @is_settled()
   }
 
-  if number != @level_number or @trip.valley.is_home() { self = Session(number, []) }
+  route = Trip.unfinished(levels[number - 1].start(), saved).route
+  if number != @level_number or route != @trip.route { self = Session(number, route) }
 }
 
 pub fn Session.steer(edit self, direction: Direction) -> Bool {

@@ -1,9 +1,14 @@
 // `advance` takes one of the moves that are open, so that a random trip gets somewhere.
 type Step = advance(u8) | steer(Direction) | undo | restart | hint | look(i8) | open(Bool) | reload
 
+fn move_by_move(trip: Trip) -> List<Trip> {
+  List.filled_by(trip.route.size + 1, moves => Trip.along(trip.start, trip.route[..moves]))
+}
+
 test "a session agrees with a plain stack of trips" (steps: [Step; 40]) {
   var session = Session(1, []), number = 1
   var trips: List<Trip> = [Trip(levels[0].start())]
+  var saved = Map<Int, Trip>()
   for step in steps {
     var next = copy trips[trips.size - 1]
     match step {
@@ -32,8 +37,13 @@ test "a session agrees with a plain stack of trips" (steps: [Step; 40]) {
       :look(count) => session.look_ahead(count)
       :open(has_crate) => {
         chosen = if has_crate { 4 } else { 1 }
-        session.open_level(chosen)
-        if chosen != number or next.valley.is_home() { trips = [Trip(levels[chosen - 1].start())] }
+        saved[number] = next
+        session.open_level(chosen, saved.get(chosen)?.route else [])
+        if chosen != number or next.valley.is_home() {
+          left = saved.get(chosen) else Trip(levels[chosen - 1].start())
+          trips = if left.valley.is_home() { [Trip(left.start)] } else { move_by_move(left) }
+        }
+
         number = chosen
       }
       // Only the route is saved, so what came before a restart can't be brought back.

@@ -39,6 +39,17 @@ pub fn Trip.along(take start: Valley, route: [Direction]) -> Trip {
   trip
 }
 
+// The trip that a saved route leaves to be finished. One that ended at the hut starts afresh.
+pub fn Trip.unfinished(start: Valley, route: [Direction]) -> Trip {
+  claim result.start == start and (result.route.is_empty() or not result.valley.is_home())
+  claim if played(start, route) is some(end) {
+    if end.is_home() { result.route.is_empty() } else { result.route == route }
+  }
+
+  trip = Trip.along(start, route)
+  if trip.valley.is_home() { Trip(start) } else { trip }
+}
+
 pub fn Trip.move(edit self, direction: Direction) -> Bool {
   claim result == (old @valley).can_move(direction) and @start == old @start
   claim @valley == moved(old @valley, direction)
