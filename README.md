@@ -23,6 +23,7 @@ Par earns three stars, up to eight moves more earns two, and any other arrival e
 The browser remembers your best scores, and each valley's unfinished trip. The page says so if it can't save them.
 
 - Opening a valley, from the list or by Next valley, resumes its trip, and Undo then takes its moves back one by one. A valley whose trip ended at the hut opens afresh.
+- The list shows which valleys have a trip under way, and its count of moves.
 - A reload returns to the valley that was last opened or played, in whichever tab, just as it was left, even at the hut.
 - If two tabs play one valley, the later change is kept. Choosing the valley that's open takes up the other tab's change, if there is one.
 - A trip that can't be read costs no other valley its trip.

@@ -13,6 +13,7 @@ li { display: grid; margin: 0; }
 
 li button {
   display: grid;
+  align-content: start;
   justify-items: center;
   gap: 0.3rem;
   height: auto;
@@ -23,6 +24,7 @@ li button {
 }
 
 small, .total { color: var(--mist); }
+.under-way { color: var(--gold); font-size: 0.85em; }
 
 .map { width: 5.5rem; height: 5.5rem; }
 .tile-tundra { fill: none; }

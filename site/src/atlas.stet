@@ -17,6 +17,7 @@ pub view Atlas(on.close) {
     <ol>
       for index, level in levels key index {
         is_current = index + 1 == game.level_number
+        under_way = progress.moves_under_way(level)
         <li>
           <button
             aria-current={is_current}
@@ -33,6 +34,9 @@ pub view Atlas(on.close) {
               if progress.best(level) is some(best) { "Best {best} · " }
               "Par {level.par}"
             </small>
+            if under_way > 0 {
+              <span class="under-way">"{under_way.with_noun("move", "moves")} under way"</span>
+            }
           </button>
         </li>
       }

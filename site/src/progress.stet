@@ -5,6 +5,7 @@ import ./compass { Direction }
 import ./levels { Level, levels }
 import ./scores { Scores }
 import ./session { Session }
+import ./trip { Trip }
 import ./valley { played }
 
 // Where the player left off. The moves are made again to get back there, so a saved game that has
@@ -81,6 +82,10 @@ pub live total_stars = levels.sum(level => stars(level))
 live routes = @saved_routes.value.keeping(@bookmark)
 
 pub fn route(level: Level) -> List<Direction> { @routes.of(level.name) }
+
+pub fn moves_under_way(level: Level) -> Int {
+  Trip.unfinished(level.start(), route(level)).route.size
+}
 
 pub fn best(level: Level) -> Int? { @saved_scores.value.bests.get(level.name) }
 

@@ -342,3 +342,31 @@ test "a lone bookmark isn't replaced while there's no room to keep its trip" {
   choose_valley(tab, 4)
   expect figures(tab) == "Moves 2, Par 7, Sun NE 3 am"
 }
+
+// Opens the list, and reads the valleys that have a trip under way.
+fn listed_trips(tab: BrowserTab) -> List<Text> {
+  tab.click("Valleys")
+  tab.texts(css("dialog li", showing: "under way"))
+}
+
+test "the list counts the moves under way in each valley, and follows another tab" {
+  tab = open_game()
+  drive(tab, "ene")
+  choose_valley(tab, 4)
+  drive(tab, "ee")
+  tab.reload()
+  expect listed_trips(tab)
+    == ["1. Follow the Shade Par 6 3 moves under way", "4. The Ferry Par 7 2 moves under way"]
+  open_game().press("z")
+  expect tab.texts(css(".under-way")) == ["3 moves under way", "1 move under way"]
+}
+
+test "the list leaves out a trip that's finished or restarted, and moves that the rules refuse" {
+  tab = open_game()
+  drive(tab, first_route)
+  choose_valley(tab, 2)
+  drive(tab, "ee")
+  tab.press("r")
+  tab.store(:local, "bookmark", `{"level":"The Ferry","route":["east","south","east"]}`)
+  expect listed_trips(tab) == ["4. The Ferry Par 7 1 move under way"]
+}
