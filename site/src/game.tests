@@ -45,6 +45,20 @@ test "at a dead end, the hint offers to go back to where there was still a way" 
   expect figures(tab) == "Moves 3, Par 6, Sun SW 3 pm"
 }
 
+test "Undo brings back the moves that Go back took off" {
+  tab = open_game()
+  choose_valley(tab, 8)
+  drive(tab, "nnesnwn")
+  tab.click("Hint")
+  expect report(tab) == "There's no way to the hut from here. Go back 4 moves."
+  tab.click("Go back")
+  expect figures(tab) == "Moves 3, Par 20, Sun W 6 pm"
+  tab.click("Undo")
+  expect figures(tab) == "Moves 7, Par 20, Sun E 6 am"
+  tab.click("Undo")
+  expect figures(tab) == "Moves 6, Par 20, Sun NE 3 am"
+}
+
 test "going back takes off every move that it said it would, even after a thousand in circles" {
   lead_in = `"east","north","south","east","east","south","north","south"`
   lap = `,"south","east","east","north","south","west","west","north"`
