@@ -188,11 +188,19 @@ fn restarted_and_undone(session: Session) -> Trip? {
   after.trip
 }
 
-// Undo takes back the move or the restart that has just been made.
+fn gone_back_and_undone(session: Session) -> Trip? {
+  var after = session
+  after.ask_for_hint()
+  after.undo()
+  after.trip
+}
+
+// Undo straight after a move, a restart or going back gives exactly the trip from before it.
 pub proof fn undo_takes_back(session: Session, direction: Direction) {
   claim if session.trip.valley.can_move(direction) {
     steered_and_undone(session, direction) == session.trip
   }
 
   claim if session.trip.route.size > 0 { restarted_and_undone(session) == session.trip }
+  claim if session.hint is some(:go_back(_)) { gone_back_and_undone(session) == session.trip }
 }
