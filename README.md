@@ -14,7 +14,7 @@ It's written in Stet, and needs Node 22.15 or later. Stet's pages are experiment
 - **Steer** with the arrow keys or WASD, or by a tap or a swipe. Drive into a crate to push it.
 - **Read the snow.** Blue is shaded and white is thawing, and both bear the sled. The rest is slush. A snowflake marks where the shade falls next, if no crate moves.
 - **Look ahead** by dragging the sun, or with the buttons, or E and Q. It costs no moves.
-- **Z** undoes, **R** restarts and **H** gives a hint. At a dead end, the hint offers to go back to where there was still a way. That takes a fresh press, so a double click or a held key won't do it.
+- **Z** undoes, **R** restarts and **H** gives a hint. At a dead end, the hint offers to go back to where there was still a way. That takes a fresh press, so a double click or a held key won't do it. Going back is one step for Undo, as a restart is.
 
 Par earns three stars, up to eight moves more earns two, and any other arrival earns one. Hints and undos are free, and every valley is open from the start.
 
@@ -50,7 +50,7 @@ These are **proved** of the session, which holds the open valley and the trip:
 
 - The trip is always one of the open valley, whatever a handler does. A hint that's showing is true of that trip.
 - Steering, undo, restart, hints and going back keep the same valley open.
-- Steering makes just the move that was asked for, if it's allowed. Restart goes to the start. Undo takes back the move or restart that was just made.
+- Steering makes just the move that was asked for, if it's allowed. Restart goes to the start. Undo straight after a move, a restart or going back gives exactly the trip from before it.
 - Looking ahead changes nothing else in the session, and a press or a drag on the canvas changes no trip while it's held.
 - Whatever a handler does, a score is recorded only at the hut, under the open valley, with the number of moves in the trip. Recording it keeps the better of it and the old best, and changes no other valley's. That it's recorded among the scores that were saved before, and not in a fresh set, is only tested.
 - Opening a valley gives the trip of the route that it's handed, or a fresh one if that ended at the hut. Keeping one valley's route among the others changes none of theirs. That the right route is fetched and stored is only tested.

@@ -74,6 +74,8 @@ test "going back takes off every move that it said it would, even after a thousa
   expect report(tab) == "There's no way to the hut from here. Go back 1,045 moves."
   tab.click("Go back")
   expect figures(tab) == "Moves 3, Par 16, Sun NW 9 pm"
+  tab.click("Undo")
+  expect figures(tab) == "Moves 1048, Par 16, Sun S Noon"
 }
 
 test "a double click on Hint at a dead end gives the advice, and takes no moves off" {

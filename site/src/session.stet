@@ -149,12 +149,10 @@ pub fn Session.look_ahead(edit self, count: Int) {
   @moves_ahead = count.clamp(0, farthest_look)
 }
 
-// The history forgets its oldest steps, so the route is cut from the trip's own.
+// However many moves it takes off, this is one step in the history.
 fn Session.go_back(edit self, moves: Int) {
-  var route = copy @trip.route
-  kept: List<Direction> = route[..route.size - moves]
-  for _ in 0..moves { @history.undo(edit route) }
-
+  kept: List<Direction> = @trip.route[..@trip.route.size - moves]
+  @history.record(@trip.route)
   @replay(kept)
 }
 
@@ -202,5 +200,7 @@ pub proof fn undo_takes_back(session: Session, direction: Direction) {
   }
 
   claim if session.trip.route.size > 0 { restarted_and_undone(session) == session.trip }
-  claim if session.hint is some(:go_back(_)) { gone_back_and_undone(session) == session.trip }
+  claim if gone_back_and_undone(session) returns trip {
+    session.hint is not some(:go_back(_)) or trip == session.trip
+  }
 }

@@ -31,7 +31,10 @@ test "a session agrees with a plain stack of trips" (steps: [Step; 40]) {
         if next.route.size > 0 { trips.push(Trip(next.start)) }
       }
       :hint => {
-        if session.hint is some(:go_back(moves)) { trips.truncate(trips.size - moves) }
+        if session.hint is some(:go_back(moves)) {
+          trips.push(move_by_move(next)[next.route.size - moves])
+        }
+
         session.ask_for_hint()
       }
       :look(count) => session.look_ahead(count)
@@ -46,10 +49,10 @@ test "a session agrees with a plain stack of trips" (steps: [Step; 40]) {
 
         number = chosen
       }
-      // Only the route is saved, so what came before a restart can't be brought back.
+      // Only the route is saved, so a restart or going back can no longer be undone.
       :reload => {
         session = Session(number, next.route)
-        trips.remove_range(0, trips.size - 1 - next.route.size)
+        trips = move_by_move(next)
       }
     }
 
@@ -58,7 +61,7 @@ test "a session agrees with a plain stack of trips" (steps: [Step; 40]) {
   }
 }
 
-test "undo goes on from where going back ended, and then through a restart" {
+test "undo takes back going back, then each move, and then a restart" {
   var session = Session(1, [:north])
   session.restart()
   for way in [Direction.east, :north, :east, :west] { expect session.steer(way) }
@@ -71,5 +74,6 @@ test "undo goes on from where going back ended, and then through a restart" {
     routes.push(session.trip.route)
   }
 
-  expect routes == [[:east, :north], [:east], [], [:north], []]
+  expect routes[..2] == [[:east, :north, :east, :west], [:east, :north, :east]]
+  expect routes[2..] == [[:east, :north], [:east], [], [:north], []]
 }
