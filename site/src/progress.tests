@@ -370,3 +370,20 @@ test "the list leaves out a trip that's finished or restarted, and moves that th
   tab.store(:local, "bookmark", `{"level":"The Ferry","route":["east","south","east"]}`)
   expect listed_trips(tab) == ["4. The Ferry Par 7 1 move under way"]
 }
+
+test "a bad best counts as no score for its valley alone, until the next arrival there" {
+  bad = each("-5", "5", "6.5", `"six"`)
+  tab = open_game()
+  tab.store(:local, "scores", `{"bests":{"Follow the Shade":` + bad + `,"The Ferry":7}}`)
+  tab.reload()
+  tab.click("Valleys")
+  expect tab.texts(css("dialog small"))[..4] == ["Par 6", "Par 9", "Par 10", "Best 7 · Par 7"]
+  expect tab.name_of(css("dialog li:first-child .stars")) == "0 of 3 stars"
+  expect tab.texts(css(".total")) == ["3 of 36 stars"]
+  tab.press("escape")
+  drive(tab, first_route)
+  tab.reload()
+  tab.click("Valleys")
+  expect tab.texts(css("dialog small", showing: "Best")) == ["Best 6 · Par 6", "Best 7 · Par 7"]
+  expect tab.texts(css(".total")) == ["6 of 36 stars"]
+}
