@@ -3,7 +3,7 @@ import json { Json }
 import storage
 import ./compass { Direction }
 import ./levels { Level, levels }
-import ./scores { Scores }
+import ./scores { Scores, read_scores }
 import ./session { Session }
 import ./trip { Trip }
 import ./valley { played }
@@ -71,7 +71,7 @@ fn read_routes(text: Str) -> Routes? {
   found
 }
 
-live saved_scores = storage.slot("scores", Scores())
+live saved_scores = storage.slot("scores", Scores(), from_text: read_scores)
 live saved_bookmark = storage.slot("bookmark", Bookmark {})
 live saved_routes = storage.slot("routes", Routes {}, from_text: read_routes, to_text: write_routes)
 
@@ -87,7 +87,7 @@ pub fn moves_under_way(level: Level) -> Int {
   Trip.unfinished(level.start(), route(level)).route.size
 }
 
-pub fn best(level: Level) -> Int? { @saved_scores.value.bests.get(level.name) }
+pub fn best(level: Level) -> Int? { @saved_scores.value.best(level) }
 
 pub fn stars(level: Level) -> Int { best(level).map(moves => level.stars(moves)) else 0 }
 

@@ -1,6 +1,6 @@
 // The fewest moves in which each valley has been crossed.
 import json { Json }
-import ./levels { levels }
+import ./levels { Level, levels }
 import ./session { Session }
 import ./solver { leads_home }
 
@@ -11,6 +11,15 @@ pub fn Scores.new() -> Scores {
   claim result.bests.is_empty()
 
   Scores {}
+}
+
+pub fn read_scores(text: Str) -> Scores? { json.try_decode<Scores>(text) }
+
+pub fn Scores.best(self, level: Level) -> Int? {
+  // No best that's shown, or that earns stars, is below par.
+  claim if result is some(moves) { moves >= level.par }
+
+  @bests.get(level.name)
 }
 
 // This is the only way to gain a score. It takes a whole session, so that no caller can name the
