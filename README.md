@@ -26,6 +26,7 @@ The browser remembers your best scores, and each valley's unfinished trip. The p
 - The list shows which valleys have a trip under way, and its count of moves.
 - A reload returns to the valley that was last opened or played, in whichever tab, just as it was left, even at the hut.
 - If two tabs play one valley, the later change is kept. Choosing the valley that's open takes up the other tab's change, if there is one.
+- A best that isn't a whole number, or is below its valley's par, counts as no score for that valley alone. The next arrival there sets a true one.
 - A trip that can't be read costs no other valley its trip.
 
 In storage, "routes" has a line for each valley's trip, "bookmark" has the latest valley and its trip, and "scores" has the bests. A trip that's only in "bookmark" counts too.
@@ -53,6 +54,7 @@ These are **proved** of the session, which holds the open valley and the trip:
 - Steering makes just the move that was asked for, if it's allowed. Restart goes to the start. Undo straight after a move, a restart or going back gives exactly the trip from before it.
 - Looking ahead changes nothing else in the session, and a press or a drag on the canvas changes no trip while it's held.
 - Whatever a handler does, a score is recorded only at the hut, under the open valley, with the number of moves in the trip. Recording it keeps the better of it and the old best, and changes no other valley's. That it's recorded among the scores that were saved before, and not in a fresh set, is only tested.
+- No best that's given out, to be shown or to earn stars, is below par, and none that's par or more is held back.
 - Opening a valley gives the trip of the route that it's handed, or a fresh one if that ended at the hut. Keeping one valley's route among the others changes none of theirs. That the right route is fetched and stored is only tested.
 - A bookmark leads back to the valley and the trip that it was made from. One that has been tampered with is followed up to its first refused move.
 
@@ -68,6 +70,7 @@ These are **only tested**:
 - Any other undo, such as a second in a row or one after a reload, against a plain stack of trips.
 - That the keys, the buttons, the mouse and a finger do the right thing, and that one press acts on one thing.
 - That each arrival, each change to a trip and each opening of a valley is saved and read back, across reloads and tabs, and that no other action saves anything.
+- That a best or a trip which can't be read costs no other valley its own.
 - What the page shows. The tests read back its figures and messages, and read the sun, snow, shadows, sled, trail, marks and each look ahead from the canvas's pixels.
 
 Nothing checks how the chimes sound.

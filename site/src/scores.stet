@@ -4,7 +4,8 @@ import ./levels { Level, levels }
 import ./session { Session }
 import ./solver { leads_home }
 
-pub type Scores { pub readonly bests: Map<Text, Int> = Map() }
+// Storage may hold a number that no trip could make, so other files have to go through `best`.
+pub type Scores { bests: Map<Text, Int> = Map() }
 pub Scores is Json
 
 pub fn Scores.new() -> Scores {
@@ -13,13 +14,28 @@ pub fn Scores.new() -> Scores {
   Scores {}
 }
 
-pub fn read_scores(text: Str) -> Scores? { json.try_decode<Scores>(text) }
+pub fn read_scores(text: Str) -> Scores? { json.try_decode<Scores>(text) else salvage(text) }
+
+// Reads each best by itself, so that one which isn't a whole number costs no other valley its own.
+fn salvage(text: Str) -> Scores? {
+  lenient = json.Options { allow_duplicates: true, keep_deeper_raw: true }
+  saved = json.parse_with(text, lenient) catch _ { return none }
+  var scores = Scores()
+  for member in try saved.at("bests").as_object() {
+    number = member.value.as_float() else continue
+    if number.to_int() is some(moves) and F64(moves) == number { scores.bests[member.name] = moves }
+  }
+
+  scores
+}
 
 pub fn Scores.best(self, level: Level) -> Int? {
   // No best that's shown, or that earns stars, is below par.
-  claim if result is some(moves) { moves >= level.par }
+  claim if result is some(moves) { moves >= level.par and @bests.get(level.name) == moves }
+  claim if @bests.get(level.name) is some(moves) and moves >= level.par { result == moves }
 
-  @bests.get(level.name)
+  moves = try @bests.get(level.name)
+  if moves >= level.par { moves } else { none }
 }
 
 // This is the only way to gain a score. It takes a whole session, so that no caller can name the
@@ -30,16 +46,18 @@ pub fn Scores.record(edit self, session: Session) {
 
   // A score is recorded only at the hut, under the open valley, with the true count of moves.
   proved require leads_home(open.start(), route)
-  claim @bests.get(open.name) == min(route.size, (old @bests).get(open.name) else route.size)
+  claim @bests.get(open.name) == min(route.size, (old self).best(open) else route.size)
 
-  // No best is ever lost or made worse.
-  claim every name, best in old @bests { @bests.get(name) is some(now) and now <= best }
+  // No best is ever lost or made worse, except that a true one replaces one that's below par.
+  claim every name, best in old @bests {
+    @bests.get(name) is some(now) and (now <= best or (name == open.name and best < open.par))
+  }
 
   // No other valley gains a score, or has its own changed.
   claim every other: Text {
     other == open.name or @bests.get(other) == (old @bests).get(other)
   }
 
-  (level, moves) = (session.level().name, session.trip.route.size)
-  @bests[level] = min(moves, @bests.get(level) else moves)
+  (level, moves) = (session.level(), session.trip.route.size)
+  @bests[level.name] = min(moves, @best(level) else moves)
 }

@@ -21,3 +21,17 @@ test "each valley's best is read by itself, whatever the others hold" (entries: 
   scores = read_scores(`{"bests":{` + members.join(",") + "}}") else Scores()
   expect levels.map(level => scores.best(level)) == expected
 }
+
+test "a whole number counts however it's spelled, and no odd value costs another valley its best" {
+  (value, expected) = each<(Text, Int?)>(
+    ("6.0", 6),
+    ("1e1", 10),
+    ("1e999", none),
+    ("9".repeat(30), none),
+    (`"\ud800"`, none),
+    (`{"a":1,"a":2}`, none),
+    ("[".repeat(200) + "]".repeat(200), none),
+  )
+  scores = read_scores(`{"bests":{"Follow the Shade":` + value + `,"The Ferry":7}}`) else Scores()
+  expect scores.best(levels[0]) == expected and scores.best(levels[3]) == 7
+}
