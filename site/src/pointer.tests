@@ -192,3 +192,14 @@ test "quick presses on the valley all count, and a swipe counts once" {
   tab.pointer_up()
   expect figures(tab) == "Moves 3, Par 7, Sun E 6 am"
 }
+
+test "a pinch makes no move, whichever finger lifts first" {
+  tab = open_game()
+  tab.resize(390, 800)
+  tab.finger_down(css("canvas"), 170.0, 200.0)
+  tab.finger_down(css("canvas"), 220.0, 200.0, finger: 2)
+  tab.finger_move(css("canvas"), 120.0, 200.0)
+  tab.finger_move(css("canvas"), 270.0, 200.0, finger: 2)
+  for finger in each([1, 2], [2, 1]) { tab.finger_up(finger: finger) }
+  expect figures(tab) == "Moves 0, Par 6, Sun E 6 am"
+}
