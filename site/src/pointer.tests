@@ -203,3 +203,52 @@ test "a pinch makes no move, whichever finger lifts first" {
   for finger in each([1, 2], [2, 1]) { tab.finger_up(finger: finger) }
   expect figures(tab) == "Moves 0, Par 6, Sun E 6 am"
 }
+
+fn Spot.touch(self, tab: BrowserTab, finger: Int = 1) {
+  tab.finger_down(@target, @left, @top, finger: finger)
+}
+
+fn Spot.slide_east(self, tab: BrowserTab, pixels: F64, finger: Int = 1) {
+  tab.finger_move(@target, @left + pixels, @top, finger: finger)
+}
+
+// Even a refused move would change the report.
+fn is_untouched(tab: BrowserTab) -> Bool {
+  figures(tab) == "Moves 0, Par 6, Sun E 6 am"
+    and report(tab) == "You can go north or east."
+    and tab.count(css(".forecast")) == 0
+}
+
+test "once two fingers are down anywhere, none steers or drags the sun until all have lifted" {
+  set_time_limit(120s)
+  ground = Spot { target: css("canvas"), left: 170.0, top: 200.0 }
+  sky = Spot { target: css("canvas"), left: 20.0, top: 40.0 }
+  panel = Spot { target: css(".note"), left: 20.0, top: 10.0 }
+  (first, second) = (each(ground, sky, panel), each(ground, sky, panel))
+  tab = open_game()
+  tab.resize(390, 800)
+  tab.set_reduced_motion(true)
+  spots = [first, Spot { ..second, top: second.top + 30.0 }]
+  for lifted in [1, 2] {
+    for index, spot in spots { spot.touch(tab, finger: index + 1) }
+    for index, spot in spots { spot.slide_east(tab, 40.0, finger: index + 1) }
+    expect is_untouched(tab)
+    tab.finger_up(finger: lifted)
+
+    // That finger comes back to tap, to swipe and to drag the sun, while the other stays down.
+    for (spot, pixels) in [(ground, 0.0), (ground, 40.0), (sky, 40.0)] {
+      spot.touch(tab, finger: lifted)
+      spot.slide_east(tab, pixels, finger: lifted)
+      expect is_untouched(tab)
+      tab.finger_up(finger: lifted)
+    }
+
+    tab.finger_up(finger: 3 - lifted)
+    expect is_untouched(tab)
+  }
+
+  ground.touch(tab)
+  ground.slide_east(tab, 40.0)
+  tab.finger_up()
+  expect figures(tab) == "Moves 1, Par 6, Sun SE 9 am"
+}
