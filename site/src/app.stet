@@ -6,6 +6,7 @@ import ./game
 import ./help { Legend, Rules }
 import ./keys
 import ./panel { Briefing, Controls }
+import ./pointer
 import ./progress
 import ./scores { Scores }
 import ./sound
@@ -23,7 +24,7 @@ type DialogName = atlas | rules
 view Page() {
   var open_dialog: DialogName? = none
 
-  <main class="game dark" on.keydown={keys.press(event)}>
+  <main class="game dark" on.keydown={keys.press(event)} on.pointerdown={pointer.press_anywhere(event)}>
     <header class="masthead">
       <h1>"Snow Under the Midnight Sun"</h1>
       <SoundButton/>

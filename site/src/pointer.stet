@@ -1,5 +1,6 @@
 // The mouse and the finger. A tap steers toward itself, and a swipe steers along itself. Holding
 // the sky pulls the sun there, to look ahead.
+import browser
 import ./camera { Camera }
 import ./compass { Direction, Sun }
 import ./game
@@ -18,12 +19,17 @@ var tap: Direction? = none
 pub fn press(event: PointerEvent) {
   claim game.current.trip == (old game.current).trip
 
-  if event.button != 0 { return }
+  if event.button != 0 or is_extra_finger(event) { return }
   cancel()
   (camera, start) = (camera_for(event), Vector(event.x, event.y))
   is_on_sky = start.minus(camera.center).length() > camera.radius
   @gesture = Gesture { pointer: event.id, start, is_on_sky }
   drag(event)
+}
+
+// A second finger cancels the gesture, even if it misses the picture.
+pub fn press_anywhere(event: PointerEvent) {
+  if is_extra_finger(event) { cancel() }
 }
 
 pub fn drag(event: PointerEvent) {
@@ -61,6 +67,11 @@ pub fn cancel() {
   if @gesture?.is_on_sky == true { game.look_ahead(0) }
   @gesture = none
   @tap = none
+}
+
+// The browser calls a finger primary only if it lands while no other is down.
+fn is_extra_finger(event: PointerEvent) -> Bool {
+  browser.event_of(event.handle)?.as<browser.PointerEvent>()?.is_primary == false
 }
 
 fn gesture_of(event: PointerEvent) -> Gesture? {

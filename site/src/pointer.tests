@@ -64,7 +64,7 @@ test "dragging the sun shows the snow to come, until it's let go" {
   expect suns_drawn(tab) == ["E"] and figures(tab) == "Moves 0, Par 6, Sun E 6 am"
 }
 
-test "the sun goes back if its drag is interrupted, or another finger takes over" {
+test "the sun goes back if its drag is interrupted, or another finger lands" {
   tab = open_game()
   tab.finger_down(css("canvas"), 20.0, 400.0)
   expect tab.count(css(".forecast")) == 1
@@ -223,7 +223,7 @@ test "once two fingers are down anywhere, none steers or drags the sun until all
   set_time_limit(120s)
   ground = Spot { target: css("canvas"), left: 170.0, top: 200.0 }
   sky = Spot { target: css("canvas"), left: 20.0, top: 40.0 }
-  panel = Spot { target: css(".note"), left: 20.0, top: 10.0 }
+  panel = Spot { target: css(".actions"), left: 20.0, top: 8.0 }
   (first, second) = (each(ground, sky, panel), each(ground, sky, panel))
   tab = open_game()
   tab.resize(390, 800)
