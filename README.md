@@ -17,7 +17,7 @@ It's written in Stet, and needs Node 22.15 or later. Stet's pages are experiment
 - **A second finger** cancels a gesture, wherever on the page it lands. No finger then steers or drags the sun until every one has lifted.
 - **Z** undoes, **R** restarts and **H** gives a hint. At a dead end, the hint offers to go back to where there was still a way. That takes a fresh press, so a double click or a held key won't do it. Going back is one step for Undo, as a restart is.
 
-Par earns three stars, up to eight moves more earns two, and any other arrival earns one. Hints and undos are free, and every valley is open from the start.
+At the hut, a card with your stars takes the place of the figures, and covers none of the picture. In a low window, the valley's note makes room for it. Par earns three stars, up to eight moves more earns two, and any other arrival earns one. Hints and undos are free, and every valley is open from the start.
 
 ## What's saved
 
@@ -72,7 +72,7 @@ These are **only tested**:
 - That the keys, the buttons, the mouse and a finger do the right thing, and that one press acts on one thing.
 - That each arrival, each change to a trip and each opening of a valley is saved and read back, across reloads and tabs, and that no other action saves anything.
 - That a best or a trip which can't be read costs no other valley its own.
-- What the page shows. The tests read back its figures and messages, and read the sun, snow, shadows, sled, trail, marks and each look ahead from the canvas's pixels.
+- What the page shows. The tests read back its figures and messages, and read the sun, snow, shadows, sled, trail, marks and each look ahead from the canvas's pixels. They cross every valley at 390 by 800, 740 by 360 and 1280 by 800, and find the picture, the card and Undo all in view.
 
 Nothing checks how the chimes sound.
 
@@ -99,4 +99,4 @@ It's all in site/src.
 
 To add a valley, draw its chart in levels.stet. The tests fail until its par is right.
 
-The page uses Stet's look, icons, dialog, tooltips, shortcuts and extra/undo. It leaves out toasts, because a message here is about one position and has to last exactly as long as that does. The card at the hut isn't a dialog, so that Undo still works, and most of the route stays in view on a large screen.
+The page uses Stet's look, icons, dialog, tooltips, shortcuts and extra/undo. It leaves out toasts, because a message here is about one position and has to last exactly as long as that does. The card at the hut isn't a dialog, so that Undo still works.

@@ -24,7 +24,11 @@ type DialogName = atlas | rules
 view Page() {
   var open_dialog: DialogName? = none
 
-  <main class="game dark" on.keydown={keys.press(event)} on.pointerdown={pointer.press_anywhere(event)}>
+  <main
+    class="game dark"
+    on.keydown={keys.press(event)}
+    on.pointerdown={pointer.press_anywhere(event)}
+  >
     <header class="masthead">
       <h1>"Snow Under the Midnight Sun"</h1>
       <SoundButton/>
@@ -41,9 +45,10 @@ view Page() {
     <Briefing/>
     <div class="stage">
       <Stage/>
-      if game.valley.is_home() { <Arrival on.browse={@open_dialog = :atlas}/> }
     </div>
-    <Controls/>
+    <Controls>
+      if game.valley.is_home() { <Arrival on.browse={@open_dialog = :atlas}/> }
+    </Controls>
     <Legend/>
     if @open_dialog == :atlas { <Atlas on.close={@open_dialog = none}/> }
     if @open_dialog == :rules { <Rules on.close={@open_dialog = none}/> }

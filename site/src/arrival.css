@@ -1,33 +1,42 @@
+/* It lies over the figures and the report, so the picture is clear and Undo keeps its place. */
 .arrival {
-  position: absolute;
-  inset: auto 0 4%;
+  grid-area: 1 / 1 / 3;
+  position: relative;
   display: grid;
-  gap: 0.3rem;
-  width: min(21rem, 88%);
-  margin-inline: auto;
-  padding: 1.1rem;
-  border-radius: 18px;
+  align-content: center;
+  gap: 0.1rem;
+  padding: 0.5rem;
+  border: 1px solid var(--gold);
+  border-radius: var(--radius);
   background: var(--night);
-  box-shadow: 0 12px 40px #151a3a80;
+  box-shadow: 0 0 0 4px var(--night);
   text-align: center;
-  animation: rise 0.7s ease-out;
+  animation: appear 0.7s ease-out;
 }
 
-h2 { font: 400 1.6rem / 1.15 var(--font-heading); }
-p { color: var(--mist); }
-.reward { font-size: 1.9rem; line-height: 1; }
+.reward {
+  display: flex;
+  flex-wrap: wrap;
+  align-items: center;
+  justify-content: center;
+  gap: 0 0.6rem;
+  font-size: 1.3rem;
+}
+
+h2 { font: 400 1em / 1.15 var(--font-heading); }
+p { color: var(--mist); font-size: 0.88rem; line-height: 1.35; }
 
 .choices {
   display: flex;
   gap: 0.5rem;
-  margin-top: 0.5rem;
+  margin-top: 0.3rem;
 
   & button { flex: 1; min-height: 2.75rem; }
 }
 
 /* The card holds back at first, so that the sled is seen to arrive. */
-@keyframes rise {
-  0%, 50% { opacity: 0; translate: 0 0.75rem; }
+@keyframes appear {
+  0%, 50% { opacity: 0; }
 }
 
 @media (prefers-reduced-motion: reduce) {

@@ -6,9 +6,11 @@ import ./stars { Stars }
 import ./words
 
 pub view Arrival(on.browse) {
-  <div class="arrival" role="group" aria-label="At the hut">
-    <div class="reward"><Stars count={game.level.stars(game.moves)}/></div>
-    <h2>"Home in {game.moves} moves"</h2>
+  <div id="arrival" class="arrival" role="group" aria-label="At the hut" on.mount={present()}>
+    <div class="reward">
+      <Stars count={game.level.stars(game.moves)}/>
+      <h2>"Home in {game.moves} moves"</h2>
+    </div>
     <p>{words.for_score(game.moves - game.level.par)}</p>
     if game.level_number == levels.size {
       <p>
@@ -18,12 +20,18 @@ pub view Arrival(on.browse) {
     <div class="choices">
       <button on.click={game.restart()}>"Play again"</button>
       if game.level_number < levels.size {
-        <button class="primary" autofocus on.click={game.open_level(game.level_number + 1)}>
+        <button id="onward" class="primary" on.click={game.open_level(game.level_number + 1)}>
           "Next valley"
         </button>
       } else {
-        <button class="primary" autofocus on.click={on.browse()}>"All valleys"</button>
+        <button id="onward" class="primary" on.click={on.browse()}>"All valleys"</button>
       }
     </div>
   </div>
+}
+
+// Focus alone would scroll the button to the middle of a small screen, and the picture off it.
+fn present() {
+  Window.scroll_into_view("arrival")
+  Window.focus("onward")
 }

@@ -24,6 +24,7 @@ h2 {
 }
 
 .figures {
+  grid-area: 1 / 1;
   display: grid;
   grid-auto-flow: column;
   grid-auto-columns: 1fr;
@@ -38,6 +39,7 @@ h2 {
 
 /* It has room for two lines, so that the buttons below it stay put. */
 .report {
+  grid-area: 2 / 1;
   display: flex;
   align-items: center;
   min-height: 3.5rem;
@@ -73,4 +75,9 @@ h2 {
 @media (max-width: 760px) and (orientation: portrait) {
   h2, .figures dd { font-size: 1.4rem; }
   .note { font-size: 0.88rem; line-height: 1.4; }
+}
+
+/* In a low window, the note makes room for the card at the hut. */
+@media (max-height: 480px) and (orientation: landscape) {
+  .note.spent { display: none; }
 }

@@ -8,11 +8,12 @@ pub view Briefing() {
   <section class="briefing">
     <p class="eyebrow">"Valley {game.level_number} of {levels.size}"</p>
     <h2>{game.level.name}</h2>
-    <p class="note">{game.level.note}</p>
+    <p class="note" class.spent={game.valley.is_home()}>{game.level.note}</p>
   </section>
 }
 
-pub view Controls() {
+// The card at the hut goes in `children`.
+pub view Controls(children: view()) {
   <section class="controls">
     <dl class="figures">
       <div><dt>"Moves"</dt><dd>{game.moves}</dd></div>
@@ -22,6 +23,7 @@ pub view Controls() {
       </div>
     </dl>
     <p class="report" class.trouble={game.is_in_trouble} role="status">{game.status}</p>
+    children()
     <div class="actions">
       <button
         class.primary={game.valley.is_stranded()}

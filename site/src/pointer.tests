@@ -1,6 +1,6 @@
 import test_tabs { BrowserTab, css, wait }
 import ./canvas_helpers { arrow_color, five_wide, seven_wide, suns_drawn }
-import ./play_helpers { choose_valley, drive, figures, first_route, open_game, report }
+import ./play_helpers { choose_valley, drive, figures, open_game, report }
 
 with test_tabs
 
@@ -92,7 +92,7 @@ test "a double click that closes the rules in the middle of a trip makes no move
   expect figures(tab) == "Moves 2, Par 6, Sun S Noon"
 }
 
-test "the tap that reaches the hut doesn't also press the card that appears under it" {
+test "the tap that reaches the hut doesn't also press the card" {
   tab = open_game()
   tab.resize(740, 360)
   drive(tab, "neeee")
@@ -143,17 +143,15 @@ fn Device.double_press(self, tab: BrowserTab, first: Spot, second: Spot) {
 
 test "a double press on a control over the valley steers nothing, though a later press does" {
   set_time_limit(120s)
-  (route, opener, control, expected) = each(
-    ("en", "How to play", "Close", "Moves 2, Par 6, Sun S Noon"),
-    ("en", "Valleys", css("dialog li:nth-child(4) button"), "Moves 0, Par 7, Sun NW 9 pm"),
-    (first_route, "", "Play again", "Moves 0, Par 6, Sun E 6 am"),
-    (first_route, "", "Next valley", "Moves 0, Par 9, Sun NE 3 am"),
+  (opener, control, expected) = each(
+    ("How to play", "Close", "Moves 2, Par 6, Sun S Noon"),
+    ("Valleys", css("dialog li:nth-child(4) button"), "Moves 0, Par 7, Sun NW 9 pm"),
   )
   device = each(Device.mouse, Device.finger)
   tab = open_game()
   tab.set_reduced_motion(true)
-  drive(tab, route)
-  if opener != "" { tab.click(opener) }
+  drive(tab, "en")
+  tab.click(opener)
   (over, under) = over_and_under(tab, control)
   device.double_press(tab, over, under)
   settled = (figures(tab), report(tab))
@@ -163,16 +161,16 @@ test "a double press on a control over the valley steers nothing, though a later
   expect (figures(tab), report(tab)) != settled
 }
 
-test "a single or double press that reaches the hut stops there, whatever appears under it" {
+test "a single or double press that reaches the hut stops there" {
   set_time_limit(120s)
   tab = open_game()
   tab.resize(390, 800)
   tab.set_reduced_motion(true)
-  drive(tab, "neeees")
-  (over, under) = over_and_under(tab, each("Play again", "Next valley"))
-  tab.press("z")
+  drive(tab, "neeee")
+  (left, top) = five_wide.pixel(tab, each(1.0, 3.0), 4.7)
+  south = Spot { target: css("canvas"), left, top }
   device = each(Device.mouse, Device.finger)
-  if each(false, true) { device.double_press(tab, under, over) } else { device.press(tab, under) }
+  if each(false, true) { device.double_press(tab, south, south) } else { device.press(tab, south) }
   expect figures(tab) == "Moves 6, Par 6, Sun N Midnight"
 }
 
