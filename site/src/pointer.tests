@@ -191,7 +191,7 @@ test "quick presses on the valley all count, and a swipe counts once" {
   expect figures(tab) == "Moves 3, Par 7, Sun E 6 am"
 }
 
-test "a pinch makes no move, whichever finger lifts first" {
+test "a pinch makes no move, whichever finger lifts first, and a short stroke then does" {
   tab = open_game()
   tab.resize(390, 800)
   tab.finger_down(css("canvas"), 170.0, 200.0)
@@ -200,6 +200,12 @@ test "a pinch makes no move, whichever finger lifts first" {
   tab.finger_move(css("canvas"), 270.0, 200.0, finger: 2)
   for finger in each([1, 2], [2, 1]) { tab.finger_up(finger: finger) }
   expect figures(tab) == "Moves 0, Par 6, Sun E 6 am"
+  tab.finger_down(css("canvas"), 170.0, 200.0)
+  tab.finger_move(css("canvas"), 190.0, 200.0)
+  tab.finger_up()
+  expect figures(tab) == "Moves 1, Par 6, Sun SE 9 am"
+  wait(2s)
+  expect five_wide.has_sled(tab, 1, 2)
 }
 
 fn Spot.touch(self, tab: BrowserTab, finger: Int = 1) {
