@@ -256,3 +256,26 @@ test "once two fingers are down anywhere, none steers or drags the sun until all
   tab.finger_up()
   expect figures(tab) == "Moves 1, Par 6, Sun SE 9 am"
 }
+
+test "a finger's stroke on the ground makes one move, however far, slow or winding it is" {
+  set_time_limit(120s)
+  (detour, held) = each((0.0, 0s), (60.0, 0s), (0.0, 2s))
+  tab = open_game()
+  tab.resize(390, 800)
+  tab.set_reduced_motion(true)
+
+  // The crate can go east twice, so a stroke that counted as both a tap and a swipe would show.
+  choose_valley(tab, 4)
+  wait(1s)
+  (left, top) = seven_wide.pixel(tab, 4.0, 3.0)
+  start = Spot { target: css("canvas"), left, top }
+  for pixels in 0..=33 by 3 {
+    start.touch(tab)
+    if detour > 0.0 { start.slide_east(tab, detour) }
+    start.slide_east(tab, F64(pixels))
+    wait(held)
+    tab.finger_up()
+    expect (pixels, figures(tab)) == (pixels, "Moves 1, Par 7, Sun N Midnight")
+    tab.press("z")
+  }
+}
