@@ -14,6 +14,8 @@ It's written in Stet, and needs Node 22.15 or later. Stet's pages are experiment
 - **Steer** with the arrow keys or WASD, or by a tap or a swipe. Drive into a crate to push it.
 - **Read the snow.** Blue is shaded and white is thawing, and both bear the sled. The rest is slush. A snowflake marks where the shade falls next, if no crate moves.
 - **Look ahead** by dragging the sun, or with the buttons, or E and Q. It costs no moves.
+- **A finger's stroke** that starts on the ground is a swipe if it ends 16 pixels or more away, and otherwise a tap. For a mouse, that's 24. A tap steers toward itself, unless it's on the sled.
+- **One press acts on one thing.** If the first half of a double press puts the picture in a control's place, or the other way round, the second half is dropped.
 - **A second finger** cancels a gesture, wherever on the page it lands. No finger then steers or drags the sun until every one has lifted.
 - **Z** undoes, **R** restarts and **H** gives a hint. At a dead end, the hint offers to go back to where there was still a way. That takes a fresh press, so a double click or a held key won't do it. Going back is one step for Undo, as a restart is.
 

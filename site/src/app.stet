@@ -6,7 +6,6 @@ import ./game
 import ./help { Legend, Rules }
 import ./keys
 import ./panel { Briefing, Controls }
-import ./pointer
 import ./progress
 import ./scores { Scores }
 import ./sound
@@ -24,11 +23,7 @@ type DialogName = atlas | rules
 view Page() {
   var open_dialog: DialogName? = none
 
-  <main
-    class="game dark"
-    on.keydown={keys.press(event)}
-    on.pointerdown={pointer.press_anywhere(event)}
-  >
+  <main class="game dark" on.keydown={keys.press(event)}>
     <header class="masthead">
       <h1>"Snow Under the Midnight Sun"</h1>
       <SoundButton/>

@@ -6,15 +6,44 @@ import ./compass { Direction, Sun }
 import ./game
 import ./vector { Vector, middle_of }
 
-const swipe_pixels = 24.0
+// A finger's swipe begins where Chromium stops calling its stroke a tap.
+const finger_swipe_pixels = 16.0
+const mouse_swipe_pixels = 24.0
+
+// The two halves of a double press begin within these of each other.
+const double_press_time = 500ms
+const double_press_pixels = 40.0
 
 // A press that began at `start`, and hasn't been let go.
 data Gesture { pointer: Int, start: Vector, is_on_sky: Bool }
 
-var gesture: Gesture? = none
+// A press anywhere on the page. `place` is a point of the window.
+data Press { place: Vector, time: MonotonicTime, is_on_picture: Bool }
 
-// The way that a tap points, until its click comes.
-var tap: Direction? = none
+var gesture: Gesture? = none
+var last_press: Press? = none
+
+// Whether this press is the second half of a double press, whose first half put the picture in a
+// control's place, or a control in the picture's.
+var is_stray = false
+
+// This listens on the document, since a press in a dialog reaches none of the handlers round it.
+task watch_presses {
+  document.on_pointerdown(event => press_anywhere(event), capture: true)
+  document.on_touchend(event => if @is_stray { event.prevent_default() })
+}
+
+fn press_anywhere(event: browser.PointerEvent) {
+  // A second finger cancels the gesture, even if it misses the picture.
+  if not event.is_primary { return cancel() }
+  (place, time) = (Vector(event.client_x, event.client_y), Clock.monotonic())
+  is_on_picture = event.target?.as<HTMLCanvasElement>() is not none
+  @is_stray = @last_press is some(first)
+    and first.is_on_picture != is_on_picture
+    and time - first.time < double_press_time
+    and place.minus(first.place).length() < double_press_pixels
+  if not @is_stray { @last_press = Press { place, time, is_on_picture } }
+}
 
 pub fn press(event: PointerEvent) {
   claim game.current.trip == (old game.current).trip
@@ -27,11 +56,6 @@ pub fn press(event: PointerEvent) {
   drag(event)
 }
 
-// A second finger cancels the gesture, even if it misses the picture.
-pub fn press_anywhere(event: PointerEvent) {
-  if is_extra_finger(event) { cancel() }
-}
-
 pub fn drag(event: PointerEvent) {
   claim game.current.trip == (old game.current).trip
 
@@ -42,23 +66,19 @@ pub fn drag(event: PointerEvent) {
   game.look_ahead(game.valley.sun.moves_until(point))
 }
 
+// A tap steers here and not by its click, since a browser sends none for many a stroke.
 pub fn release(event: PointerEvent) {
   held = gesture_of(event) else return
   cancel()
   if held.is_on_sky { return }
   swipe = Vector(event.x, event.y).minus(held.start)
   from_sled = camera_for(event).place_at(held.start).minus(middle_of(game.valley.sled))
+  swipe_pixels = if event.touch { finger_swipe_pixels } else { mouse_swipe_pixels }
   if swipe.length() >= swipe_pixels {
     game.steer(nearest_direction(swipe))
-  } else if max(from_sled.x.abs(), from_sled.y.abs()) > 0.5 {
-    @tap = nearest_direction(from_sled)
+  } else if not @is_stray and max(from_sled.x.abs(), from_sled.y.abs()) > 0.5 {
+    game.steer(nearest_direction(from_sled))
   }
-}
-
-// A tap waits for its click, which would otherwise land on whatever the move puts under the finger.
-// The page also drops a click that's the second half of a double press on some other control.
-pub fn click() {
-  if @tap.take() is some(direction) { game.steer(direction) }
 }
 
 pub fn cancel() {
@@ -66,7 +86,6 @@ pub fn cancel() {
 
   if @gesture?.is_on_sky == true { game.look_ahead(0) }
   @gesture = none
-  @tap = none
 }
 
 // The browser calls a finger primary only if it lands while no other is down.

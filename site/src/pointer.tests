@@ -279,3 +279,35 @@ test "a finger's stroke on the ground makes one move, however far, slow or windi
     tab.press("z")
   }
 }
+
+test "a stroke that's too long for a tap steers along itself, and a shorter one toward itself" {
+  (pixels, expected) = each((12.0, "You can go north."), (20.0, "There's no snow that way."))
+  tab = open_game()
+  tab.resize(390, 800)
+  tab.finger_down(css("canvas"), 170.0, 200.0)
+  tab.finger_move(css("canvas"), 170.0 - pixels, 200.0)
+  tab.finger_up()
+  expect report(tab) == expected
+}
+
+test "a single or double press doesn't reach a button that its move scrolls under it" {
+  tab = open_game()
+  tab.resize(320, 470)
+  drive(tab, "neeee")
+  (left, top) = five_wide.pixel(tab, 2.5, 4.9)
+  south = Spot { target: css("canvas"), left, top }
+  in_window = tab.bounding_box(css("canvas")).y + top
+  if each(Device.mouse, Device.finger) == :mouse {
+    Device.mouse.double_press(tab, south, south)
+  } else {
+    Device.finger.press(tab, south)
+    box = tab.bounding_box("Next valley")
+    Device.finger.press(tab, Spot {
+      target: "Next valley",
+      left: left - box.x,
+      top: in_window - box.y,
+    })
+  }
+
+  expect figures(tab) == "Moves 6, Par 6, Sun N Midnight"
+}

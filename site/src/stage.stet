@@ -21,17 +21,17 @@ live guides = picture.Guides {
 
 pub view Stage() {
   // The picture isn't a control for the keyboard, which steers from anywhere on the page.
-  <div role="presentation" on.click={pointer.click()}>
-    <canvas
-      role="img"
-      aria-label={words.for_picture(game.shown_valley)}
-      on.mount={await animate(element)}
-      on.pointerdown={pointer.press(event)}
-      on.pointermove={pointer.drag(event)}
-      on.pointerup={pointer.release(event)}
-      on.pointercancel={pointer.cancel()}
-    ></canvas>
-  </div>
+  // A finger's click is prevented, or it would land on whatever its move had put under it.
+  <canvas
+    role="img"
+    aria-label={words.for_picture(game.shown_valley)}
+    on.mount={await animate(element)}
+    on.pointerdown={pointer.press(event)}
+    on.pointermove={pointer.drag(event)}
+    on.pointerup={pointer.release(event)}
+    on.pointercancel={pointer.cancel()}
+    on.touchend={event.prevent_default()}
+  ></canvas>
   if game.moves_ahead > 0 {
     <p class="forecast" role="status">
       <strong>"In {game.moves_ahead.with_noun("move", "moves")}"</strong>
