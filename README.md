@@ -13,6 +13,7 @@ It's written in Stet, and needs Node 22.15 or later. Stet's pages are experiment
 
 - **Steer** with the arrow keys or WASD, or by a tap or a swipe. Drive into a crate to push it.
 - **Read the snow.** Blue is shaded and white is thawing, and both bear the sled. The rest is slush. A snowflake marks where the shade falls next, if no crate moves.
+- **The picture's spoken description** gives the sun, what stands where, and the open snow that's shaded or thawing, nearest first. It counts from the sled, whose own square is "here". While you look ahead, it gives the snow that's shown.
 - **Look ahead** by dragging the sun, or with the buttons, or E and Q. It costs no moves.
 - **A finger's stroke** that starts on the ground is a swipe if it ends 16 pixels or more away, and otherwise a tap. For a mouse, that's 24. A tap steers toward itself, unless it's on the sled.
 - **One press acts on one thing.** If the first half of a double press puts the picture in a control's place, or the other way round, the second half is dropped.
@@ -74,7 +75,7 @@ These are **only tested**:
 - That the keys, the buttons, the mouse and a finger do the right thing, and that one press acts on one thing.
 - That each arrival, each change to a trip and each opening of a valley is saved and read back, across reloads and tabs, and that no other action saves anything.
 - That a best or a trip which can't be read costs no other valley its own.
-- What the page shows. The tests read back its figures and messages, and read the sun, snow, shadows, sled, trail, marks and each look ahead from the canvas's pixels. They cross every valley at 390 by 800, 740 by 360 and 1280 by 800, and find the picture, the card and Undo all in view.
+- What the page shows. The tests read back its figures, its messages and the picture's description, and read the sun, snow, shadows, sled, trail, marks and each look ahead from the canvas's pixels. They cross every valley at 390 by 800, 740 by 360 and 1280 by 800, and find the picture, the card and Undo all in view.
 
 Nothing checks how the chimes sound.
 

@@ -80,7 +80,22 @@ test "the picture is described in words" {
   drive(tab, "en")
   expect tab.name_of(css("canvas"))
     == "The sun is in the south. From the sled: spruce 1 north, "
-      + "boulder 1 east and 1 south, hut 3 east and 1 south, spruce 3 south."
+      + "boulder 1 east and 1 south, hut 3 east and 1 south, spruce 3 south. "
+      + "Shaded snow: here; 1 east; 1 south; 2 south; 3 east. "
+      + "Thawing snow: 2 east; 2 south and 1 west. The rest is slush."
+}
+
+test "the description gives the snow that's shown, now or looking ahead" {
+  tab = open_game()
+  expect tab.name_of(css("canvas")).ends_with(
+    "Shaded snow: 1 east; 3 east. "
+      + "Thawing snow: 1 north; 1 east and 1 south; 3 east and 1 south. The rest is slush."
+  )
+  tab.click("+1")
+  expect tab.name_of(css("canvas")).ends_with(
+    "Shaded snow: 1 south; 1 north and 1 east; 1 north and 3 east. "
+      + "Thawing snow: 1 east; 3 east. The rest is slush."
+  )
 }
 
 test "the page fits a phone, either way up" {

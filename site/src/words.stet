@@ -2,7 +2,7 @@
 import ./compass { Direction }
 import ./grid { Square, squares }
 import ./solver { Hint }
-import ./valley { Refusal, Valley }
+import ./valley { Refusal, Snow, Valley }
 
 pub fn for_status(valley: Valley, refusal: Refusal?, hint: Hint?) -> Text {
   if hint is some(advice) { return for_hint(advice) }
@@ -50,7 +50,18 @@ pub fn for_score(moves_over_par: Int) -> Text {
 pub fn for_picture(valley: Valley) -> Text {
   things = squares.filter(square => valley.terrain.at(square) is not :snow | :tundra)
   places = things.map(square => "{valley.terrain.at(square).name} {offset(valley.sled, square)}")
-  "The sun is in the {valley.sun.name}. From the sled: {places.join(", ")}."
+  "The sun is in the {valley.sun.name}. From the sled: {places.join(", ")}. "
+    + "Shaded snow: {for_snow(valley, :frozen)}. Thawing snow: {for_snow(valley, :thawing)}. "
+    + "The rest is slush."
+}
+
+// The nearest squares come first, since the next move depends on them.
+fn for_snow(valley: Valley, snow: Snow) -> Text {
+  found = squares
+    .filter(square => valley.terrain.at(square) == :snow and valley.snow_at(square) == snow)
+    .sorted_by(square => (square.x - valley.sled.x).abs() + (square.y - valley.sled.y).abs())
+  if found.is_empty() { return "none" }
+  found.map(square => offset(valley.sled, square)).join("; ")
 }
 
 fn offset(from: Square, to: Square) -> Text {
