@@ -81,10 +81,13 @@ pub live total_stars = levels.sum(level => stars(level))
 // An earlier version of the page saves only the bookmark, so that has the last word on its valley.
 live routes = @saved_routes.value.keeping(@bookmark)
 
-pub fn route(level: Level) -> List<Direction> { @routes.of(level.name) }
+pub fn route(level: Level) -> List<Direction> {
+  catch_up()
+  @routes.of(level.name)
+}
 
 pub fn moves_under_way(level: Level) -> Int {
-  Trip.unfinished(level.start(), route(level)).route.size
+  Trip.unfinished(level.start(), @routes.of(level.name)).route.size
 }
 
 pub fn best(level: Level) -> Int? { @saved_scores.value.best(level) }
@@ -94,12 +97,16 @@ pub fn stars(level: Level) -> Int { best(level).map(moves => level.stars(moves))
 // Keeps the player's place, the open valley's trip, and at the hut, the score.
 pub fn save(session: Session) {
   if session.trip.valley.is_home() { @saved_scores.change(it => it.record(session)) }
-
-  // A tab that was frozen may have missed a save, and would put back that valley's older trip.
-  @saved_bookmark.read_again()
+  catch_up()
   (replaced, latest) = (@bookmark, Bookmark(session))
   @saved_routes.change(it => it = it.keeping(replaced).keeping(latest))
 
   // If there was no room for that, the bookmark may be the only copy of another valley's trip.
   if replaced.level == latest.level or not @saved_routes.has_failed { @saved_bookmark.set(latest) }
+}
+
+// A tab that was frozen may have missed a save, and would put back that valley's older trip.
+fn catch_up() {
+  @saved_routes.read_again()
+  @saved_bookmark.read_again()
 }

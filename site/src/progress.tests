@@ -324,7 +324,7 @@ test "a tab that missed another's save doesn't put back that valley's older trip
   drive(tab, "e")
   later = `{"level":"Follow the Shade","route":["east","north"]}`
   for key in ["routes", "bookmark"] { tab.store(:local, key, later, is_heard: false) }
-  choose_valley(tab, 4)
+  if each(true, false) { choose_valley(tab, 4) }
   choose_valley(tab, 1)
   expect figures(tab) == "Moves 2, Par 6, Sun S Noon"
 }
