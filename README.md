@@ -15,7 +15,7 @@ It's written in Stet, and needs Node 22.15 or later. Stet's pages are experiment
 - **Read the snow.** Blue is shaded and white is thawing, and both bear the sled. The rest is slush. A snowflake marks where the shade falls next, if no crate moves.
 - **The picture's spoken description** gives the sun, what stands where, and the open snow that's shaded or thawing, nearest first. It counts from the sled, whose own square is "here". While you look ahead, it gives the snow that's shown.
 - **Look ahead** by dragging the sun, or with the buttons, or E and Q. It costs no moves.
-- **A finger's stroke** that starts on the ground is a swipe if it ends 16 pixels or more away, and otherwise a tap. For a mouse, that's 24. A tap steers toward itself, unless it's on the sled.
+- **A finger's stroke** that starts on the ground is a swipe if it ends 16 pixels or more away, and otherwise a tap. For a mouse, that's 24. A tap steers the sled toward the spot, unless that's the sled's own square.
 - **One press acts on one thing.** If the first half of a double press puts the picture in a control's place, or the other way round, the second half is dropped.
 - **A second finger** cancels a gesture, wherever on the page it lands. No finger then steers or drags the sun until every one has lifted.
 - **Z** undoes, **R** restarts and **H** gives a hint. At a dead end, the hint offers to go back to where there was still a way. That takes a fresh press, so a double click or a held key won't do it. Going back is one step for Undo, as a restart is.
@@ -57,9 +57,9 @@ These are **proved** of the session, which holds the open valley and the trip:
 - Steering, undo, restart, hints and going back keep the same valley open.
 - Steering makes just the move that was asked for, if it's allowed. Restart goes to the start. Undo straight after a move, a restart or going back gives exactly the trip from before it.
 - Looking ahead changes nothing else in the session, and a press or a drag on the canvas changes no trip while it's held.
-- Whatever a handler does, a score is recorded only at the hut, under the open valley, with the number of moves in the trip. Recording it keeps the better of it and the old best, and changes no other valley's. That it's recorded among the scores that were saved before, and not in a fresh set, is only tested.
+- Whatever a handler does, a score is recorded only at the hut, under the open valley, with the number of moves in the trip. Recording it keeps the better of it and any old best that counts, and changes no other valley's. That it's recorded among the scores that were saved before, and not in a fresh set, is only tested.
 - No best that's given out, to be shown or to earn stars, is below par, and none that's par or more is held back.
-- Opening a valley gives the trip of the route that it's handed, or a fresh one if that ended at the hut. Keeping one valley's route among the others changes none of theirs. That the right route is fetched and stored is only tested.
+- Opening a valley gives the trip of the route that it's handed, if the rules allow all of it, or a fresh one if that ended at the hut. Keeping one valley's route among the others changes none of theirs. That the right route is fetched and stored is only tested.
 - A bookmark leads back to the valley and the trip that it was made from. One that has been tampered with is followed up to its first refused move.
 
 **Where the proofs stop.** They're about calls that return, so they don't say that a hint comes quickly. They end at the values that are handed to the canvas, the views and the browser's storage. They don't say which action a key or a button asks for, or that its handler in game.stet passes that on and then saves.
@@ -73,7 +73,7 @@ These are **only tested**:
 - Reading the valleys' charts, and adding up their stars.
 - Any other undo, such as a second in a row or one after a reload, against a plain stack of trips.
 - That the keys, the buttons, the mouse and a finger do the right thing, and that one press acts on one thing.
-- That each arrival, each change to a trip and each opening of a valley is saved and read back, across reloads and tabs, and that no other action saves anything.
+- That each arrival, each change to a trip and each opening of a valley is saved and read back, across reloads and tabs, and that an action which does none of those leaves the saved trips alone.
 - That a best or a trip which can't be read costs no other valley its own.
 - What the page shows. The tests read back its figures, its messages and the picture's description, and read the sun, snow, shadows, sled, trail, marks and each look ahead from the canvas's pixels. They cross every valley at 390 by 800, 740 by 360 and 1280 by 800, and find the picture, the card and Undo all in view.
 
@@ -86,6 +86,7 @@ Nothing checks how the chimes sound.
 - A thing shades the square that it stands on, since it's between that snow and the sun. So the sled can follow a crate over slush, and can always enter the hut. The sled is too low to cast shade, and so are the distant mountains.
 - Snow that melts under the sled does it no harm, and a crate can be pushed onto slush.
 - A valley starts with the previous turn's shade still in its snow.
+- Restarting at the start does nothing, so it isn't a step for Undo.
 - Undo remembers the last 1,000 steps. Going back from a dead end has no such limit.
 
 ## The code
