@@ -27,7 +27,11 @@ var last_press: Press? = none
 // control's place, or a control in the picture's.
 var is_stray = false
 
+// Whether this press is of a finger that landed while another was down.
+var is_extra_finger = false
+
 // This listens on the document, since a press in a dialog reaches none of the handlers round it.
+// It captures, so that it hears each press before the canvas does.
 task watch_presses {
   document.on_pointerdown(event => press_anywhere(event), capture: true)
   document.on_touchend(event => if @is_stray { event.prevent_default() })
@@ -35,7 +39,8 @@ task watch_presses {
 
 fn press_anywhere(event: browser.PointerEvent) {
   // A second finger cancels the gesture, even if it misses the picture.
-  if not event.is_primary { return cancel() }
+  @is_extra_finger = not event.is_primary
+  if @is_extra_finger { return cancel() }
   (place, time) = (Vector(event.client_x, event.client_y), Clock.monotonic())
   is_on_picture = event.target?.as<HTMLCanvasElement>() is not none
   @is_stray = @last_press is some(first)
@@ -48,7 +53,7 @@ fn press_anywhere(event: browser.PointerEvent) {
 pub fn press(event: PointerEvent) {
   claim game.current.trip == (old game.current).trip
 
-  if event.button != 0 or is_extra_finger(event) { return }
+  if event.button != 0 or @is_extra_finger { return }
   cancel()
   (camera, start) = (camera_for(event), Vector(event.x, event.y))
   is_on_sky = start.minus(camera.center).length() > camera.radius
@@ -86,11 +91,6 @@ pub fn cancel() {
 
   if @gesture?.is_on_sky == true { game.look_ahead(0) }
   @gesture = none
-}
-
-// The browser calls a finger primary only if it lands while no other is down.
-fn is_extra_finger(event: PointerEvent) -> Bool {
-  browser.event_of(event.handle)?.as<browser.PointerEvent>()?.is_primary == false
 }
 
 fn gesture_of(event: PointerEvent) -> Gesture? {
