@@ -1,6 +1,6 @@
 # Snow Under the Midnight Sun
 
-A puzzle game on a canvas. Take a sled across twelve Arctic valleys, on snow that's firm only where the shade has just been. Every move swings the sun one point round the horizon, and every shadow with it. Reach the hut in as few moves as you can.
+A puzzle game on a canvas. Take a sled across twelve Arctic valleys, on snow that's firm only where the shade has just been. Every move swings the sun one point round the horizon, and every shadow with it. Reach the hut in as few moves as you can. Then make valleys of your own, and share them by link.
 
     stet run --watch    # serves it at http://127.0.0.1:8080
     stet prove          # proves the claims
@@ -21,6 +21,29 @@ It's written in Stet, and needs Node 22.15 or later. Stet's pages are experiment
 - **Z** undoes, **R** restarts and **H** gives a hint. At a dead end, the hint offers to go back to where there was still a way. That takes a fresh press, so a double click or a held key won't do it. Going back is one step for Undo, as a restart is.
 
 At the hut, a card with your stars takes the place of the figures, and covers none of the picture. In a low window, the valley's note makes room for it. Par earns three stars, up to eight moves more earns two, and any other arrival earns one. Hints and undos are free, and every valley is open from the start.
+
+## Making a valley
+
+"Make a valley", in the list, opens the maker on your draft. It can start again from 9 by 9 squares of snow, or from a copy of the open valley's start, which is put in the middle.
+
+- **Paint** with the mouse or a finger. On the keyboard, the arrows choose a square, and Space or Enter paints it. A second finger cancels a stroke.
+- **The sled and the hut** move to where a stroke ends, and leave snow behind. Painting over either removes it.
+- **Undo,** or Z, takes back one whole stroke, change of sun or fresh start. One that changed nothing isn't a step. A reload forgets the steps, and so does another tab's change to the draft.
+- **A name** has up to 30 characters, as a reader counts them, and no spaces at its ends. No name gives "Unnamed valley". A fresh start clears the name, except that a copy of a made valley takes that valley's.
+- **The verdict** is "Par N", "No way to the hut", which of the sled and the hut is missing, or "Too tangled to check". Until it's known, it reads "Checking…". "Save and play" needs a par.
+
+**The search's limit is 10,000 positions,** on every device. A verdict, or a hint in a made valley, gives up only once it has seen more than that. Those searches run in a worker, so the page carries on. Hints in the twelve have no limit.
+
+## My valleys, and links
+
+A made valley is listed under "My valleys", and plays like any other, with its own best and trip. Its stars don't count toward the 36, and its card at the hut offers the list.
+
+- Two made valleys are the same when their drawings and starting suns match, whatever their names or margins of bare ground. Saving one that you have renames it. A made valley is never one of the twelve.
+- Delete asks first, and removes the valley with its best and its trip. In any tab where it was open, valley 1 opens.
+- "Copy link" gives the page's address with `?valley=ROWS&sun=POINT&name=NAME`, and shows it if the browser won't copy. ROWS is at most nine rows of nine letters, north to south, joined by hyphens: o (snow), x (bare ground), w (water), b (boulder), c (crate), t (spruce), h (hut) and s (sled). Missing squares are bare. POINT is n, ne, e, se, s, sw, w or nw. Both are in lower case. The name is optional, a long one is cut, and other parameters are ignored.
+- Opening a link adds its valley and opens it. One that you have resumes, under your name for it. The link then leaves the address, so a reload returns to the valley last opened.
+- A link that's malformed, or has no par, gets a message that says why, and changes nothing saved. An address counts as a link if it has `valley` or `sun`.
+- A par is never read from a link or from storage. It's found again at each visit, so a made valley takes a moment to open. One whose saved drawing has no par is listed with its verdict, and can be deleted but not played.
 
 ## What's saved
 
