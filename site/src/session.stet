@@ -35,6 +35,7 @@ spec fn is_right_for(advice: Hint, trip: Trip) -> Bool {
       played(trip.start, trip.route[..trip.route.size - back]) is some(earlier)
         and is_dead_end(earlier) == (back < moves)
     }
+    :cannot_tell => false
   }
 }
 

@@ -1,10 +1,15 @@
-// Finds the way to the hut, for hints.
+// Finds the way to the hut, for hints and pars.
 import ./compass { Direction }
 import ./valley { Valley, moved, played }
 
 part proofs/solver
 
-pub type Hint = go(direction: Direction, moves_left: Int) | go_back(moves: Int)
+// How many positions a search of a made valley has to see before it may give up.
+pub const search_limit = 10_000
+
+pub type Hint = go(direction: Direction, moves_left: Int) | go_back(moves: Int) | cannot_tell
+
+pub type Finding = way(List<Direction>) | no_way | gave_up
 
 data Branch { valley: Valley, route: List<Direction> }
 
@@ -21,14 +26,14 @@ pub spec fn is_dead_end(valley: Valley) -> Bool {
   every route: List<Direction> { not leads_home(valley, route) }
 }
 
-// Gives a shortest route to the hut, or none if there's no way there. It searches breadth first,
-// and leaves out any position that has been seen.
-fn search(start: Valley, edit seen: Set<Valley>) -> List<Direction>? {
+// Looks for a shortest route to the hut. It searches breadth first, and leaves out any position
+// that has been seen.
+fn search(start: Valley, edit seen: Set<Valley>, limit: Int?) -> Finding {
   proved require is_closed(seen)
-  claim if result is some(route) {
-    is_shortest_way(start, route)
-  } else {
-    is_dead_end(start) and is_closed(seen)
+  claim match result {
+    :way(route) => is_shortest_way(start, route)
+    :no_way => is_dead_end(start) and is_closed(seen)
+    :gave_up => limit is some(most) and seen.size > most
   }
 
   var queue = Deque<Branch>()
@@ -44,7 +49,8 @@ fn search(start: Valley, edit seen: Set<Valley>) -> List<Direction>? {
 
     proof pops_nearest(waiting, seen, start, depth)
     spec depth = branch.route.size
-    if branch.valley.is_home() { return branch.route }
+    if branch.valley.is_home() { return :way(branch.route) }
+    if limit is some(most) and seen.size > most { return :gave_up }
     for tried, direction in Direction.all {
       invariant seen.has(start)
         and is_frontier(queue.items(), start, depth)
@@ -67,11 +73,22 @@ fn search(start: Valley, edit seen: Set<Valley>) -> List<Direction>? {
   }
 
   proof has_no_way_out(seen, start)
-  none
+  :no_way
+}
+
+pub fn find_way(start: Valley, limit: Int? = none) -> Finding {
+  claim match result {
+    :way(route) => is_shortest_way(start, route)
+    :no_way => is_dead_end(start)
+    :gave_up => limit is not none
+  }
+
+  var seen = Set<Valley>()
+  search(start, edit seen, limit)
 }
 
 // Advises someone who has been through these positions, and is now in the last of them.
-pub fn hint(positions: [Valley]) -> Hint? {
+pub fn hint(positions: [Valley], limit: Int? = none) -> Hint? {
   spec now = positions.size - 1
   claim match result {
     // It names the first move of a shortest way home, and that way's length.
@@ -82,6 +99,7 @@ pub fn hint(positions: [Valley]) -> Hint? {
     some(:go_back(moves)) => 0 < moves <= now
       and not is_dead_end(positions[now - moves])
       and every back in 0..moves { is_dead_end(positions[now - back]) }
+    some(:cannot_tell) => limit is not none
     // It has nothing to say only at the hut, or if there never was a way.
     none => (every turn in 0..=now { is_dead_end(positions[turn]) }) or positions[now].is_home()
   }
@@ -89,7 +107,12 @@ pub fn hint(positions: [Valley]) -> Hint? {
   // All that a failed search saw is a dead end, so the next search needn't look there again.
   var seen = Set<Valley>()
   for moves_back, valley in positions.reversed() {
-    route = search(valley, edit seen) else continue
+    route = match search(valley, edit seen, limit) {
+      :way(found) => found
+      :no_way => continue
+      :gave_up => return :cannot_tell
+    }
+
     return if moves_back > 0 { :go_back(moves_back) } else { :go(try route.first(), route.size) }
   }
 

@@ -2,8 +2,7 @@ import ./chart
 import ./levels { levels }
 
 fn shortest_route(valley: Valley) -> List<Direction>? {
-  var seen = Set<Valley>()
-  search(valley, edit seen)
+  if find_way(valley) is :way(route) { route } else { none }
 }
 
 // Tries every sequence of moves, and remembers nothing. It gives up only where the hut is more
@@ -57,5 +56,28 @@ test "a hint leads one move nearer, or back to the last position that has a way 
       expect shortest_route(positions[positions.size - 1 - moves]) is not none
       expect shortest_route(positions[positions.size - moves]) is none
     }
+    :cannot_tell => panic("a search with no limit gave up")
   }
+}
+
+test "a search gives up only past its limit, and until then says what one with no limit does" (
+  choices: [Direction; 12],
+  limit: u8,
+) {
+  var valley = levels[7].start()
+  var positions: List<Valley> = [valley]
+  for way in choices {
+    if valley.move(way) { positions.push(valley) }
+  }
+
+  var seen = Set<Valley>()
+  found = search(valley, edit seen, Int(limit))
+  expect if found == :gave_up { seen.size > limit } else { found == find_way(valley) }
+  advice = hint(positions, limit: Int(limit))
+  expect advice == :cannot_tell or advice == hint(positions)
+}
+
+test "a hint that passes its limit can't tell" {
+  expect hint([levels[7].start()], limit: 100) == :cannot_tell
+  expect hint([levels[7].start()], limit: 300) is some(:go(_, 20))
 }

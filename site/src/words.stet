@@ -16,6 +16,7 @@ fn for_hint(hint: Hint) -> Text {
       "Go {direction.name}. The hut is {moves.with_noun("move", "moves")} away."
     :go_back(moves) =>
       "There's no way to the hut from here. Go back {moves.with_noun("move", "moves")}."
+    :cannot_tell => "The hint can't tell. It's too tangled from here."
   }
 }
 
