@@ -1,0 +1,120 @@
+// A valley as its maker draws it, which may lack a sled or a hut, and how it's spelled in a link.
+import ./compass { Sun }
+import ./grid { Square, side, square_count, squares }
+import ./terrain { Terrain, Tile }
+import ./valley { Valley }
+
+pub table Mark | letter: u8 | tile: Tile | label: Str {
+  snow         | 'o'        | :snow      | "Snow"
+  bare         | 'x'        | :tundra    | "Bare ground"
+  water        | 'w'        | :water     | "Water"
+  boulder      | 'b'        | :boulder   | "Boulder"
+  crate        | 'c'        | :crate     | "Crate"
+  spruce       | 't'        | :spruce    | "Spruce"
+  hut          | 'h'        | :hut       | "Hut"
+  sled         | 's'        | :snow      | "Sled"
+}
+
+pub fn Mark.is_single(self) -> Bool { self is :hut | :sled }
+
+// Why a spelling isn't that of any drawing.
+pub type Fault = no_sun | unknown_sun | unknown_letter | too_large | several(Mark)
+
+pub data Drawing { marks: List<Mark>, sun: Sun } where marks.size == square_count
+
+pub fn Drawing.snowfield() -> Drawing {
+  Drawing { marks: List.filled(square_count, Mark.snow), sun: :east }
+}
+
+pub fn Drawing.of(valley: Valley) -> Drawing {
+  marks = List.filled_by(square_count, index => {
+    if Square.at(index) == valley.sled { Mark.sled } else { mark_for(valley.terrain.tiles[index]) }
+  })
+
+  Drawing { marks, sun: valley.sun }
+}
+
+fn mark_for(tile: Tile) -> Mark {
+  Mark.all.first_where(mark => mark.tile == tile) else panic("every tile has a mark")
+}
+
+pub fn Drawing.at(self, square: Square) -> Mark {
+  if square.is_on_grid() { @marks[square.index()] } else { :bare }
+}
+
+pub fn Drawing.terrain(self) -> Terrain { Terrain { tiles: @marks.map(mark => mark.tile) } }
+
+// Where play would begin, if there's a sled.
+pub fn Drawing.start(self) -> Valley? {
+  claim (result is none) == not @marks.has(:sled)
+
+  Valley(@terrain(), @sun, Square.at(try @marks.find(:sled)))
+}
+
+// Moves the drawing into the northwest corner. Drawings that differ only in their margins of bare
+// ground are then equal.
+pub fn Drawing.trimmed(self) -> Drawing {
+  (first, _) = @corners()
+  @shifted(-first.x, -first.y)
+}
+
+pub fn Drawing.centered(self) -> Drawing {
+  (first, last) = @corners()
+  @shifted((side - 1 - last.x - first.x).floor_div(2), (side - 1 - last.y - first.y).floor_div(2))
+}
+
+// The northwest and southeast corners of all that isn't bare.
+fn Drawing.corners(self) -> (Square, Square) {
+  drawn = squares.filter(square => @at(square) != :bare)
+  (xs, ys) = (drawn.map(square => square.x), drawn.map(square => square.y))
+  (
+    Square { x: xs.min() else 0, y: ys.min() else 0 },
+    Square { x: xs.max() else 0, y: ys.max() else 0 },
+  )
+}
+
+fn Drawing.shifted(self, east: Int, south: Int) -> Drawing {
+  marks = List.filled_by(square_count, index => {
+    @at(Square { x: Square.at(index).x - east, y: Square.at(index).y - south })
+  })
+
+  Drawing { marks, sun: @sun }
+}
+
+// The rows from north to south, joined by hyphens. It leaves out the bare ground that ends each.
+pub fn Drawing.rows(self) -> Text {
+  (_, last) = @corners()
+  var text = ""
+  for y in 0..=last.y {
+    row = @marks[y * side..(y + 1) * side]
+    if y > 0 { text.push('-') }
+    for x in 0..=(row.find_last_where(mark => mark != :bare) else 0) { text.push(row[x].letter) }
+  }
+
+  text
+}
+
+pub fn Drawing.point(self) -> Text { @sun.initials.lower_ascii() }
+
+// Reads what `rows` and `point` write. Missing squares are bare.
+pub fn Drawing.read(rows: Str, point: Str) -> Drawing {
+  claim if succeeds {
+    result.marks.count_of(:sled) <= 1 and result.marks.count_of(:hut) <= 1
+  }
+
+  if point == "" { fail Fault.no_sun }
+  sun = Sun.all.first_where(it => it.initials.lower_ascii() == point) else fail Fault.unknown_sun
+  var marks = List.filled(square_count, Mark.bare)
+  for y, row in rows.split('-').list() {
+    if y >= side { fail Fault.too_large }
+    for x, letter in row.bytes {
+      mark = Mark.all.first_where(it => it.letter == letter) else fail Fault.unknown_letter
+      if x >= side { fail Fault.too_large }
+      marks[Square { x, y }.index()] = mark
+    }
+  }
+
+  if marks.count(mark => mark == :sled) > 1 { fail Fault.several(:sled) }
+  if marks.count(mark => mark == :hut) > 1 { fail Fault.several(:hut) }
+  Drawing { marks, sun }
+}
