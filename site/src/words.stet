@@ -3,6 +3,7 @@ import ./compass { Direction }
 import ./grid { Square, squares }
 import ./solver { Hint }
 import ./valley { Refusal, Snow, Valley }
+import ./verdict { Verdict }
 
 pub fn for_status(valley: Valley, refusal: Refusal?, hint: Hint?) -> Text {
   if hint is some(advice) { return for_hint(advice) }
@@ -45,6 +46,17 @@ fn for_position(valley: Valley) -> Text {
 pub fn for_score(moves_over_par: Int) -> Text {
   if moves_over_par == 0 { return "There's no shorter way." }
   "There's a way that's {moves_over_par.with_noun("move", "moves")} shorter."
+}
+
+pub fn for_verdict(verdict: Verdict?) -> Text {
+  match verdict else return "Checking…" {
+    :playable(made) => "Par {made.par}"
+    :no_way => "No way to the hut"
+    :too_tangled => "Too tangled to check"
+    :no_sled => "The sled is missing"
+    :no_hut => "The hut is missing"
+    :no_sled_or_hut => "The sled and the hut are missing"
+  }
 }
 
 // The picture, for someone who can't see it.
