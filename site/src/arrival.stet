@@ -1,6 +1,7 @@
 // The card that greets the sled at the hut.
+import ./course { most_stars }
 import ./game
-import ./levels { levels, most_stars }
+import ./levels { levels }
 import ./progress
 import ./stars { Stars }
 import ./words
@@ -8,19 +9,19 @@ import ./words
 pub view Arrival(on.browse) {
   <div id="arrival" class="arrival" role="group" aria-label="At the hut" on.mount={present()}>
     <div class="reward">
-      <Stars count={game.level.stars(game.moves)}/>
+      <Stars count={game.course.stars(game.moves)}/>
       <h2>"Home in {game.moves} moves"</h2>
     </div>
-    <p>{words.for_score(game.moves - game.level.par)}</p>
-    if game.level_number == levels.size {
+    <p>{words.for_score(game.moves - game.course.par())}</p>
+    if game.course == :level(levels.size) {
       <p>
         "That was the last valley. You have {progress.total_stars} of {levels.size * most_stars} stars."
       </p>
     }
     <div class="choices">
       <button on.click={game.restart()}>"Play again"</button>
-      if game.level_number < levels.size {
-        <button id="onward" class="primary" on.click={game.open_level(game.level_number + 1)}>
+      if game.course is :level(number) and number < levels.size {
+        <button id="onward" class="primary" on.click={game.open_level(:level(number + 1))}>
           "Next valley"
         </button>
       } else {

@@ -3,7 +3,8 @@ import widgets/dialog
 import ./game
 import ./grid { squares }
 import ./camera { Camera }
-import ./levels { Level, levels, most_stars }
+import ./course { Course, most_stars }
+import ./levels { Level, levels }
 import ./progress
 import ./stars { Stars }
 
@@ -16,22 +17,23 @@ pub view Atlas(on.close) {
     </div>
     <ol>
       for index, level in levels key index {
-        is_current = index + 1 == game.level_number
-        under_way = progress.moves_under_way(level)
+        course = Course.level(index + 1)
+        is_current = course == game.course
+        under_way = progress.moves_under_way(course)
         <li>
           <button
             aria-current={is_current}
             autofocus={is_current}
             on.click={
-              game.open_level(index + 1)
+              game.open_level(course)
               on.close()
             }
           >
             <SmallMap level={level}/>
             <span class="name">"{index + 1}. {level.name}"</span>
-            <Stars count={progress.stars(level)}/>
+            <Stars count={progress.stars(course)}/>
             <small>
-              if progress.best(level) is some(best) { "Best {best} · " }
+              if progress.best(course) is some(best) { "Best {best} · " }
               "Par {level.par}"
             </small>
             if under_way > 0 {

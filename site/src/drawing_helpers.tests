@@ -4,7 +4,9 @@ import ./grid { Square, square_count }
 
 // The first valley's drawing, and one that fills the grid and has too many positions to search.
 pub const small = "xtoo-ooooo-soboh-ooooo-xtoo"
-pub const big = "hoocsoooo-wwooooooo-ootootooo-ocoooooco-ooootoooo-otoooooto-ooococooo-ooootoooo-ooooooooo"
+
+pub const big =
+  "hoocsoooo-wwooooooo-ootootooo-ocoooooco-ooootoooo-otoooooto-ooococooo-ooootoooo-ooooooooo"
 
 // What a generated drawing is made from. It has bare margins of any width, and one sled and one
 // hut, unless they fall on the same square.

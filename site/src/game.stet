@@ -1,17 +1,16 @@
 // The page's one session, and the sounds and saves that go with each change to it.
 import ./compass { Direction }
-import ./levels { levels }
+import ./course { Course }
 import ./progress
 import ./session { Session }
 import ./sound
 import ./trip { Trip }
 import ./words
 
-pub var current = Session(1, [])
+pub var current = Session(:level(1), [])
 var bump: Direction? = none
 
-pub live level_number = @current.level_number
-pub live level = @current.level()
+pub live course = @current.course
 pub live trip = @current.trip
 pub live valley = @trip.valley
 pub live moves_ahead = @current.moves_ahead
@@ -25,16 +24,16 @@ pub live is_in_trouble = @current.refusal is not none or @is_dead_end or @valley
 pub live status = words.for_status(@valley, @current.refusal, @hint)
 
 task resume {
-  if progress.bookmark.resume() is some(resumed) {
+  if progress.bookmark.resume(none) is some(resumed) {
     @current = resumed
     progress.save(@current)
   } else {
-    @current.open_level(1, progress.route(levels[0]))
+    @current.open_level(:level(1), progress.route(:level(1)))
   }
 }
 
-pub fn open_level(number: Int) {
-  @current.open_level(number, progress.route(levels[number - 1]))
+pub fn open_level(chosen: Course) {
+  @current.open_level(chosen, progress.route(chosen))
   progress.save(@current)
 }
 

@@ -3,21 +3,11 @@ import ./chart
 import ./compass { Sun }
 import ./valley { Valley }
 
-pub const most_stars = 3
-
 // `par` is the fewest moves that reach the hut, which the tests confirm by searching.
 pub data Level { name: Text, note: Text, sun: Sun, par: Int, chart: Text }
 
 pub fn Level.start(self) -> Valley {
   chart.read(@chart, @sun) else panic("a level's chart is faulty")
-}
-
-// Three stars for par, and two for arriving within one more turn of the sun.
-pub fn Level.stars(self, moves: Int) -> Int {
-  claim 1 <= result <= 3
-  claim (result == 3) == (moves <= @par) and (result == 1) == (moves - @par > 8)
-
-  if moves <= @par { most_stars } else if moves <= @par + 8 { 2 } else { 1 }
 }
 
 pub const levels: List<Level> = [
@@ -206,8 +196,6 @@ pub const levels: List<Level> = [
       """,
   },
 ]
-
-expect [6, 7, 14, 15].map(moves => levels[0].stars(moves)) == [3, 2, 2, 1]
 
 // Scores are saved under these names.
 expect Set.of(levels.map(level => level.name)).size == levels.size

@@ -6,9 +6,11 @@ import ./session { farthest_look }
 
 pub view Briefing() {
   <section class="briefing">
-    <p class="eyebrow">"Valley {game.level_number} of {levels.size}"</p>
-    <h2>{game.level.name}</h2>
-    <p class="note" class.spent={game.valley.is_home()}>{game.level.note}</p>
+    if game.course is :level(number) {
+      <p class="eyebrow">"Valley {number} of {levels.size}"</p>
+      <h2>{levels[number - 1].name}</h2>
+      <p class="note" class.spent={game.valley.is_home()}>{levels[number - 1].note}</p>
+    }
   </section>
 }
 
@@ -17,7 +19,7 @@ pub view Controls(children: view()) {
   <section class="controls">
     <dl class="figures">
       <div><dt>"Moves"</dt><dd>{game.moves}</dd></div>
-      <div><dt>"Par"</dt><dd>{game.level.par}</dd></div>
+      <div><dt>"Par"</dt><dd>{game.course.par()}</dd></div>
       <div>
         <dt>"Sun"</dt><dd>"{game.valley.sun.initials} "<small>{game.valley.sun.time}</small></dd>
       </div>

@@ -2,11 +2,13 @@
 import json { Json }
 import storage
 import ./compass { Direction }
-import ./levels { Level, levels }
+import ./course { Course }
+import ./levels { levels }
 import ./scores { Scores, read_scores }
 import ./session { Session }
 import ./trip { Trip }
 import ./valley { played }
+import ./verdict { Made }
 
 // Where the player left off. The moves are made again to get back there, so a saved game that has
 // been tampered with can't break a rule.
@@ -14,32 +16,37 @@ pub data Bookmark { level: Text = "", route: List<Direction> = [] }
 Bookmark is Json
 
 fn Bookmark.new(session: Session) -> Bookmark {
-  Bookmark { level: session.level().name, route: session.trip.route }
+  Bookmark { level: session.course.key(), route: session.trip.route }
 }
 
-pub fn Bookmark.resume(self) -> Session? {
+// It can lead to one of the twelve, or to the made valley that it's given.
+pub fn Bookmark.resume(self, made: Made?) -> Session? {
   claim if result is some(session) {
-    levels[session.level_number - 1].name == @level
+    session.course.key() == @level
       and session.trip.has_followed(@route)
       and (played(session.trip.start, @route) is none or session.trip.route == @route)
   } else {
-    every level in levels { level.name != @level }
+    (every level in levels { level.name != @level })
+      and if made is some(given) { Course.made(given).key() != @level }
+  }
+
+  if made is some(given) and Course.made(given).key() == @level {
+    return Session(:made(given), @route)
   }
 
   index = try levels.find_where(level => level.name == @level)
-  Session(index + 1, @route)
+  Session(:level(index + 1), @route)
 }
 
 // A bookmark leads back to the valley and the trip that it was made from.
-pub proof fn resumes_where_left(left: Session) {
-  claim if Bookmark(left).resume() returns found {
-    found is some(resumed)
-      and resumed.level_number == left.level_number
-      and resumed.trip == left.trip
+pub proof fn resumes_where_left(left: Session, made: Made?) {
+  require if left.course is :made(open) { made == open }
+  claim if Bookmark(left).resume(made) returns found {
+    found is some(resumed) and resumed.course == left.course and resumed.trip == left.trip
   }
 }
 
-// The latest route in each valley, under the valley's name.
+// The latest route in each valley, under the valley's key.
 type Routes { by_level: Map<Text, List<Direction>> = Map() }
 Routes is Json
 
@@ -76,23 +83,23 @@ live saved_bookmark = storage.slot("bookmark", Bookmark {})
 live saved_routes = storage.slot("routes", Routes {}, from_text: read_routes, to_text: write_routes)
 
 pub live bookmark = @saved_bookmark.value
-pub live total_stars = levels.sum(level => stars(level))
+pub live total_stars = List.filled_by(levels.size, index => stars(:level(index + 1))).sum()
 
 // An earlier version of the page saves only the bookmark, so that has the last word on its valley.
 live routes = @saved_routes.value.keeping(@bookmark)
 
-pub fn route(level: Level) -> List<Direction> {
+pub fn route(course: Course) -> List<Direction> {
   catch_up()
-  @routes.of(level.name)
+  @routes.of(course.key())
 }
 
-pub fn moves_under_way(level: Level) -> Int {
-  Trip.unfinished(level.start(), @routes.of(level.name)).route.size
+pub fn moves_under_way(course: Course) -> Int {
+  Trip.unfinished(course.start(), @routes.of(course.key())).route.size
 }
 
-pub fn best(level: Level) -> Int? { @saved_scores.value.best(level) }
+pub fn best(course: Course) -> Int? { @saved_scores.value.best(course) }
 
-pub fn stars(level: Level) -> Int { best(level).map(moves => level.stars(moves)) else 0 }
+pub fn stars(course: Course) -> Int { best(course).map(moves => course.stars(moves)) else 0 }
 
 // Keeps the player's place, the open valley's trip, and at the hut, the score.
 pub fn save(session: Session) {

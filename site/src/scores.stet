@@ -1,6 +1,6 @@
 // The fewest moves in which each valley has been crossed.
 import json { Json }
-import ./levels { Level, levels }
+import ./course { Course }
 import ./session { Session }
 import ./solver { leads_home }
 
@@ -29,35 +29,35 @@ fn salvage(text: Str) -> Scores? {
   scores
 }
 
-pub fn Scores.best(self, level: Level) -> Int? {
+pub fn Scores.best(self, course: Course) -> Int? {
   // No best that's shown, or that earns stars, is below par.
-  claim if result is some(moves) { moves >= level.par and @bests.get(level.name) == moves }
-  claim if @bests.get(level.name) is some(moves) and moves >= level.par { result == moves }
+  claim if result is some(moves) { moves >= course.par() and @bests.get(course.key()) == moves }
+  claim if @bests.get(course.key()) is some(moves) and moves >= course.par() { result == moves }
 
-  moves = try @bests.get(level.name)
-  if moves >= level.par { moves } else { none }
+  moves = try @bests.get(course.key())
+  if moves >= course.par() { moves } else { none }
 }
 
 // This is the only way to gain a score. It takes a whole session, so that no caller can name the
 // wrong valley or miscount the moves.
 pub fn Scores.record(edit self, session: Session) {
-  spec open = levels[session.level_number - 1]
+  spec open = session.course
   spec route = session.trip.route
 
   // A score is recorded only at the hut, under the open valley, with the true count of moves.
   proved require leads_home(open.start(), route)
-  claim @bests.get(open.name) == min(route.size, (old self).best(open) else route.size)
+  claim @bests.get(open.key()) == min(route.size, (old self).best(open) else route.size)
 
   // No best is ever lost or made worse, except that a true one replaces one that's below par.
   claim every name, best in old @bests {
-    @bests.get(name) is some(now) and (now <= best or (name == open.name and best < open.par))
+    @bests.get(name) is some(now) and (now <= best or (name == open.key() and best < open.par()))
   }
 
   // No other valley gains a score, or has its own changed.
   claim every other: Text {
-    other == open.name or @bests.get(other) == (old @bests).get(other)
+    other == open.key() or @bests.get(other) == (old @bests).get(other)
   }
 
-  (level, moves) = (session.level(), session.trip.route.size)
-  @bests[level.name] = min(moves, @best(level) else moves)
+  (course, moves) = (session.course, session.trip.route.size)
+  @bests[course.key()] = min(moves, @best(course) else moves)
 }

@@ -1,3 +1,5 @@
+import ./levels { levels }
+
 // What a valley may have in storage. `over_par` is a whole number, which may be below par too.
 type Entry = missing | over_par(i8) | fraction(u8) | quoted(u8) | other(json.Sample)
 
@@ -19,7 +21,7 @@ test "each valley's best is read by itself, whatever the others hold" (entries: 
   }
 
   scores = read_scores(`{"bests":{` + members.join(",") + "}}") else Scores()
-  expect levels.map(level => scores.best(level)) == expected
+  expect List.filled_by(levels.size, index => scores.best(:level(index + 1))) == expected
 }
 
 test "a whole number counts however it's spelled, and no odd value costs another valley its best" {
@@ -33,5 +35,5 @@ test "a whole number counts however it's spelled, and no odd value costs another
     ("[".repeat(200) + "]".repeat(200), none),
   )
   scores = read_scores(`{"bests":{"Follow the Shade":` + value + `,"The Ferry":7}}`) else Scores()
-  expect scores.best(levels[0]) == expected and scores.best(levels[3]) == 7
+  expect scores.best(:level(1)) == expected and scores.best(:level(4)) == 7
 }

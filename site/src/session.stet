@@ -1,7 +1,7 @@
 // The open valley, the trip across it, and all that a player can do to them.
 import extra/undo
 import ./compass { Direction }
-import ./levels { Level, levels }
+import ./course { Course }
 import ./solver { Hint, is_dead_end, is_shortest_way }
 import ./trip { Trip }
 import ./valley { Refusal, Valley, forecast_matches_play, moved, only_slides, played }
@@ -10,21 +10,21 @@ pub const farthest_look = 7
 
 // The history holds only routes, so nothing in it can bring back another valley.
 pub type Session {
-  pub readonly level_number: Int,
+  pub readonly course: Course,
   pub readonly trip: Trip,
   pub readonly moves_ahead: Int = 0,
   pub readonly hint: Hint? = none,
   pub readonly refusal: Refusal? = none,
   history: undo.History<List<Direction>>,
 }
-  claim 1 <= @level_number <= levels.size and 0 <= @moves_ahead <= farthest_look
+  claim 0 <= @moves_ahead <= farthest_look
   claim @history.max_steps > 0
   // The trip is always one of the open valley.
-  claim @trip.start == levels[@level_number - 1].start()
+  claim @trip.start == @course.start()
   // A hint or a refusal never outlasts the position that it's true of.
   claim if @hint is some(advice) { is_right_for(advice, @trip) }
   claim @refusal is none or any way: Direction { @trip.valley.refusal(way) == @refusal }
-  claim every method except [open_level] { @level_number == old @level_number }
+  claim every method except [open_level] { @course == old @course }
 
 spec fn is_right_for(advice: Hint, trip: Trip) -> Bool {
   match advice {
@@ -40,21 +40,18 @@ spec fn is_right_for(advice: Hint, trip: Trip) -> Bool {
 }
 
 // Opens a valley, and makes the moves of a route for as long as the rules allow them.
-pub fn Session.new(level_number: Int, route: [Direction]) -> Session {
-  require 1 <= level_number <= levels.size
-  claim result.level_number == level_number and result.trip.has_followed(route)
-  claim played(levels[level_number - 1].start(), route) is none or result.trip.route == route
+pub fn Session.new(course: Course, route: [Direction]) -> Session {
+  claim result.course == course and result.trip.has_followed(route)
+  claim played(course.start(), route) is none or result.trip.route == route
   claim result.is_settled()
   claim result.can_undo() == (result.trip.route.size > 0)
 
-  trip = Trip.along(levels[level_number - 1].start(), route)
+  trip = Trip.along(course.start(), route)
   var history = undo.History<List<Direction>>.new()
   for turn in 0..trip.route.size { history.record(route[..turn]) }
 
-  Session { level_number, trip, history }
+  Session { course, trip, history }
 }
-
-pub fn Session.level(self) -> Level { levels[@level_number - 1] }
 
 pub fn Session.can_undo(self) -> Bool { @history.can_undo() }
 
@@ -75,17 +72,16 @@ pub fn Session.shown_valley(self) -> Valley {
 }
 
 // Resumes the trip that a valley has saved. If that's the one being played, its history is kept.
-pub fn Session.open_level(edit self, number: Int, saved: [Direction]) {
-  require 1 <= number <= levels.size
-  claim @level_number == number and @trip == Trip.unfinished(levels[number - 1].start(), saved)
-  claim if number == old @level_number and @trip == old @trip {
+pub fn Session.open_level(edit self, course: Course, saved: [Direction]) {
+  claim @course == course and @trip == Trip.unfinished(course.start(), saved)
+  claim if course == old @course and @trip == old @trip {
     identical(self, old self)
   } else {
     @can_undo() == (@trip.route.size > 0) and @is_settled()
   }
 
-  route = Trip.unfinished(levels[number - 1].start(), saved).route
-  if number != @level_number or route != @trip.route { self = Session(number, route) }
+  route = Trip.unfinished(course.start(), saved).route
+  if course != @course or route != @trip.route { self = Session(course, route) }
 }
 
 pub fn Session.steer(edit self, direction: Direction) -> Bool {

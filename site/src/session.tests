@@ -1,3 +1,5 @@
+import ./levels { levels }
+
 // `advance` takes one of the moves that are open, so that a random trip gets somewhere.
 type Step = advance(u8) | steer(Direction) | undo | restart | hint | look(i8) | open(Bool) | reload
 
@@ -6,7 +8,7 @@ fn move_by_move(trip: Trip) -> List<Trip> {
 }
 
 test "a session agrees with a plain stack of trips" (steps: [Step; 40]) {
-  var session = Session(1, []), number = 1
+  var session = Session(:level(1), []), number = 1
   var trips: List<Trip> = [Trip(levels[0].start())]
   var saved = Map<Int, Trip>()
   for step in steps {
@@ -41,7 +43,7 @@ test "a session agrees with a plain stack of trips" (steps: [Step; 40]) {
       :open(has_crate) => {
         chosen = if has_crate { 4 } else { 1 }
         saved[number] = next
-        session.open_level(chosen, saved.get(chosen)?.route else [])
+        session.open_level(:level(chosen), saved.get(chosen)?.route else [])
         if chosen != number or next.valley.is_home() {
           left = saved.get(chosen) else Trip(levels[chosen - 1].start())
           trips = if left.valley.is_home() { [Trip(left.start)] } else { move_by_move(left) }
@@ -51,18 +53,18 @@ test "a session agrees with a plain stack of trips" (steps: [Step; 40]) {
       }
       // Only the route is saved, so a restart or going back can no longer be undone.
       :reload => {
-        session = Session(number, next.route)
+        session = Session(:level(number), next.route)
         trips = move_by_move(next)
       }
     }
 
-    expect session.level_number == number and session.trip == trips.last()
+    expect session.course == :level(number) and session.trip == trips.last()
     expect session.can_undo() == (trips.size > 1)
   }
 }
 
 test "undo takes back going back, then each move, and then a restart" {
-  var session = Session(1, [:north])
+  var session = Session(:level(1), [:north])
   session.restart()
   for way in [Direction.east, :north, :east, :west] { expect session.steer(way) }
   session.ask_for_hint()

@@ -41,7 +41,7 @@ pub view Stage() {
 }
 
 fn animate(canvas: HTMLCanvasElement) {
-  var scene = Scene.still(game.shown_valley, game.facing), level_number = game.level_number
+  var scene = Scene.still(game.shown_valley, game.facing), course = game.course
   var painted: Frame? = none
   var last_time = await Window.next_frame()
   loop {
@@ -52,13 +52,13 @@ fn animate(canvas: HTMLCanvasElement) {
     now = await Window.next_frame()
     is_still = Window.matches_media("(prefers-reduced-motion: reduce)")
     if game.take_bump() is some(direction) { scene.bump(direction) }
-    if is_still or level_number != game.level_number {
+    if is_still or course != game.course {
       scene = Scene.still(game.shown_valley, game.facing)
     } else {
       scene.follow(game.shown_valley, game.facing, (now - last_time) / 1000.0)
     }
 
-    level_number = game.level_number
+    course = game.course
     last_time = now
   }
 }
