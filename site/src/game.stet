@@ -1,8 +1,9 @@
 // The page's one session, and the sounds and saves that go with each change to it.
+import worker
 import ./compass { Direction }
 import ./course { Course }
 import ./progress
-import ./session { Session }
+import ./session { Session, advise }
 import ./sound
 import ./trip { Trip }
 import ./words
@@ -19,9 +20,15 @@ pub live moves = @trip.route.size
 pub live facing = @trip.route.last() else Direction.east
 pub live can_undo = @current.can_undo()
 pub live hint = @current.hint
+pub live awaits_advice = @current.awaits_advice
 pub live is_dead_end = @hint is some(:go_back(_))
 pub live is_in_trouble = @current.refusal is not none or @is_dead_end or @valley.is_stranded()
-pub live status = words.for_status(@valley, @current.refusal, @hint)
+
+pub live status = if @awaits_advice {
+  "Looking for a way…"
+} else {
+  words.for_status(@valley, @current.refusal, @hint)
+}
 
 task resume {
   if progress.bookmark.resume(none) is some(resumed) {
@@ -30,6 +37,17 @@ task resume {
   } else {
     @current.open_level(:level(1), progress.route(:level(1)))
   }
+}
+
+task search_for_hint {
+  run while @awaits_advice
+  restart on @trip
+
+  asked = @trip
+
+  // If the worker can't be loaded, a pause is better than no hint.
+  advice = await worker.run(() => advise(asked)) else advise(asked)
+  @current.take_advice(advice)
 }
 
 pub fn open_level(chosen: Course) {

@@ -51,6 +51,7 @@ view HintButton() {
     disabled={game.valley.is_home()}
     on.click={
       game.ask_for_hint()
+      if game.awaits_advice { await until not game.awaits_advice }
       Window.focus("hint")
     }
   >

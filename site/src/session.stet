@@ -2,7 +2,7 @@
 import extra/undo
 import ./compass { Direction }
 import ./course { Course }
-import ./solver { Hint, is_dead_end, is_shortest_way }
+import ./solver { Hint, is_dead_end, is_shortest_way, search_limit }
 import ./trip { Trip }
 import ./valley { Refusal, Valley, forecast_matches_play, moved, only_slides, played }
 
@@ -14,6 +14,7 @@ pub type Session {
   pub readonly trip: Trip,
   pub readonly moves_ahead: Int = 0,
   pub readonly hint: Hint? = none,
+  pub readonly awaits_advice: Bool = false,
   pub readonly refusal: Refusal? = none,
   history: undo.History<List<Direction>>,
 }
@@ -24,6 +25,8 @@ pub type Session {
   // A hint or a refusal never outlasts the position that it's true of.
   claim if @hint is some(advice) { is_right_for(advice, @trip) }
   claim @refusal is none or any way: Direction { @trip.valley.refusal(way) == @refusal }
+  // A hint in one of the twelve comes at once, and never gives up.
+  claim @course is :made(_) or (not @awaits_advice and @hint != :cannot_tell)
   claim every method except [open_level] { @course == old @course }
 
 spec fn is_right_for(advice: Hint, trip: Trip) -> Bool {
@@ -35,8 +38,25 @@ spec fn is_right_for(advice: Hint, trip: Trip) -> Bool {
       played(trip.start, trip.route[..trip.route.size - back]) is some(earlier)
         and is_dead_end(earlier) == (back < moves)
     }
-    :cannot_tell => false
+    :cannot_tell => true
   }
+}
+
+// A hint stays with its trip, so one that arrives late can't be taken for another's.
+pub type Advice { trip: Trip, hint: Hint? }
+  claim if @hint is some(given) {
+    is_right_for(given, @trip)
+  } else {
+    @trip.valley.is_home() or is_dead_end(@trip.start)
+  }
+
+// With a limit, this is for a made valley, and may take seconds.
+pub fn advise(trip: Trip, limit: Int? = search_limit) -> Advice {
+  claim result.trip == trip and (limit is not none or result.hint != :cannot_tell)
+
+  positions = trip.positions()
+  prove positions[positions.size - 1 - trip.route.size] == trip.start
+  Advice { trip, hint: solver.hint(positions, limit: limit) }
 }
 
 // Opens a valley, and makes the moves of a route for as long as the rules allow them.
@@ -117,7 +137,8 @@ pub fn Session.restart(edit self) {
   @replay([])
 }
 
-// At a dead end, asking a second time takes the advice and goes back.
+// At a dead end, asking a second time takes the advice and goes back. In a made valley, the hint
+// comes later, by `take_advice`.
 pub fn Session.ask_for_hint(edit self) {
   spec before = old @trip
   claim if old @hint is some(:go_back(moves)) {
@@ -127,17 +148,34 @@ pub fn Session.ask_for_hint(edit self) {
   } else {
     @trip == before
       and identical(@history, old @history)
-      and (@hint is not none or before.valley.is_home() or is_dead_end(before.start))
+      and (@hint is not none
+        or @awaits_advice
+        or before.valley.is_home()
+        or is_dead_end(before.start))
   }
 
   if @hint is some(:go_back(moves)) {
     @go_back(moves)
   } else {
     @settle()
-    positions = @trip.positions()
-    prove positions[positions.size - 1 - @trip.route.size] == @trip.start
-    @hint = solver.hint(positions)
+    if @course is :made(_) {
+      @awaits_advice = true
+    } else {
+      @hint = advise(@trip, limit: none).hint
+    }
   }
+}
+
+pub fn Session.take_advice(edit self, advice: Advice) {
+  claim if old @awaits_advice and advice.trip == old @trip {
+    identical(self, Session { ..old self, hint: advice.hint, awaits_advice: false })
+  } else {
+    identical(self, old self)
+  }
+
+  if not @awaits_advice or advice.trip != @trip { return }
+  @hint = advice.hint
+  @awaits_advice = false
 }
 
 pub fn Session.look_ahead(edit self, count: Int) {
@@ -162,11 +200,12 @@ fn Session.replay(edit self, route: [Direction]) {
 fn Session.settle(edit self) {
   @refusal = none
   @hint = none
+  @awaits_advice = false
   @moves_ahead = 0
 }
 
 spec fn Session.is_settled(self) -> Bool {
-  @refusal is none and @hint is none and @moves_ahead == 0
+  @refusal is none and @hint is none and not @awaits_advice and @moves_ahead == 0
 }
 
 fn steered_and_undone(session: Session, direction: Direction) -> Trip? {

@@ -1,4 +1,7 @@
+import ./drawing { Drawing }
+import ./drawing_helpers { big, small }
 import ./levels { levels }
+import ./verdict { judge }
 
 // `advance` takes one of the moves that are open, so that a random trip gets somewhere.
 type Step = advance(u8) | steer(Direction) | undo | restart | hint | look(i8) | open(Bool) | reload
@@ -78,4 +81,42 @@ test "undo takes back going back, then each move, and then a restart" {
 
   expect routes[..2] == [[:east, :north, :east, :west], [:east, :north, :east]]
   expect routes[2..] == [[:east, :north], [:east], [], [:north], []]
+}
+
+fn made_session(rows: Str, point: Str, route: [Direction]) -> Session {
+  :playable(made) = judge(Drawing.read(rows, point)).verdict else panic("it has no par")
+  Session(:made(made), route)
+}
+
+test "a made valley's hint comes later, and is the one that the same level gives" (
+  route: [Direction; 8],
+) {
+  var made = made_session(small, "e", []), level = Session(:level(1), [])
+  for way in route { expect made.steer(way) == level.steer(way) }
+
+  made.ask_for_hint()
+  level.ask_for_hint()
+  expect made.awaits_advice and made.hint is none and not level.awaits_advice
+  made.take_advice(advise(made.trip))
+  expect made.hint == level.hint and not made.awaits_advice
+}
+
+test "advice that comes after the sled has moved is dropped" {
+  var session = made_session(small, "e", [])
+  session.ask_for_hint()
+  late = advise(session.trip)
+  expect session.steer(:east) and not session.awaits_advice
+  is_asked_again = each(false, true)
+  if is_asked_again { session.ask_for_hint() }
+  session.take_advice(late)
+  expect session.hint is none and session.awaits_advice == is_asked_again
+}
+
+test "a hint that can't tell takes no moves off, however often it's asked" {
+  var session = made_session(big, "n", [:west])
+  for _ in 0..2 {
+    session.ask_for_hint()
+    session.take_advice(advise(session.trip))
+    expect session.hint == :cannot_tell and session.trip.route == [:west]
+  }
 }
