@@ -66,6 +66,21 @@ canvas {
   -webkit-tap-highlight-color: transparent;
 }
 
+/* It holds back at first, since most valleys open at once. */
+.opening {
+  position: fixed;
+  inset: 0;
+  display: grid;
+  place-items: center;
+  font: italic 1.4rem var(--font-heading);
+  color: var(--gold);
+  animation: hold-back 0.6s;
+}
+
+@keyframes hold-back {
+  0%, 50% { opacity: 0; }
+}
+
 dialog { background: var(--night); }
 
 .dialog-title {

@@ -1,4 +1,5 @@
 import icons { Icon }
+import widgets/toasts
 import widgets/tooltips
 import ./arrival { Arrival }
 import ./atlas { Atlas }
@@ -16,39 +17,48 @@ import ./stage { Stage }
 // progress.save then puts in storage is only tested.
 claim before progress.save(saved) { identical(saved, game.current) }
 claim never uses Scores.record except [progress.save]
-claim never uses Storage.set except [progress.save, sound.toggle]
+claim never uses Storage.set except [progress.save, progress.keep, sound.toggle]
 
 type DialogName = atlas | rules
 
 view Page() {
-  var open_dialog: DialogName? = none
-
-  <main class="game dark" on.keydown={keys.press(event)}>
-    <header class="masthead">
-      <h1>"Snow Under the Midnight Sun"</h1>
-      <SoundButton/>
-      <button
-        class="ghost icon"
-        aria-label="How to play"
-        data-tip="How to play"
-        on.click={@open_dialog = :rules}
-      >
-        <Icon name={icons.circle_question_mark}/>
-      </button>
-      <button on.click={@open_dialog = :atlas}><Icon name={icons.map}/>"Valleys"</button>
-    </header>
-    <Briefing/>
-    <div class="stage">
-      <Stage/>
-    </div>
-    <Controls>
-      if game.valley.is_home() { <Arrival on.browse={@open_dialog = :atlas}/> }
-    </Controls>
-    <Legend/>
-    if @open_dialog == :atlas { <Atlas on.close={@open_dialog = none}/> }
-    if @open_dialog == :rules { <Rules on.close={@open_dialog = none}/> }
+  <main class="game dark" on.keydown={if not game.is_opening { keys.press(event) }}>
+    if game.is_opening {
+      <p class="opening" role="status">"Checking the valley…"</p>
+    } else {
+      <Game/>
+    }
+    <toasts.ToastList/>
     <tooltips.Tooltips/>
   </main>
+}
+
+view Game() {
+  var open_dialog: DialogName? = none
+
+  <header class="masthead">
+    <h1>"Snow Under the Midnight Sun"</h1>
+    <SoundButton/>
+    <button
+      class="ghost icon"
+      aria-label="How to play"
+      data-tip="How to play"
+      on.click={@open_dialog = :rules}
+    >
+      <Icon name={icons.circle_question_mark}/>
+    </button>
+    <button on.click={@open_dialog = :atlas}><Icon name={icons.map}/>"Valleys"</button>
+  </header>
+  <Briefing/>
+  <div class="stage">
+    <Stage/>
+  </div>
+  <Controls>
+    if game.valley.is_home() { <Arrival on.browse={@open_dialog = :atlas}/> }
+  </Controls>
+  <Legend/>
+  if @open_dialog == :atlas { <Atlas on.close={@open_dialog = none}/> }
+  if @open_dialog == :rules { <Rules on.close={@open_dialog = none}/> }
 }
 
 view SoundButton() {

@@ -10,7 +10,7 @@ pub view Arrival(on.browse) {
   <div id="arrival" class="arrival" role="group" aria-label="At the hut" on.mount={present()}>
     <div class="reward">
       <Stars count={game.course.stars(game.moves)}/>
-      <h2>"Home in {game.moves} moves"</h2>
+      <h2>"Home in {game.moves.with_noun("move", "moves")}"</h2>
     </div>
     <p>{words.for_score(game.moves - game.course.par())}</p>
     if game.course == :level(levels.size) {

@@ -1,14 +1,24 @@
 // The page's one session, and the sounds and saves that go with each change to it.
+import browser
+import router
 import worker
+import widgets/toasts
+import ./checks
 import ./compass { Direction }
 import ./course { Course }
+import ./design { Design, is_link }
 import ./progress
 import ./session { Session, advise }
 import ./sound
 import ./trip { Trip }
+import ./verdict { Made }
 import ./words
 
 pub var current = Session(:level(1), [])
+
+// Whether the valley that's about to open is waiting for its par.
+pub var is_opening = false
+
 var bump: Direction? = none
 
 pub live course = @current.course
@@ -31,12 +41,53 @@ pub live status = if @awaits_advice {
 }
 
 task resume {
-  if progress.bookmark.resume(none) is some(resumed) {
-    @current = resumed
-    progress.save(@current)
+  @is_opening = true
+  query = window.location.search.strip_prefix("?") else ""
+  if not is_link(query) {
+    if await follow_bookmark() { progress.save(@current) }
   } else {
-    @current.open_level(:level(1), progress.route(:level(1)))
+    if await follow_link(query) is some(reason) {
+      toasts.show("That link can't be opened. {reason}.", kind: :error, duration: 0s)
+      _ = await follow_bookmark()
+    }
+
+    // Otherwise a reload would open the link again.
+    router.replace(Href.on_this_site(window.location.pathname) else "/")
   }
+
+  @is_opening = false
+}
+
+// Opens the first valley, and gives false, if the bookmark leads nowhere.
+fn follow_bookmark() -> Bool {
+  // Another tab may move the bookmark during the wait.
+  while progress.bookmarked_drawing() is some(drawing) and checks.verdict_on(drawing) is none {
+    _ = await checks.check(drawing)
+  }
+
+  found = progress.bookmarked_drawing().map(drawing => checks.verdict_on(drawing))
+  made: Made? = if found is some(some(:playable(it))) { it } else { none }
+  if progress.bookmark.resume(made) is some(resumed) {
+    @current = resumed
+    return true
+  }
+
+  @current.open_level(:level(1), progress.route(:level(1)))
+  false
+}
+
+// Gives the reason, if the link can't be followed.
+fn follow_link(query: Str) -> Text? {
+  linked = Design.read(query) catch fault { return words.for_fault(fault) }
+  verdict = await checks.check(linked.drawing)
+  :playable(made) = verdict else return words.for_verdict(verdict)
+  keep_and_open(made, progress.name_of(made.drawing) else linked.name)
+  none
+}
+
+pub fn keep_and_open(made: Made, name: Str) {
+  progress.keep(made, name)
+  open_level(:made(made))
 }
 
 task search_for_hint {

@@ -8,6 +8,7 @@
 h2 {
   font: 400 1.85rem / 1.15 var(--font-heading);
   color: var(--snow);
+  overflow-wrap: anywhere;
 }
 
 .note {

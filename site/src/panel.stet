@@ -2,14 +2,21 @@
 import icons { Icon }
 import ./game
 import ./levels { levels }
+import ./progress
 import ./session { farthest_look }
 
 pub view Briefing() {
   <section class="briefing">
-    if game.course is :level(number) {
-      <p class="eyebrow">"Valley {number} of {levels.size}"</p>
-      <h2>{levels[number - 1].name}</h2>
-      <p class="note" class.spent={game.valley.is_home()}>{levels[number - 1].note}</p>
+    match game.course {
+      :level(number) => {
+        <p class="eyebrow">"Valley {number} of {levels.size}"</p>
+        <h2>{levels[number - 1].name}</h2>
+        <p class="note" class.spent={game.valley.is_home()}>{levels[number - 1].note}</p>
+      }
+      :made(made) => {
+        <p class="eyebrow">"One of my valleys"</p>
+        <h2>{progress.shelf.names.get(made.drawing) else ""}</h2>
+      }
     }
   </section>
 }

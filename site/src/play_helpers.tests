@@ -1,4 +1,4 @@
-import test_tabs { BrowserTab, css, open_tab }
+import test_tabs { BrowserTab, becomes_true, css, open_tab }
 
 // The way through the first valley, in par.
 pub const first_route = "eneese"
@@ -9,6 +9,23 @@ pub fn open_game() -> BrowserTab {
   tab.set_frame_rate(5)
   tab
 }
+
+// A made valley doesn't open until its par has been found.
+pub fn wait_for_valley(tab: BrowserTab) {
+  expect becomes_true(10s, () => tab.count(css(".figures")) == 1)
+}
+
+pub fn open_link(tab: BrowserTab, query: Str) {
+  tab.visit("/?{query}")
+  wait_for_valley(tab)
+}
+
+pub fn reload(tab: BrowserTab) {
+  tab.reload()
+  wait_for_valley(tab)
+}
+
+pub fn heading(tab: BrowserTab) -> Text { tab.texts(css(".briefing h2")).join("") }
 
 table arrow_key(initial: u8) -> Str {
   'n'  => "up"

@@ -2,10 +2,12 @@
 import json { Json }
 import storage
 import ./compass { Direction }
-import ./course { Course }
+import ./course { Course, key_for }
+import ./drawing { Drawing }
 import ./levels { levels }
 import ./scores { Scores, read_scores }
 import ./session { Session }
+import ./shelf { Shelf }
 import ./trip { Trip }
 import ./valley { played }
 import ./verdict { Made }
@@ -78,15 +80,39 @@ fn read_routes(text: Str) -> Routes? {
   found
 }
 
+fn as_it_is(text: Str) -> Text? { text }
+
+fn unchanged(text: Text) -> Text { text }
+
 live saved_scores = storage.slot("scores", Scores(), from_text: read_scores)
 live saved_bookmark = storage.slot("bookmark", Bookmark {})
 live saved_routes = storage.slot("routes", Routes {}, from_text: read_routes, to_text: write_routes)
+live saved_shelf = storage.slot("valleys", "", from_text: as_it_is, to_text: unchanged)
 
+pub live shelf = Shelf.read(@saved_shelf.value)
 pub live bookmark = @saved_bookmark.value
 pub live total_stars = List.filled_by(levels.size, index => stars(:level(index + 1))).sum()
 
 // An earlier version of the page saves only the bookmark, so that has the last word on its valley.
 live routes = @saved_routes.value.keeping(@bookmark)
+
+// The made valley where the player left off, if it was one.
+pub fn bookmarked_drawing() -> Drawing? {
+  @shelf.names.keys().first_where(drawing => key_for(drawing) == @bookmark.level)
+}
+
+pub fn name_of(drawing: Drawing) -> Text? {
+  catch_up()
+  @shelf.names.get(drawing)
+}
+
+pub fn keep(made: Made, name: Str) {
+  @saved_shelf.change(it => {
+    var kept = Shelf.read(it)
+    kept.keep(made.drawing, name)
+    it = kept.write()
+  })
+}
 
 pub fn route(course: Course) -> List<Direction> {
   catch_up()
@@ -114,6 +140,7 @@ pub fn save(session: Session) {
 
 // A tab that was frozen may have missed a save, and would put back that valley's older trip.
 fn catch_up() {
+  @saved_shelf.read_again()
   @saved_routes.read_again()
   @saved_bookmark.read_again()
 }

@@ -1,5 +1,6 @@
 // What the page says about the game.
 import ./compass { Direction }
+import ./drawing { Fault }
 import ./grid { Square, squares }
 import ./solver { Hint }
 import ./valley { Refusal, Snow, Valley }
@@ -56,6 +57,16 @@ pub fn for_verdict(verdict: Verdict?) -> Text {
     :no_sled => "The sled is missing"
     :no_hut => "The hut is missing"
     :no_sled_or_hut => "The sled and the hut are missing"
+  }
+}
+
+pub fn for_fault(fault: Fault) -> Text {
+  match fault {
+    :no_sun => "It doesn't say where the sun starts"
+    :unknown_sun => "Its sun isn't one of n, ne, e, se, s, sw, w and nw"
+    :unknown_letter => "Its drawing has a letter that isn't one of o, x, w, b, c, t, h and s"
+    :too_large => "Its drawing is larger than nine rows of nine letters"
+    :several(mark) => "It has more than one {mark.name}"
   }
 }
 
