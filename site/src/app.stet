@@ -3,6 +3,7 @@ import widgets/toasts
 import widgets/tooltips
 import ./arrival { Arrival }
 import ./atlas { Atlas }
+import ./copier { BrowserCopier, Copier }
 import ./game
 import ./help { Legend, Rules }
 import ./keys
@@ -11,6 +12,8 @@ import ./progress
 import ./scores { Scores }
 import ./sound
 import ./stage { Stage }
+
+with Copier = BrowserCopier {}
 
 // These cover every handler and task, including those that are added later. A score or a bookmark
 // is saved in one way only, and is always that of the session that's being played. What

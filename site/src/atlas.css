@@ -1,6 +1,6 @@
 .atlas { width: 50rem; }
 
-ol {
+ol, ul {
   display: grid;
   grid-template-columns: repeat(auto-fill, minmax(min(10rem, 45%), 1fr));
   gap: 0.6rem;
@@ -11,7 +11,7 @@ ol {
 
 li { display: grid; margin: 0; }
 
-li button {
+.valley {
   display: grid;
   align-content: start;
   justify-items: center;
@@ -23,7 +23,26 @@ li button {
   &[aria-current="true"] { border-color: var(--gold); }
 }
 
-small, .total { color: var(--mist); }
+h3 { margin: 0.4rem 0 0; font: 400 1.35rem var(--font-heading); outline: none; }
+
+.name { max-width: 100%; overflow-wrap: anywhere; }
+
+.made {
+  grid-template: 1fr auto auto / minmax(0, 1fr);
+
+  & p { color: var(--gold); font-size: 0.85em; text-align: center; }
+  & input { width: 100%; margin-top: 0.3rem; }
+}
+
+.tools {
+  display: flex;
+  flex-wrap: wrap;
+  justify-content: center;
+
+  & button { gap: 0.3rem; padding-inline: 0.35rem; font-size: 0.85rem; }
+}
+
+small, .total, .none-yet { color: var(--mist); }
 .under-way { color: var(--gold); font-size: 0.85em; }
 
 .map { width: 5.5rem; height: 5.5rem; }

@@ -1,14 +1,34 @@
 // The dialog that lists every valley, with a small map of each.
+import browser
+import icons { Icon }
 import widgets/dialog
+import ./checks
 import ./game
 import ./grid { squares }
 import ./camera { Camera }
-import ./course { Course, most_stars }
-import ./levels { Level, levels }
+import ./copier { Copier }
+import ./course { Course, key_for, most_stars }
+import ./design { Design }
+import ./drawing { Drawing }
+import ./levels { levels }
 import ./progress
 import ./stars { Stars }
+import ./words
 
 pub view Atlas(on.close) {
+  // A made valley that has been chosen, and may still be waiting for its par.
+  var wanted: Drawing? = none
+
+  task open_wanted {
+    restart on @wanted
+
+    drawing = @wanted else return
+    if await checks.check(drawing) is :playable(made) {
+      game.open_level(:made(made))
+      await on.close()
+    }
+  }
+
   <dialog.Dialog class="atlas" aria-label="Choose a valley" on.close={on.close()}>
     <div class="dialog-title">
       <h2>"Valleys"</h2>
@@ -19,9 +39,9 @@ pub view Atlas(on.close) {
       for index, level in levels key index {
         course = Course.level(index + 1)
         is_current = course == game.course
-        under_way = progress.moves_under_way(course)
         <li>
           <button
+            class="valley"
             aria-current={is_current}
             autofocus={is_current}
             on.click={
@@ -29,26 +49,84 @@ pub view Atlas(on.close) {
               on.close()
             }
           >
-            <SmallMap level={level}/>
+            <SmallMap drawing={Drawing.of(level.start())}/>
             <span class="name">"{index + 1}. {level.name}"</span>
-            <Stars count={progress.stars(course)}/>
-            <small>
-              if progress.best(course) is some(best) { "Best {best} · " }
-              "Par {level.par}"
-            </small>
-            if under_way > 0 {
-              <span class="under-way">"{under_way.with_noun("move", "moves")} under way"</span>
-            }
+            <Record course={course}/>
           </button>
         </li>
       }
     </ol>
+    <h3 id="my-valleys" tabindex="-1">"My valleys"</h3>
+    if progress.shelf.names.is_empty() {
+      <p class="none-yet">"The valleys that you make, or open from a link, are kept here."</p>
+    } else {
+      <ul aria-labelledby="my-valleys">
+        for drawing, name in progress.shelf.names key key_for(drawing) {
+          <MadeCard design={Design { drawing, name }} on.choose={@wanted = drawing}/>
+        }
+      </ul>
+    }
   </dialog.Dialog>
 }
 
-view SmallMap(level: Level) {
-  valley = level.start()
-  camera = Camera(valley.terrain, 1.0, 1.0)
+view Record(course: Course) {
+  under_way = progress.moves_under_way(course)
+
+  <Stars count={progress.stars(course)}/>
+  <small>
+    if progress.best(course) is some(best) { "Best {best} · " }
+    "Par {course.par()}"
+  </small>
+  if under_way > 0 {
+    <span class="under-way">"{under_way.with_noun("move", "moves")} under way"</span>
+  }
+}
+
+view MadeCard(design: Design, on.choose) {
+  var page_address = ""
+  var was_copied: Bool? = none
+  live link = "{@page_address}?{design.query()}"
+  live verdict = checks.verdict_on(design.drawing)
+  live is_current = game.course is :made(open) and open.drawing == design.drawing
+
+  fn copy_link() {
+    @page_address = window.location.origin + window.location.pathname
+    @was_copied = await Copier.write(@link) == :copied
+  }
+
+  <li class="made">
+    <button
+      class="valley"
+      aria-current={@is_current}
+      autofocus={@is_current}
+      disabled={@verdict is some(reached) and reached is not :playable(_)}
+      on.click={on.choose()}
+    >
+      <SmallMap drawing={design.drawing}/>
+      <span class="name">{design.name}</span>
+      if @verdict is some(:playable(made)) {
+        <Record course={:made(made)}/>
+      } else {
+        <small>{words.for_verdict(@verdict)}</small>
+      }
+    </button>
+    <div class="tools" role="group" aria-label={design.name}>
+      <button class="ghost" on.click={await copy_link()}>
+        <Icon name={icons.link}/>"Copy link"
+      </button>
+    </div>
+    <p role="status">
+      if @was_copied == true { "Link copied." }
+      if @was_copied == false { "This browser wouldn't copy it, so here it is." }
+    </p>
+    if @was_copied == false {
+      <input aria-label="Link" readonly autofocus value={@link} on.mount={element.select()}/>
+    }
+  </li>
+}
+
+view SmallMap(drawing: Drawing) {
+  camera = Camera(drawing.terrain(), 1.0, 1.0)
   reach = camera.radius / camera.scale
 
   <svg
@@ -58,8 +136,8 @@ view SmallMap(level: Level) {
   >
     for index, square in squares key index {
       <rect
-        class="tile-{valley.terrain.at(square).name}"
-        class.sled={square == valley.sled}
+        class="tile-{drawing.at(square).tile.name}"
+        class.sled={drawing.at(square) == :sled}
         x={F64(square.x) - 0.45}
         y={F64(square.y) - 0.45}
         width="0.9"

@@ -1,0 +1,88 @@
+import test_tabs { BrowserTab, css, open_tab, wait }
+import ./copier { Copier }
+import ./drawing_helpers { small }
+import ./play_helpers {
+  choose_valley, drive, figures, heading, my_valleys, open_game, open_link, reload, wait_for_valley,
+}
+
+with test_tabs
+
+const ferry_link = "valley={small}&sun=n&name=The%20Ferry&par=3"
+
+// Crosses one made valley in par, and leaves another of the same name open after two moves.
+fn open_two_ferries() -> BrowserTab {
+  tab = open_game()
+  tab.store(:local, "scores", `{"bests":{"The Ferry":7}}`)
+  open_link(tab, ferry_link)
+  expect figures(tab) == "Moves 0, Par 8, Sun N Midnight"
+  drive(tab, "ensneees")
+  expect tab.name_of(css(".arrival .stars")) == "3 of 3 stars"
+  open_link(tab, "valley={small}&sun=se&name=The%20Ferry")
+  expect figures(tab) == "Moves 0, Par 6, Sun SE 9 am"
+  drive(tab, "en")
+  tab
+}
+
+test "each made valley is listed with its own best and trip, and its stars aren't among the 36" {
+  tab = open_two_ferries()
+  choose_valley(tab, 2)
+  reload(tab)
+  tab.click("Valleys")
+  expect my_valleys(tab) == ["The Ferry Best 8 · Par 8", "The Ferry Par 6 2 moves under way"]
+  expect tab.texts(css("ol small", showing: "Best")) == ["Best 7 · Par 7"]
+  expect tab.texts(css(".total")) == ["3 of 36 stars"] and tab.count(css(".made .earned")) == 3
+  tab.click(css(".made:last-child .valley"))
+  expect heading(tab) == "The Ferry" and figures(tab) == "Moves 2, Par 6, Sun SW 3 pm"
+}
+
+test "a made valley that's chosen before its par is known opens once it is" {
+  tab = open_game()
+  tab.store(:local, "valleys", "valley={small}&sun=n&name=Mine")
+  tab.click("Valleys")
+  expect tab.texts(css(".made .valley")) == ["Mine Checking…"]
+  tab.click(css(".made .valley"))
+  wait(1s)
+  expect tab.count(css("dialog")) == 0 and figures(tab) == "Moves 0, Par 8, Sun N Midnight"
+}
+
+test "storage can't give a made valley a false par, a best below it, or a way that it hasn't" {
+  tab = open_game()
+  tab.store(:local, "valleys", "valley={small}&sun=n&name=A&par=3\nvalley={small}&sun=w&name=B")
+  tab.store(:local, "scores", `{"bests":{"made/` + small + `/n":3}}`)
+  tab.store(:local, "bookmark", `{"level":"made/` + small + `/w","route":[]}`)
+  reload(tab)
+  expect heading(tab) == "Follow the Shade"
+  tab.click("Valleys")
+  expect my_valleys(tab) == ["A Par 8", "B No way to the hut"]
+  expect tab.is_disabled(css(".made:last-child .valley"))
+}
+
+test "a copied link opens the same valley in another browser" {
+  tab = open_game()
+  open_link(tab, "valley=x-xxtoo-xooooo-xsoboh-xooooo-xxtoo&sun=n&name=A%2BB+%26+co&more=1#top")
+  tab.click("Valleys")
+  tab.click("Copy link")
+  wait(1s)
+  link = tab.copied() else panic("nothing was copied")
+  expect tab.is_visible("Link copied.") and link.starts_with("http")
+  expect link.ends_with("/?valley={small}&sun=n&name=A%2BB%20%26%20co")
+  other = open_tab("/?" + (link.cut('?').1 else ""), browser: "other")
+  wait_for_valley(other)
+  expect heading(other) == "A+B & co" and figures(other) == "Moves 0, Par 8, Sun N Midnight"
+}
+
+data RefusingCopier {}
+
+RefusingCopier is Copier {
+  fn write(self, text: Str) -> Copier.write { :refused }
+}
+
+test "the link is shown if the browser won't copy it" with Copier = RefusingCopier {} {
+  tab = open_game()
+  open_link(tab, "valley=sh&sun=n")
+  tab.click("Valleys")
+  tab.click("Copy link")
+  wait(1s)
+  expect tab.value("Link").ends_with("/?valley=sh&sun=n&name=Unnamed%20valley")
+  expect tab.is_focused("Link") and not tab.is_visible("Link copied.")
+}
