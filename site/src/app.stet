@@ -1,4 +1,5 @@
 import icons { Icon }
+import widgets/dialog
 import widgets/toasts
 import widgets/tooltips
 import ./arrival { Arrival }
@@ -20,7 +21,11 @@ with Copier = BrowserCopier {}
 // progress.save then puts in storage is only tested.
 claim before progress.save(saved) { identical(saved, game.current) }
 claim never uses Scores.record except [progress.save]
-claim never uses Storage.set except [progress.save, progress.keep, sound.toggle]
+claim never uses Storage.set except [progress.save, progress.keep, progress.forget, sound.toggle]
+
+// A made valley is deleted only after the player has said yes.
+claim before progress.forget(_) { dialog.confirm returned true }
+claim never uses Scores.forget except [progress.forget]
 
 type DialogName = atlas | rules
 
@@ -31,6 +36,7 @@ view Page() {
     } else {
       <Game/>
     }
+    <dialog.ConfirmDialog/>
     <toasts.ToastList/>
     <tooltips.Tooltips/>
   </main>

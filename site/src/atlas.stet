@@ -94,6 +94,18 @@ view MadeCard(design: Design, on.choose) {
     @was_copied = await Copier.write(@link) == :copied
   }
 
+  fn ask_to_delete() {
+    is_sure = await dialog.confirm(
+      "Delete “{design.name}”?",
+      detail: "Its best and its trip go with it.",
+      accept: "Delete",
+      is_destructive: true,
+    )
+    if not is_sure { return }
+    game.delete(design.drawing)
+    Window.focus("my-valleys")
+  }
+
   <li class="made">
     <button
       class="valley"
@@ -113,6 +125,9 @@ view MadeCard(design: Design, on.choose) {
     <div class="tools" role="group" aria-label={design.name}>
       <button class="ghost" on.click={await copy_link()}>
         <Icon name={icons.link}/>"Copy link"
+      </button>
+      <button class="ghost" on.click={await ask_to_delete()}>
+        <Icon name={icons.trash_2}/>"Delete"
       </button>
     </div>
     <p role="status">

@@ -71,6 +71,80 @@ test "a copied link opens the same valley in another browser" {
   expect heading(other) == "A+B & co" and figures(other) == "Moves 0, Par 8, Sun N Midnight"
 }
 
+fn delete_first(tab: BrowserTab) {
+  tab.click("Valleys")
+  tab.click(css(".made:first-child .tools button", text: "Delete"))
+  tab.click(css(".confirm-buttons .danger"))
+}
+
+test "deleting the open valley opens the first, and takes its best and its trip but no other's" {
+  tab = open_two_ferries()
+  open_link(tab, ferry_link)
+  drive(tab, "e")
+  delete_first(tab)
+  expect tab.is_focused(css("#my-valleys"))
+  tab.press("escape")
+  expect heading(tab) == "Follow the Shade"
+  reload(tab)
+  expect heading(tab) == "Follow the Shade"
+  tab.click("Valleys")
+  expect my_valleys(tab) == ["The Ferry Par 6 2 moves under way"]
+  open_link(tab, ferry_link)
+  expect figures(tab) == "Moves 0, Par 8, Sun N Midnight"
+  tab.click("Valleys")
+  expect my_valleys(tab) == ["The Ferry Par 6 2 moves under way", "The Ferry Par 8"]
+  expect tab.texts(css("dialog small", showing: "Best")) == ["Best 7 · Par 7"]
+}
+
+test "Delete asks first, and leaves another valley open" {
+  tab = open_two_ferries()
+  tab.click("Valleys")
+  tab.click(css(".made:first-child .tools button", text: "Delete"))
+  expect tab.is_visible("Delete “The Ferry”?")
+  tab.click("Cancel")
+  expect my_valleys(tab).size == 2
+  tab.click("Close")
+  delete_first(tab)
+  expect my_valleys(tab) == ["The Ferry Par 6 2 moves under way"]
+  reload(tab)
+  expect figures(tab) == "Moves 2, Par 6, Sun SW 3 pm"
+}
+
+test "two tabs share a made valley's trip, and both leave it when one deletes it" {
+  first = open_game()
+  open_link(first, ferry_link)
+  drive(first, "en")
+  second = open_game()
+  wait_for_valley(second)
+  expect figures(second) == "Moves 2, Par 8, Sun E 6 am"
+  drive(second, "s")
+  first.click("Valleys")
+  expect my_valleys(first) == ["The Ferry Par 8 3 moves under way"]
+  first.click("Close")
+  delete_first(first)
+  expect heading(second) == "Follow the Shade"
+}
+
+test "a tab that missed a deletion doesn't bring back that valley's best or its trip" {
+  tab = open_game()
+  open_link(tab, "valley=sh&sun=n")
+  for key in ["valleys", "routes", "bookmark"] { tab.store(:local, key, none, is_heard: false) }
+  drive(tab, "e")
+  expect heading(tab) == "Follow the Shade" and tab.stored_keys(:local).is_empty()
+}
+
+test "while storage is full, a linked valley still plays, and is saved once there's room" {
+  tab = open_game()
+  tab.set_storage_full(true)
+  open_link(tab, ferry_link)
+  drive(tab, "e")
+  expect heading(tab) == "The Ferry" and figures(tab) == "Moves 1, Par 8, Sun NE 3 am"
+  tab.set_storage_full(false)
+  drive(tab, "n")
+  reload(tab)
+  expect heading(tab) == "The Ferry" and figures(tab) == "Moves 2, Par 8, Sun E 6 am"
+}
+
 data RefusingCopier {}
 
 RefusingCopier is Copier {

@@ -7,6 +7,7 @@ import ./checks
 import ./compass { Direction }
 import ./course { Course }
 import ./design { Design, is_link }
+import ./drawing { Drawing }
 import ./progress
 import ./session { Session, advise }
 import ./sound
@@ -88,6 +89,18 @@ fn follow_link(query: Str) -> Text? {
 pub fn keep_and_open(made: Made, name: Str) {
   progress.keep(made, name)
   open_level(:made(made))
+}
+
+pub fn delete(drawing: Drawing) {
+  progress.forget(drawing)
+  if @course is :made(open) and open.drawing == drawing { open_level(:level(1)) }
+}
+
+// Another tab may delete the valley. This saves nothing, since that tab's bookmark is the later.
+task leave_deleted_valley {
+  run while progress.is_deleted(@course)
+
+  @current.open_level(:level(1), progress.route(:level(1)))
 }
 
 task search_for_hint {

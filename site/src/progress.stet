@@ -66,6 +66,13 @@ fn Routes.keeping(take self, mark: Bookmark) -> Routes {
   self
 }
 
+fn Routes.forget(edit self, level: Str) {
+  claim @of(level).is_empty()
+  claim every other: Text { other == level or @of(other) == (old self).of(other) }
+
+  _ = @by_level.swap_remove(level)
+}
+
 // Each valley has a line of its own, so one that can't be read costs no other its trip.
 fn write_routes(saved: Routes) -> Text {
   saved.by_level.map((level, route) => json.encode(Bookmark { level, route })).join("\n")
@@ -114,6 +121,23 @@ pub fn keep(made: Made, name: Str) {
   })
 }
 
+// Removes a made valley, with its best and its trip.
+pub fn forget(drawing: Drawing) {
+  catch_up()
+  if @bookmark.level == key_for(drawing) { @saved_bookmark.set(Bookmark {}) }
+  @saved_routes.change(it => it.forget(key_for(drawing)))
+  @saved_scores.change(it => it.forget(drawing))
+  @saved_shelf.change(it => {
+    var kept = Shelf.read(it)
+    kept.remove(drawing)
+    it = kept.write()
+  })
+}
+
+pub fn is_deleted(course: Course) -> Bool {
+  course is :made(made) and not @shelf.names.has(made.drawing)
+}
+
 pub fn route(course: Course) -> List<Direction> {
   catch_up()
   @routes.of(course.key())
@@ -129,8 +153,14 @@ pub fn stars(course: Course) -> Int { best(course).map(moves => course.stars(mov
 
 // Keeps the player's place, the open valley's trip, and at the hut, the score.
 pub fn save(session: Session) {
-  if session.trip.valley.is_home() { @saved_scores.change(it => it.record(session)) }
   catch_up()
+
+  // A tab that missed a deletion would bring back that valley's best and its trip.
+  if is_deleted(session.course) { return }
+
+  // A valley that was added while storage was full is saved once there's room.
+  if @saved_shelf.has_failed { @saved_shelf.change(_ => {}) }
+  if session.trip.valley.is_home() { @saved_scores.change(it => it.record(session)) }
   (replaced, latest) = (@bookmark, Bookmark(session))
   @saved_routes.change(it => it = it.keeping(replaced).keeping(latest))
 

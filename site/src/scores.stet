@@ -1,6 +1,8 @@
 // The fewest moves in which each valley has been crossed.
 import json { Json }
-import ./course { Course }
+import ./course { Course, key_for }
+import ./drawing { Drawing }
+import ./levels { levels }
 import ./session { Session }
 import ./solver { leads_home }
 
@@ -60,4 +62,17 @@ pub fn Scores.record(edit self, session: Session) {
 
   (course, moves) = (session.course, session.trip.route.size)
   @bests[course.key()] = min(moves, @best(course) else moves)
+}
+
+pub fn Scores.forget(edit self, drawing: Drawing) {
+  claim not @bests.has(key_for(drawing))
+
+  // No other valley has its best changed, and so none of the twelve does.
+  claim every other: Text {
+    other == key_for(drawing) or @bests.get(other) == (old @bests).get(other)
+  }
+
+  claim every level in levels { @bests.get(level.name) == (old @bests).get(level.name) }
+
+  _ = @bests.swap_remove(key_for(drawing))
 }

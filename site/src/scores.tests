@@ -1,5 +1,3 @@
-import ./levels { levels }
-
 // What a valley may have in storage. `over_par` is a whole number, which may be below par too.
 type Entry = missing | over_par(i8) | fraction(u8) | quoted(u8) | other(json.Sample)
 
