@@ -51,6 +51,21 @@ pub fn Drawing.start(self) -> Valley? {
   Valley(@terrain(), @sun, Square.at(try @marks.find(:sled)))
 }
 
+pub fn Drawing.paint(edit self, square: Square, mark: Mark) {
+  require square.is_on_grid()
+  claim @sun == old @sun and @marks[square.index()] == mark
+
+  // Placing the sled or the hut moves it, and leaves snow behind. No other square changes.
+  claim every index in 0..square_count {
+    was = (old @marks)[index]
+    index == square.index()
+      or @marks[index] == if was == mark and mark is :sled | :hut { Mark.snow } else { was }
+  }
+
+  if mark.is_single() { @marks = @marks.map(it => if it == mark { Mark.snow } else { it }) }
+  @marks[square.index()] = mark
+}
+
 // Moves the drawing into the northwest corner. Drawings that differ only in their margins of bare
 // ground are then equal.
 pub fn Drawing.trimmed(self) -> Drawing {
