@@ -62,7 +62,10 @@ pub fn Drawing.paint(edit self, square: Square, mark: Mark) {
       or @marks[index] == if was == mark and mark is :sled | :hut { Mark.snow } else { was }
   }
 
-  if mark.is_single() { @marks = @marks.map(it => if it == mark { Mark.snow } else { it }) }
+  if mark.is_single() {
+    @marks = @marks.map(it => if it == mark { Mark.snow } else { it })
+  }
+
   @marks[square.index()] = mark
 }
 

@@ -159,7 +159,10 @@ pub fn save(session: Session) {
   if is_deleted(session.course) { return }
 
   // A valley that was added while storage was full is saved once there's room.
-  if @saved_shelf.has_failed { @saved_shelf.change(_ => {}) }
+  if @saved_shelf.has_failed {
+    @saved_shelf.change(_ => {})
+  }
+
   if session.trip.valley.is_home() { @saved_scores.change(it => it.record(session)) }
   (replaced, latest) = (@bookmark, Bookmark(session))
   @saved_routes.change(it => it = it.keeping(replaced).keeping(latest))

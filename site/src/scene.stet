@@ -1,8 +1,9 @@
 // What the picture shows, which may be partway between two turns.
-import ./compass { Direction }
+import ./compass { Direction, Sun }
+import ./drawing { Drawing }
 import ./grid { Square, squares }
-import ./terrain { Tile }
-import ./valley { Snow, Valley }
+import ./terrain { Terrain, Tile }
+import ./valley { Snow, Valley, starting_snow }
 import ./vector { Vector, middle_of }
 
 // The share of a gap that's left after a second is e to the minus this.
@@ -14,13 +15,15 @@ pub const welcome_seconds = 2.0
 // Something that stands on the ground. It belongs on `square`, and is drawn at `place`.
 pub data Piece { tile: Tile, square: Square, place: Vector }
 
-// `sun` and `heading` are bearings. `firmness` has a number for each square.
+// `sun` and `heading` are bearings. `firmness` has a number for each square. There's no `valley`
+// in a drawing that has no sled.
 pub data Scene {
-  valley: Valley,
+  terrain: Terrain,
+  valley: Valley? = none,
   sun: F64,
   firmness: List<F64>,
   pieces: List<Piece>,
-  sled: Vector,
+  sled: Vector = Vector(0.0, 0.0),
   heading: F64 = 2.0,
   seconds: F64 = 0.0,
   seconds_home: F64 = 0.0,
@@ -33,23 +36,34 @@ table firmness_of(snow: Snow) -> F64 {
 }
 
 pub fn Scene.new(take valley: Valley) -> Scene {
-  standing = squares.filter(square => valley.terrain.at(square).height > 0)
+  land = landscape(valley.terrain, valley.sun, squares.map(square => valley.snow_at(square)))
+  Scene { ..land, sled: middle_of(valley.sled), valley }
+}
+
+// What play would start with.
+pub fn Scene.of(drawing: Drawing) -> Scene {
+  if drawing.start() is some(valley) { return Scene(valley) }
+  landscape(drawing.terrain(), drawing.sun, starting_snow(drawing.terrain(), drawing.sun))
+}
+
+fn landscape(terrain: Terrain, sun: Sun, snow: [Snow]) -> Scene {
+  standing = squares.filter(square => terrain.at(square).height > 0)
   Scene {
-    sun: F64(Int(valley.sun)),
-    firmness: squares.map(square => firmness_of(valley.snow_at(square))),
+    terrain,
+    sun: F64(Int(sun)),
+    firmness: snow.map(firmness_of),
     pieces: standing.map(square => Piece {
-      tile: valley.terrain.at(square),
+      tile: terrain.at(square),
       square,
       place: middle_of(square),
     }),
-    sled: middle_of(valley.sled),
-    valley,
   }
 }
 
 // Eases everything toward where it belongs. The picture chases the game and never holds it up, so
 // quick moves and undos need no queue.
 pub fn Scene.follow(edit self, valley: Valley, facing: Direction, seconds: F64) {
+  @terrain = valley.terrain
   @valley = valley
   @reassign_crates()
   share = 1.0 - (-briskness * seconds).exp()
@@ -74,12 +88,13 @@ pub fn Scene.still(valley: Valley, facing: Direction) -> Scene {
 
 // Jolts the sled toward a square that it can't enter. It slides back by itself.
 pub fn Scene.bump(edit self, direction: Direction) {
-  @sled = middle_of(@valley.sled).plus(Vector(F64(direction.dx), F64(direction.dy)).times(0.22))
+  valley = @valley else return
+  @sled = middle_of(valley.sled).plus(Vector(F64(direction.dx), F64(direction.dy)).times(0.22))
 }
 
 // Crates are all alike, so one whose square has emptied goes to a square that has gained one.
 fn Scene.reassign_crates(edit self) {
-  terrain = @valley.terrain
+  terrain = @terrain
   var gained = squares.filter(
     square => terrain.at(square) == :crate and not @pieces.any(piece => piece.square == square)
   )

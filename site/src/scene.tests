@@ -1,3 +1,5 @@
+import ./drawing { Mark }
+import ./drawing_helpers { Sketch }
 import ./levels { levels }
 
 test "the sun passes north by the short way" {
@@ -22,4 +24,15 @@ test "however hurried the moves, the picture comes to rest on the game" (
   exact = Scene(valley)
   expect (scene.sun, scene.sled, scene.firmness) == (exact.sun, exact.sled, exact.firmness)
   expect scene.pieces.sorted_by(piece => piece.square.index()) == exact.pieces
+}
+
+test "a drawing has the snow and the pieces that play would start with, even without its sled" (
+  sketch: Sketch,
+) {
+  drawn = sketch.drawing()
+  played = Scene(drawn.start() else panic("it has a sled"))
+  marks = drawn.marks.map(mark => if mark == :sled { Mark.snow } else { mark })
+  expect Scene.of(drawn) == played
+  expect Scene { ..Scene.of(Drawing { ..drawn, marks }), valley: played.valley, sled: played.sled }
+    == played
 }

@@ -11,7 +11,7 @@ import ./words
 const idle_frame_rate = 15.0
 
 // All that decides what's on the canvas. It's painted again only when this changes.
-data Frame { scene: Scene, guides: picture.Guides, width: Int, height: Int }
+data Frame { scene: Scene, guides: picture.Guides?, width: Int, height: Int }
 
 live guides = picture.Guides {
   path: game.trip.path(),
@@ -78,6 +78,6 @@ fn paint(canvas: HTMLCanvasElement, frame: Frame) {
   pen = canvas.get_context("2d") else return
   if canvas.width != frame.width { canvas.width = frame.width }
   if canvas.height != frame.height { canvas.height = frame.height }
-  camera = Camera(frame.scene.valley.terrain, F64(frame.width), F64(frame.height))
+  camera = Camera(frame.scene.terrain, F64(frame.width), F64(frame.height))
   picture.draw(pen, camera, frame.scene, frame.guides)
 }

@@ -34,7 +34,6 @@ pub type Valley {
   // The sled is never in the water, on bare ground, off the map or inside anything but the hut.
   claim @terrain.at(@sled) is :snow | :hut
 
-// The sun was circling before the sled came, so the snow starts with last turn's shade in it.
 pub fn Valley.new(take terrain: Terrain, sun: Sun, sled: Square) -> Valley {
   require terrain.at(sled) is :snow | :hut
   claim result.terrain == terrain and result.sun == sun and result.sled == sled
@@ -44,8 +43,13 @@ pub fn Valley.new(take terrain: Terrain, sun: Sun, sled: Square) -> Valley {
       == (terrain.is_shaded(square, sun) or terrain.is_shaded(square, sun.after(-1)))
   }
 
+  Valley { snow: starting_snow(terrain, sun), terrain, sun, sled }
+}
+
+// The sun was circling before the sled came, so the snow starts with last turn's shade in it.
+pub fn starting_snow(terrain: Terrain, sun: Sun) -> List<Snow> {
   earlier = weather(List.filled(square_count, Snow.slush), terrain, sun.after(-1))
-  Valley { snow: weather(earlier, terrain, sun), terrain, sun, sled }
+  weather(earlier, terrain, sun)
 }
 
 fn weather(snow: [Snow], terrain: Terrain, sun: Sun) -> List<Snow> {

@@ -1,9 +1,9 @@
 // What the page says about the game.
 import ./compass { Direction }
-import ./drawing { Fault }
+import ./drawing { Drawing, Fault, Mark }
 import ./grid { Square, squares }
 import ./solver { Hint }
-import ./valley { Refusal, Snow, Valley }
+import ./valley { Refusal, Snow, Valley, starting_snow }
 import ./verdict { Verdict }
 
 pub fn for_status(valley: Valley, refusal: Refusal?, hint: Hint?) -> Text {
@@ -95,4 +95,36 @@ fn offset(from: Square, to: Square) -> Text {
   })
 
   if legs.is_empty() { "here" } else { legs.join(" and ") }
+}
+
+// The maker's picture. It may have no sled to count from, so this goes by rows and columns.
+pub fn for_drawing(drawing: Drawing) -> Text {
+  snow = starting_snow(drawing.terrain(), drawing.sun)
+  var text =
+    "The sun is in the {drawing.sun.name}. Rows count from the north, and columns from the west."
+  for mark in [Mark.sled, :hut, :boulder, :crate, :spruce, :water, :bare] {
+    found = squares.filter(square => drawing.at(square) == mark)
+    if not found.is_empty() { text.add(" {mark.label}: {by_rows(found)}.") }
+  }
+
+  open = squares.filter(square => drawing.at(square).tile == :snow)
+  shaded = open.filter(square => snow[square.index()] == :frozen)
+  thawing = open.filter(square => snow[square.index()] == :thawing)
+  "{text} Shaded snow: {by_rows(shaded)}. Thawing snow: {by_rows(thawing)}. The rest is slush."
+}
+
+fn by_rows(found: [Square]) -> Text {
+  var rows = List<Text>()
+  for y in 0..grid.side {
+    columns = found.filter(square => square.y == y).map(square => "{square.x + 1}")
+    if columns.size == grid.side {
+      rows.push("all of row {y + 1}")
+    } else if columns.size > 0 {
+      rows.push(
+        "row {y + 1}, {if columns.size == 1 { "column" } else { "columns" }} {columns.join(", ")}"
+      )
+    }
+  }
+
+  if rows.is_empty() { "none" } else { rows.join("; ") }
 }

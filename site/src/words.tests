@@ -37,3 +37,15 @@ test "a listener finds just the open snow that's shaded, and that's thawing" (
 }
 
 expect chart.read("S.H", :north).map(valley => for_snow(valley, :frozen)) == "none"
+
+test "a drawing is described by rows and columns, with or without a sled" {
+  rows = each("sbh-ooc", "obh-ooc")
+  bare = "row 1, columns 4, 5, 6, 7, 8, 9; row 2, columns 4, 5, 6, 7, 8, 9; "
+    + List.filled_by(7, index => "all of row {index + 3}").join("; ")
+  expect for_drawing(Drawing.read(rows, "e"))
+    == "The sun is in the east. Rows count from the north, and columns from the west. "
+      + (if rows.has('s') { "Sled: row 1, column 1. " } else { "" })
+      + "Hut: row 1, column 3. Boulder: row 1, column 2. Crate: row 2, column 3. "
+      + "Bare ground: {bare}. Shaded snow: row 1, column 1; row 2, columns 1, 2. "
+      + "Thawing snow: none. The rest is slush."
+}

@@ -8,7 +8,7 @@ import ./shapes { Pen, at, disc, line, oval, scatter, slab }
 import ./sky { daylight }
 
 pub fn draw(pen: Pen, scene: Scene) {
-  terrain = scene.valley.terrain
+  terrain = scene.terrain
   floor = squares.filter(square => terrain.at(square) != :tundra)
   water = squares.filter(square => terrain.at(square) == :water)
   fill_region(pen, "#8b86ab", floor, 0.09)

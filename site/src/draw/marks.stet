@@ -18,7 +18,7 @@ pub fn draw_tracks(pen: Pen, scene: Scene, path: [Square]) {
 
 // Puts a snowflake on the open snow that the next move will shade, unless that move is a push.
 pub fn draw_coming_shade(pen: Pen, scene: Scene) {
-  valley = scene.valley
+  valley = scene.valley else return
   if valley.is_home() { return }
   for square in squares {
     is_open = valley.terrain.at(square) == :snow and square != valley.sled
@@ -36,13 +36,14 @@ fn draw_snowflake(pen: Pen) {
 }
 
 pub fn draw_choices(pen: Pen, scene: Scene, hinted: Direction?) {
-  if scene.valley.is_stranded() {
+  valley = scene.valley else return
+  if valley.is_stranded() {
     at(pen, scene.sled.plus(Vector(0.3, -0.6)), () => draw_alarm(pen))
   }
 
   for direction in Direction.all {
-    if not scene.valley.can_move(direction) { continue }
-    at(pen, top_of(scene.valley.sled.next(direction)), () => {
+    if not valley.can_move(direction) { continue }
+    at(pen, top_of(valley.sled.next(direction)), () => {
       if hinted == direction { draw_halo(pen, scene.seconds) }
       draw_arrow(pen, direction)
     })

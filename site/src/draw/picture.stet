@@ -16,7 +16,8 @@ import ./sled
 // Where the sled has been, and what to show of where it can go.
 pub data Guides { path: List<Square>, shows_choices: Bool, hinted: Direction? }
 
-pub fn draw(pen: Pen, camera: Camera, scene: Scene, guides: Guides) {
+// The maker's picture has no guides.
+pub fn draw(pen: Pen, camera: Camera, scene: Scene, guides: Guides?) {
   pen.line_cap = :round
   pen.line_join = :round
   at(pen, camera.center, () => {
@@ -29,10 +30,12 @@ pub fn draw(pen: Pen, camera: Camera, scene: Scene, guides: Guides) {
     pen.translate(-camera.focus.x, -camera.focus.y)
     ground.draw(pen, scene)
     within_horizon(pen, camera, () => shadows.draw(pen, scene))
-    marks.draw_tracks(pen, scene, guides.path)
+    if guides is some(shown) { marks.draw_tracks(pen, scene, shown.path) }
     draw_standing(pen, scene)
-    marks.draw_coming_shade(pen, scene)
-    if guides.shows_choices { marks.draw_choices(pen, scene, guides.hinted) }
+    if guides is some(shown) {
+      marks.draw_coming_shade(pen, scene)
+      if shown.shows_choices { marks.draw_choices(pen, scene, shown.hinted) }
+    }
   })
 }
 
@@ -49,5 +52,5 @@ fn within_horizon(pen: Pen, camera: Camera, paint: fn()) {
 fn draw_standing(pen: Pen, scene: Scene) {
   for piece in scene.pieces.sorted_by(piece => piece.place.y) { pieces.draw(pen, piece, scene) }
 
-  sled.draw(pen, scene)
+  if scene.valley is not none { sled.draw(pen, scene) }
 }
