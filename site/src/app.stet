@@ -8,11 +8,13 @@ import ./copier { BrowserCopier, Copier }
 import ./game
 import ./help { Legend, Rules }
 import ./keys
+import ./maker { Maker }
 import ./panel { Briefing, Controls }
 import ./progress
 import ./scores { Scores }
 import ./sound
 import ./stage { Stage }
+import ./workshop
 
 with Copier = BrowserCopier {}
 
@@ -21,7 +23,14 @@ with Copier = BrowserCopier {}
 // progress.save then puts in storage is only tested.
 claim before progress.save(saved) { identical(saved, game.current) }
 claim never uses Scores.record except [progress.save]
-claim never uses Storage.set except [progress.save, progress.keep, progress.forget, sound.toggle]
+
+claim never uses Storage.set except [
+  progress.save,
+  progress.keep,
+  progress.forget,
+  sound.toggle,
+  workshop.save,
+]
 
 // A made valley is deleted only after the player has said yes.
 claim before progress.forget(_) { dialog.confirm returned true }
@@ -30,9 +39,11 @@ claim never uses Scores.forget except [progress.forget]
 type DialogName = atlas | rules
 
 view Page() {
-  <main class="game dark" on.keydown={if not game.is_opening { keys.press(event) }}>
+  <main class="game dark" on.keydown={keys.press(event)}>
     if game.is_opening {
       <p class="opening" role="status">"Checking the valley…"</p>
+    } else if workshop.is_open {
+      <Maker/>
     } else {
       <Game/>
     }

@@ -23,14 +23,14 @@ li { display: grid; margin: 0; }
   &[aria-current="true"] { border-color: var(--gold); }
 }
 
-h3 { margin: 0.4rem 0 0; font: 400 1.35rem var(--font-heading); outline: none; }
+h3 { margin: 1.25rem 0 0.6rem; font: 400 1.35rem var(--font-heading); outline: none; }
 
 .name { max-width: 100%; overflow-wrap: anywhere; }
 
 .made {
   grid-template: 1fr auto auto / minmax(0, 1fr);
 
-  & p { color: var(--gold); font-size: 0.85em; text-align: center; }
+  & p { margin: 0; color: var(--gold); font-size: 0.85em; text-align: center; }
   & input { width: 100%; margin-top: 0.3rem; }
 }
 
@@ -54,3 +54,9 @@ small, .total, .none-yet { color: var(--mist); }
 .tile-crate { fill: #f0a030; }
 .tile-hut { fill: #e23b38; }
 .sled { fill: none; stroke: #ff6b62; stroke-width: 0.22; }
+
+/* On a phone, the title has no room for this button. */
+@media (max-width: 560px) {
+  .dialog-title { flex-wrap: wrap; row-gap: 0.6rem; }
+  .make { order: 1; width: 100%; }
+}

@@ -2,6 +2,7 @@
 import browser
 import icons { Icon }
 import widgets/dialog
+import widgets/toasts
 import ./checks
 import ./game
 import ./grid { squares }
@@ -14,6 +15,7 @@ import ./levels { levels }
 import ./progress
 import ./stars { Stars }
 import ./words
+import ./workshop
 
 pub view Atlas(on.close) {
   // A made valley that has been chosen, and may still be waiting for its par.
@@ -33,6 +35,9 @@ pub view Atlas(on.close) {
     <div class="dialog-title">
       <h2>"Valleys"</h2>
       <p class="total">"{progress.total_stars} of {levels.size * most_stars} stars"</p>
+      <button class="make primary" on.click={workshop.open()}>
+        <Icon name={icons.paintbrush}/>"Make a valley"
+      </button>
       <button on.click={on.close()}>"Close"</button>
     </div>
     <ol>
@@ -83,15 +88,18 @@ view Record(course: Course) {
 }
 
 view MadeCard(design: Design, on.choose) {
-  var page_address = ""
-  var was_copied: Bool? = none
-  live link = "{@page_address}?{design.query()}"
+  // The link, if the browser wouldn't copy it.
+  var uncopied: Text? = none
   live verdict = checks.verdict_on(design.drawing)
   live is_current = game.course is :made(open) and open.drawing == design.drawing
 
   fn copy_link() {
-    @page_address = window.location.origin + window.location.pathname
-    @was_copied = await Copier.write(@link) == :copied
+    link = "{window.location.origin}{window.location.pathname}?{design.query()}"
+    @uncopied = none
+    match await Copier.write(link) {
+      :copied => toasts.show("Link copied.", kind: :success)
+      else => @uncopied = link
+    }
   }
 
   fn ask_to_delete() {
@@ -130,12 +138,9 @@ view MadeCard(design: Design, on.choose) {
         <Icon name={icons.trash_2}/>"Delete"
       </button>
     </div>
-    <p role="status">
-      if @was_copied == true { "Link copied." }
-      if @was_copied == false { "This browser wouldn't copy it, so here it is." }
-    </p>
-    if @was_copied == false {
-      <input aria-label="Link" readonly autofocus value={@link} on.mount={element.select()}/>
+    if @uncopied is some(link) {
+      <p role="alert">"This browser wouldn't copy it, so here it is."</p>
+      <input aria-label="Link" readonly autofocus value={link} on.mount={element.select()}/>
     }
   </li>
 }

@@ -2,6 +2,7 @@
 import widgets/shortcuts { Command }
 import ./compass { Direction }
 import ./game
+import ./workshop
 
 pub type Order = steer(Direction) | undo | restart | hint | look(Int)
 
@@ -26,9 +27,20 @@ live alternatives: List<Command<Order>> = [
   Command { id: :undo, label: "Undo", keys: "mod+z" },
 ]
 
+live in_maker: List<Command<Order>> = [
+  Command { id: :undo, label: "Undo", keys: "z" },
+  Command { id: :undo, label: "Undo", keys: "mod+z" },
+]
+
 var listener = shortcuts.Listener()
 
 pub fn press(key: KeyEvent) {
+  if game.is_opening { return }
+  if workshop.is_open {
+    if @listener.press(key, @in_maker) == :undo { workshop.undo_step() }
+    return
+  }
+
   order = @listener.press(key, @commands + @alternatives) else return
   match order {
     :steer(direction) => game.steer(direction)

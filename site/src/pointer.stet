@@ -5,6 +5,7 @@ import ./camera { Camera }
 import ./compass { Direction, Sun }
 import ./game
 import ./vector { Vector, middle_of }
+import ./workshop
 
 // A finger's swipe begins where Chromium stops calling its stroke a tap.
 const finger_swipe_pixels = 16.0
@@ -30,6 +31,8 @@ var is_stray = false
 // Whether this press is of a finger that landed while another was down.
 var is_extra_finger = false
 
+pub live is_deliberate = not @is_stray and not @is_extra_finger
+
 // This listens on the document, since a press in a dialog reaches none of the handlers round it.
 // It captures, so that it hears each press before the canvas does.
 task watch_presses {
@@ -40,9 +43,13 @@ task watch_presses {
 fn press_anywhere(event: browser.PointerEvent) {
   // A second finger cancels the gesture, even if it misses the picture.
   @is_extra_finger = not event.is_primary
-  if @is_extra_finger { return cancel() }
+  if @is_extra_finger {
+    workshop.cancel_stroke()
+    return cancel()
+  }
+
   (place, time) = (Vector(event.client_x, event.client_y), Clock.monotonic())
-  is_on_picture = event.target?.as<HTMLCanvasElement>() is not none
+  is_on_picture = event.target?.as<Element>()?.closest("canvas, #board") is not none
   @is_stray = @last_press is some(first)
     and first.is_on_picture != is_on_picture
     and time - first.time < double_press_time

@@ -11,7 +11,7 @@ import ./words
 const idle_frame_rate = 15.0
 
 // All that decides what's on the canvas. It's painted again only when this changes.
-data Frame { scene: Scene, guides: picture.Guides?, width: Int, height: Int }
+pub data Frame { scene: Scene, guides: picture.Guides?, width: Int, height: Int }
 
 live guides = picture.Guides {
   path: game.trip.path(),
@@ -45,8 +45,11 @@ fn animate(canvas: HTMLCanvasElement) {
   var painted: Frame? = none
   var last_time = await Window.next_frame()
   loop {
-    frame = frame_for(canvas, scene)
-    if painted != frame { paint(canvas, frame) }
+    frame = frame_for(canvas, scene, @guides)
+    if painted != frame {
+      paint(canvas, frame, Camera(scene.terrain, F64(frame.width), F64(frame.height)))
+    }
+
     painted = frame
 
     now = await Window.next_frame()
@@ -63,21 +66,20 @@ fn animate(canvas: HTMLCanvasElement) {
   }
 }
 
-fn frame_for(canvas: HTMLCanvasElement, scene: Scene) -> Frame {
+pub fn frame_for(canvas: HTMLCanvasElement, scene: Scene, take shown: picture.Guides?) -> Frame {
   // Past two pixels to a point, the picture costs more to draw and looks no better.
   density = min(window.device_pixel_ratio, 2.0)
   Frame {
     scene: Scene { ..scene, seconds: (scene.seconds * idle_frame_rate).floor() / idle_frame_rate },
-    guides: @guides,
+    guides: shown,
     width: (F64(canvas.client_width) * density).to_int_clamped(1, 8192),
     height: (F64(canvas.client_height) * density).to_int_clamped(1, 8192),
   }
 }
 
-fn paint(canvas: HTMLCanvasElement, frame: Frame) {
+pub fn paint(canvas: HTMLCanvasElement, frame: Frame, camera: Camera) {
   pen = canvas.get_context("2d") else return
   if canvas.width != frame.width { canvas.width = frame.width }
   if canvas.height != frame.height { canvas.height = frame.height }
-  camera = Camera(frame.scene.terrain, F64(frame.width), F64(frame.height))
   picture.draw(pen, camera, frame.scene, frame.guides)
 }
