@@ -71,36 +71,34 @@ fn Draft.redraw(edit self, drawing: Drawing) {
   @design.drawing = drawing
 }
 
-fn undone(take draft: Draft) -> Design {
-  draft.undo()
-  draft.design
-}
-
-spec fn undoes(before: Draft, after: Draft) -> Bool {
-  after.design == before.design or undone(after) == before.design
-}
-
-spec fn painted(draft: Draft, stroke: Stroke) -> Draft {
+fn painted_and_undone(draft: Draft, stroke: Stroke) -> Design? {
   var after = draft
   after.paint(stroke)
-  after
+  after.undo()
+  after.design
 }
 
-spec fn with_sun(draft: Draft, sun: Sun) -> Draft {
+fn sun_set_and_undone(draft: Draft, sun: Sun) -> Design? {
   var after = draft
   after.set_sun(sun)
-  after
+  after.undo()
+  after.design
 }
 
-spec fn started_from(draft: Draft, design: Design) -> Draft {
+fn started_and_undone(draft: Draft, design: Design) -> Design? {
   var after = draft
   after.start_from(design)
-  after
+  after.undo()
+  after.design
 }
 
 // Undo straight after a stroke, a change of sun or a fresh start gives the design from before it.
 pub proof fn undo_takes_back_a_whole_step(draft: Draft, stroke: Stroke, sun: Sun, design: Design) {
-  claim undoes(draft, painted(draft, stroke))
-  claim undoes(draft, with_sun(draft, sun))
-  claim undoes(draft, started_from(draft, design))
+  spec before = draft.design
+  claim if painted_and_undone(draft, stroke) returns undone {
+    stroke.applied_to(before.drawing) == before.drawing or undone == before
+  }
+
+  claim if sun != before.drawing.sun { sun_set_and_undone(draft, sun) == before }
+  claim if design != before { started_and_undone(draft, design) == before }
 }
