@@ -48,13 +48,15 @@ test "a made valley that's chosen before its par is known opens once it is" {
 test "storage can't give a made valley a false par, a best below it, or a way that it hasn't" {
   tab = open_game()
   tab.store(:local, "valleys", "valley={small}&sun=n&name=A&par=3\nvalley={small}&sun=w&name=B")
-  tab.store(:local, "scores", `{"bests":{"made/` + small + `/n":3}}`)
-  tab.store(:local, "bookmark", `{"level":"made/` + small + `/w","route":[]}`)
+  tab.store(:local, "scores", `{"bests":{"made/n/` + small + `":3}}`)
+  tab.store(:local, "bookmark", `{"level":"made/w/` + small + `","route":[]}`)
   reload(tab)
   expect heading(tab) == "Follow the Shade"
   tab.click("Valleys")
   expect my_valleys(tab) == ["A Par 8", "B No way to the hut"]
   expect tab.is_disabled(css(".made:last-child .valley"))
+  tab.store(:local, "scores", `{"bests":{"made/n/` + small + `":9}}`)
+  expect my_valleys(tab)[0] == "A Best 9 · Par 8"
 }
 
 test "a copied link opens the same valley in another browser" {

@@ -2,15 +2,16 @@
 // On the map, x grows toward the east and y toward the south.
 import json { Json }
 
-pub table Sun | dx: Int | dy: Int | initials: Str | time: Str {
-  north       | 0       | -1      | "N"           | "Midnight"
-  northeast   | 1       | -1      | "NE"          | "3 am"
-  east        | 1       | 0       | "E"           | "6 am"
-  southeast   | 1       | 1       | "SE"          | "9 am"
-  south       | 0       | 1       | "S"           | "Noon"
-  southwest   | -1      | 1       | "SW"          | "3 pm"
-  west        | -1      | 0       | "W"           | "6 pm"
-  northwest   | -1      | -1      | "NW"          | "9 pm"
+// `point` is how a link spells it.
+pub table Sun | dx: Int | dy: Int | initials: Str | point: Str | time: Str {
+  north       | 0       | -1      | "N"           | "n"        | "Midnight"
+  northeast   | 1       | -1      | "NE"          | "ne"       | "3 am"
+  east        | 1       | 0       | "E"           | "e"        | "6 am"
+  southeast   | 1       | 1       | "SE"          | "se"       | "9 am"
+  south       | 0       | 1       | "S"           | "s"        | "Noon"
+  southwest   | -1      | 1       | "SW"          | "sw"       | "3 pm"
+  west        | -1      | 0       | "W"           | "w"        | "6 pm"
+  northwest   | -1      | -1      | "NW"          | "nw"       | "9 pm"
 }
 
 pub table Direction | dx: Int | dy: Int {

@@ -33,11 +33,18 @@ pub fn Course.key(self) -> Text {
   }
 }
 
-pub fn key_for(drawing: Drawing) -> Text {
+pub fn key_for(drawn: Drawing) -> Text {
   // A made valley never shares a best or a trip with one of the twelve.
   claim every level in levels { level.name != result }
 
-  "made/{drawing.rows()}/{drawing.point()}"
+  "made/{drawn.sun.point}/{drawn.rows()}"
+}
+
+// Nor do two made valleys.
+pub proof fn keys_differ(first: Drawing, second: Drawing) {
+  claim first == second or key_for(first) != key_for(second)
+
+  drawing.spelling_names_one_drawing(first, second)
 }
 
 // Three stars for par, and two for arriving within one more turn of the sun.

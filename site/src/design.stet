@@ -9,7 +9,7 @@ pub data Design { drawing: Drawing, name: Text = "" }
 
 // The part of a link that follows its question mark.
 pub fn Design.query(self) -> Text {
-  "valley={@drawing.rows()}&sun={@drawing.point()}&name={@name.percent_encode()}"
+  "valley={@drawing.rows()}&sun={@drawing.sun.point}&name={@name.percent_encode()}"
 }
 
 pub fn is_link(query: Str) -> Bool {

@@ -13,7 +13,7 @@ fn plainly_painted(before: Drawing, mark: Mark, crossed: [(u8, u8)]) -> Drawing 
 
   for place in places { letters[place] = mark.letter }
 
-  Drawing.read(letters.chunks(9).map(row => row.utf8_lossy()).join("-"), before.point())
+  Drawing.read(letters.chunks(9).map(row => row.utf8_lossy()).join("-"), before.sun.point)
 }
 
 test "a draft agrees with a plain stack of drawings" (changes: [Change; 20]) {

@@ -99,40 +99,80 @@ fn Drawing.shifted(self, east: Int, south: Int) -> Drawing {
   Drawing { marks, sun: @sun }
 }
 
+// The letter that some rows give a square. Missing squares are bare.
+spec fn letter_at(rows: [[u8]], index: Int) -> u8 {
+  (x, y) = (index % side, index / side)
+  if 0 <= y < rows.size and 0 <= x < rows[y].size { rows[y][x] } else { 'x' }
+}
+
+spec fn spells(rows: [u8], marks: [Mark]) -> Bool {
+  every index in 0..marks.size { marks[index].letter == letter_at(rows.parts('-'), index) }
+}
+
 // The rows from north to south, joined by hyphens. It leaves out the bare ground that ends each.
 pub fn Drawing.rows(self) -> Text {
-  (_, last) = @corners()
-  var text = ""
-  for y in 0..=last.y {
-    row = @marks[y * side..(y + 1) * side]
-    if y > 0 { text.push('-') }
-    for x in 0..=(row.find_last_where(mark => mark != :bare) else 0) { text.push(row[x].letter) }
+  claim spells(result, @marks)
+
+  last_row = (@marks.find_last_where(mark => mark != :bare) else 0) / side
+  var text = @row(0)
+  for y in 1..=last_row {
+    invariant text.parts('-').size == y
+    invariant every index in 0..y * side {
+      @marks[index].letter == letter_at(text.parts('-'), index)
+    }
+
+    row = @row(y)
+    proof parts_join(text, '-', row)
+    text.push('-')
+    text.add(row)
   }
 
   text
 }
 
-pub fn Drawing.point(self) -> Text { @sun.initials.lower_ascii() }
+fn Drawing.row(self, y: Int) -> Text {
+  require 0 <= y < side
+  claim not result.bytes.has('-') and result.size <= side
+  claim every x in 0..side {
+    @marks[y * side + x].letter == if x < result.size { result[x] } else { 'x' }
+  }
 
-// Reads what `rows` and `point` write. Missing squares are bare.
+  marks = @marks[y * side..(y + 1) * side]
+  var text = ""
+  for x in 0..=(marks.find_last_where(mark => mark != :bare) else 0) { text.push(marks[x].letter) }
+
+  text
+}
+
+// Reads what `rows` writes, with the sun's point.
 pub fn Drawing.read(rows: Str, point: Str) -> Drawing {
+  claim if succeeds { spells(rows, result.marks) and result.sun.point == point }
   claim if succeeds {
     result.marks.count_of(:sled) <= 1 and result.marks.count_of(:hut) <= 1
   }
 
   if point == "" { fail Fault.no_sun }
-  sun = Sun.all.first_where(it => it.initials.lower_ascii() == point) else fail Fault.unknown_sun
-  var marks = List.filled(square_count, Mark.bare)
-  for y, row in rows.split('-').list() {
-    if y >= side { fail Fault.too_large }
-    for x, letter in row.bytes {
-      mark = Mark.all.first_where(it => it.letter == letter) else fail Fault.unknown_letter
-      if x >= side { fail Fault.too_large }
-      marks[Square { x, y }.index()] = mark
-    }
+  sun = Sun.all.first_where(it => it.point == point) else fail Fault.unknown_sun
+  lines = rows.split('-').list()
+  if lines.size > side or lines.any(line => line.char_count() > side) { fail Fault.too_large }
+  var marks = List<Mark>()
+  for index in 0..square_count {
+    invariant marks.size == index and spells(rows, marks)
+
+    square = Square.at(index)
+    letter = if lines.get(square.y) is some(line) { line.bytes.get(square.x) else 'x' } else { 'x' }
+    marks.push(Mark.all.first_where(it => it.letter == letter) else fail Fault.unknown_letter)
   }
 
   if marks.count(mark => mark == :sled) > 1 { fail Fault.several(:sled) }
   if marks.count(mark => mark == :hut) > 1 { fail Fault.several(:hut) }
   Drawing { marks, sun }
+}
+
+// A drawing's spelling is never read as another drawing, and no two drawings are spelled alike.
+pub proof fn spelling_names_one_drawing(drawing: Drawing, other: Drawing) {
+  claim if Drawing.read(drawing.rows(), drawing.sun.point) returns found { found == drawing }
+  claim if drawing.rows() == other.rows() and drawing.sun.point == other.sun.point {
+    drawing == other
+  }
 }

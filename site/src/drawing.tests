@@ -42,7 +42,7 @@ test "missing squares are bare, and so are empty rows" {
 
 test "every drawing is read back from its spelling" (sketch: Sketch) {
   drawn = sketch.drawing()
-  expect Drawing.read(drawn.rows(), drawn.point()) == drawn
+  expect Drawing.read(drawn.rows(), drawn.sun.point) == drawn
 }
 
 test "margins make no difference once they're trimmed" (sketch: Sketch) {
