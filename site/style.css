@@ -18,7 +18,7 @@ html, body { background: var(--night); }
 
 h1, h2, p, dl { margin: 0; }
 
-button:where(:not(.primary, .ghost)) {
+button:where(:not(.primary, .ghost, .danger)) {
   background: var(--dusk);
   border-color: #ffffff26;
 
@@ -82,6 +82,7 @@ canvas {
 }
 
 dialog { background: var(--night); }
+dialog.confirm { overflow-wrap: anywhere; }
 
 .dialog-title {
   display: flex;

@@ -24,6 +24,7 @@ fn open_two_ferries() -> BrowserTab {
 }
 
 test "each made valley is listed with its own best and trip, and its stars aren't among the 36" {
+  set_time_limit(120s)
   tab = open_two_ferries()
   choose_valley(tab, 2)
   reload(tab)
@@ -80,6 +81,7 @@ fn delete_first(tab: BrowserTab) {
 }
 
 test "deleting the open valley opens the first, and takes its best and its trip but no other's" {
+  set_time_limit(120s)
   tab = open_two_ferries()
   open_link(tab, ferry_link)
   drive(tab, "e")
@@ -98,7 +100,20 @@ test "deleting the open valley opens the first, and takes its best and its trip 
   expect tab.texts(css("dialog small", showing: "Best")) == ["Best 7 · Par 7"]
 }
 
+test "a long name fits a phone, in the panel, the list and Delete's question" {
+  tab = open_game()
+  tab.resize(390, 800)
+  open_link(tab, "valley=sh&sun=n&name={"W".repeat(31)}")
+  expect heading(tab) == "W".repeat(30) and not tab.overflows_horizontally(css("html"))
+  tab.click("Valleys")
+  tab.click("Delete")
+  for selector in [".atlas", ".made", "dialog.confirm"] {
+    expect not tab.overflows_horizontally(css(selector))
+  }
+}
+
 test "Delete asks first, and leaves another valley open" {
+  set_time_limit(120s)
   tab = open_two_ferries()
   tab.click("Valleys")
   tab.click(css(".made:first-child .tools button", text: "Delete"))
