@@ -43,8 +43,6 @@ pub fn key_for(drawn: Drawing) -> Text {
 // Nor do two made valleys.
 pub proof fn keys_differ(first: Drawing, second: Drawing) {
   claim first == second or key_for(first) != key_for(second)
-
-  drawing.spelling_names_one_drawing(first, second)
 }
 
 // Three stars for par, and two for arriving within one more turn of the sun.

@@ -122,7 +122,6 @@ pub fn Drawing.rows(self) -> Text {
     }
 
     row = @row(y)
-    proof parts_join(text, '-', row)
     text.push('-')
     text.add(row)
   }
