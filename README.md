@@ -28,11 +28,12 @@ At the hut, a card with your stars takes the place of the figures, and covers no
 
 - **Paint** with the mouse or a finger. On the keyboard, the arrows choose a square, and Space or Enter paints it. A second finger cancels a stroke.
 - **The sled and the hut** move to where a stroke ends, and leave snow behind. Painting over either removes it.
+- **The picture** shows the shade and the snow that play would start with. Its spoken description goes by rows and columns. In a small window it leaves out the sky, so that the squares fit a finger.
 - **Undo,** or Z, takes back one whole stroke, change of sun or fresh start. One that changed nothing isn't a step. A reload forgets the steps, and so does another tab's change to the draft.
 - **A name** has up to 30 characters, as a reader counts them, and no spaces at its ends. No name gives "Unnamed valley". A fresh start clears the name, except that a copy of a made valley takes that valley's.
 - **The verdict** is "Par N", "No way to the hut", which of the sled and the hut is missing, or "Too tangled to check". Until it's known, it reads "Checking…". "Save and play" needs a par.
 
-**The search's limit is 10,000 positions,** on every device. A verdict, or a hint in a made valley, gives up only once it has seen more than that. Those searches run in a worker, so the page carries on. Hints in the twelve have no limit.
+**The search's limit is 10,000 positions,** on every device. A verdict, or a hint in a made valley, gives up only once it has seen more than that. The hint then says that it can't tell. Those searches run in a worker, so the page carries on, and take about half a second at the limit on a desktop computer. Only if the worker's script can't be loaded does the page do the search itself. Hints in the twelve have no limit.
 
 ## My valleys, and links
 
@@ -47,16 +48,16 @@ A made valley is listed under "My valleys", and plays like any other, with its o
 
 ## What's saved
 
-The browser remembers your best scores, and each valley's unfinished trip. The page says so if it can't save them.
+The browser remembers your best scores, each valley's unfinished trip, your made valleys and your draft. The page says so if it can't save them.
 
 - Opening a valley, from the list or by Next valley, resumes its trip, and Undo then takes its moves back one by one. A valley whose trip ended at the hut opens afresh.
 - The list shows which valleys have a trip under way, and its count of moves.
 - A reload returns to the valley that was last opened or played, in whichever tab, just as it was left, even at the hut.
 - If two tabs play one valley, the later change is kept. Choosing the valley that's open takes up the other tab's change, if there is one.
 - A best that isn't a whole number, or is below its valley's par, counts as no score for that valley alone. The next arrival there sets a true one.
-- A trip that can't be read costs no other valley its trip.
+- A trip or a made valley that can't be read costs no other valley its own. A draft that can't be read starts again from snow.
 
-In storage, "routes" has a line for each valley's trip, "bookmark" has the latest valley and its trip, and "scores" has the bests. A trip that's only in "bookmark" counts too.
+In storage, "routes" has a line for each valley's trip, "bookmark" has the latest valley and its trip, and "scores" has the bests. A trip that's only in "bookmark" counts too. Those three know one of the twelve by its name, and a made valley as `made/POINT/ROWS`. "valleys" has a line for each made valley, and "draft" has the draft, both spelled as in a link.
 
 ## The rules
 
@@ -71,7 +72,7 @@ These are **proved**, for every valley and every move:
 - The reason for a refusal is true.
 - A trip's valley is its start with its route played, and the rules allowed each of those moves. The trail's squares are those that the sled stood on.
 - A forecast has the sun, the ground and the snow that so many moves really make, whichever they are, if none pushes a crate. "Now" is the valley as it is.
-- A hint gives the first move of a shortest way home, and its length. It says to go back only at a dead end, and going back then ends at the latest position that still had a way. There's always a hint short of the hut, if the valley can be crossed.
+- A hint gives the first move of a shortest way home, and its length. It says to go back only at a dead end, and going back then ends at the latest position that still had a way. There's always a hint short of the hut, if the valley can be crossed. In one of the twelve it comes at once and never gives up. In a made valley it may say that it can't tell, and one that arrives for another trip is dropped. That a made valley's hint does arrive is only tested.
 - Par earns three stars, up to eight moves more earns two, and any more earns one.
 
 These are **proved** of the session, which holds the open valley and the trip:
@@ -83,7 +84,18 @@ These are **proved** of the session, which holds the open valley and the trip:
 - Whatever a handler does, a score is recorded only at the hut, under the open valley, with the number of moves in the trip. Recording it keeps the better of it and any old best that counts, and changes no other valley's. That it's recorded among the scores that were saved before, and not in a fresh set, is only tested.
 - No best that's given out, to be shown or to earn stars, is below par, and none that's par or more is held back.
 - Opening a valley gives the trip of the route that it's handed, if the rules allow all of it, or a fresh one if that ended at the hut. Keeping one valley's route among the others changes none of theirs. That the right route is fetched and stored is only tested.
-- A bookmark leads back to the valley and the trip that it was made from. One that has been tampered with is followed up to its first refused move.
+- A bookmark leads back to the valley and the trip that it was made from. One that has been tampered with is followed up to its first refused move. Finding the made valley that it names is only tested.
+
+These are **proved** of made valleys:
+
+- A made valley's par is the fewest moves from its start, whatever a link or storage says. No code can make one with another par.
+- A verdict is true of the drawing that it's given out for, once that drawing's margins are trimmed. "No way to the hut" means that there's none, and what's called missing is missing. That trimming leaves play the same is only tested.
+- A search gives up only once it has seen more positions than the limit that it's given. That verdicts and hints pass it 10,000 is only tested, by the valleys that do and don't give up.
+- A drawing's rows and sun, as a link spells them, are never read as another drawing. That they're accepted, and that they and the name come through the address unchanged, is only tested.
+- No two different drawings, and no drawing and one of the twelve, share the key that a best and a trip are saved under.
+- Keeping, renaming or removing one valley changes no other's drawing or name, and forgetting one's best or trip changes no other's. That Delete does all three, to what's in storage, is only tested. It's never done unless the player has just said yes.
+- Painting a square changes that square alone, except that the sled or the hut leaves snow where it was. Which squares a stroke paints is only tested.
+- Undo straight after a stroke, a change of sun or a fresh start that changed the draft gives exactly the draft from before it.
 
 **Where the proofs stop.** They're about calls that return, so they don't say that a hint comes quickly. They end at the values that are handed to the canvas, the views and the browser's storage. They don't say which action a key or a button asks for, or that its handler in game.stet passes that on and then saves.
 
@@ -92,15 +104,17 @@ These are **checked at run time**, and panic if they're false: a valley's chart 
 These are **only tested**:
 
 - The heights: 1 for a boulder or the hut, 2 for a crate and 3 for a spruce.
-- Each valley can be crossed in par and in no fewer moves, by the hints' search and by a separate one. Following the hints from the start makes par.
+- Each of the twelve can be crossed in par and in no fewer moves, by the hints' search and by a separate one. Following the hints from the start makes par.
 - Reading the valleys' charts, and adding up their stars.
 - Any other undo, such as a second in a row or one after a reload, against a plain stack of trips.
 - That the keys, the buttons, the mouse and a finger do the right thing, and that one press acts on one thing.
 - That each arrival, each change to a trip and each opening of a valley is saved and read back, across reloads and tabs, and that an action which does none of those leaves the saved trips alone.
-- That a best or a trip which can't be read costs no other valley its own.
+- That a best, a trip or a made valley which can't be read costs no other valley its own.
+- Links: what's added, resumed or refused, that a refused one changes nothing saved, and how names are cut.
+- The maker: painting by mouse, finger and keyboard, that no key there steers, that the verdict shown is the shown drawing's, and that the draft is kept. At 390 by 800, 740 by 360 and 1280 by 800, the 81 squares and the verdict are in view together.
 - What the page shows. The tests read back its figures, its messages and the picture's description, and read the sun, snow, shadows, sled, trail, marks and each look ahead from the canvas's pixels. They cross every valley at 390 by 800, 740 by 360 and 1280 by 800, and find the picture, the card and Undo all in view.
 
-Nothing checks how the chimes sound.
+Nothing checks how the chimes sound. That a search doesn't hold up the page was measured by hand, and no test covers a worker that can't be loaded.
 
 ## Where the brief was silent
 
@@ -118,12 +132,13 @@ It's all in site/src.
 
 | | |
 |-|-|
-| The rules, with no vars or views | compass, grid, terrain, valley, trip, session, scores |
+| The rules, with no vars or views | compass, grid, terrain, valley, trip, course, session, scores |
+| The rules of made valleys | drawing, verdict, draft, shelf, and design for links and names |
 | The valleys and the hints | levels, chart, solver, and its lemmas in proofs/solver |
-| State, input and sound | game, progress, keys, pointer, sound |
+| State, input and sound | game, progress, checks, workshop, keys, pointer, sound, copier |
 | The picture | stage has the canvas, scene eases it toward the game, camera fits it, and draw/ paints it |
-| The rest of the page | app, panel, arrival, atlas, help, stars, words |
+| The rest of the page | app, panel, arrival, atlas, maker, board, help, stars, words |
 
-To add a valley, draw its chart in levels.stet. The tests fail until its par is right.
+To add a valley to the twelve, draw its chart in levels.stet. The tests fail until its par is right.
 
-The page uses Stet's look, icons, dialog, tooltips, shortcuts and extra/undo. It leaves out toasts, because a message here is about one position and has to last exactly as long as that does. The card at the hut isn't a dialog, so that Undo still works.
+The page uses Stet's look, icons, dialog, toasts, tooltips, shortcuts, list_keys and extra/undo. Toasts are only for links, because any other message here is about one position or drawing, and has to last exactly as long as that does. The card at the hut isn't a dialog, so that Undo still works.
