@@ -90,7 +90,7 @@ These are **proved** of made valleys:
 
 - A made valley's par is the fewest moves from its start, whatever a link or storage says. No code can make one with another par.
 - A verdict is true of the drawing that it's given out for, once that drawing's margins are trimmed. "No way to the hut" means that there's none, and what's called missing is missing. That trimming leaves play the same is only tested.
-- A search gives up only once it has seen more positions than the limit that it's given. That verdicts and hints pass it 10,000 is only tested, by the valleys that do and don't give up.
+- A search gives up only once it has seen more positions than the limit that it's given, and no verdict or hint is asked for with a limit below 10,000. That the limit is handed on to the search unchanged is only tested.
 - A drawing's rows and sun, as a link spells them, are never read as another drawing. That they're accepted, and that they and the name come through the address unchanged, is only tested.
 - No two different drawings, and no drawing and one of the twelve, share the key that a best and a trip are saved under.
 - Keeping, renaming or removing one valley changes no other's drawing or name, and forgetting one's best or trip changes no other's. That Delete does all three, to what's in storage, is only tested. It's never done unless the player has just said yes.

@@ -52,6 +52,7 @@ pub type Advice { trip: Trip, hint: Hint? }
 
 // With a limit, this is for a made valley, and may take seconds.
 pub fn advise(trip: Trip, limit: Int? = search_limit) -> Advice {
+  proved require if limit is some(most) { most >= 10_000 }
   claim result.trip == trip and (limit is not none or result.hint != :cannot_tell)
 
   positions = trip.positions()

@@ -41,6 +41,7 @@ pub type Judgment { drawing: Drawing, pub readonly verdict: Verdict }
 // This may take seconds.
 pub fn judge(drawn: Drawing) -> Judgment {
   claim result.drawing == drawn.trimmed()
+  claim before solver.find_way(_, limit) { limit is some(most) and most >= 10_000 }
 
   drawing = drawn.trimmed()
   if missing_from(drawing) is some(verdict) { return Judgment { drawing, verdict } }
