@@ -31,7 +31,7 @@ At the hut, a card with your stars takes the place of the figures, and covers no
 - **The picture** shows the shade and the snow that play would start with. Its spoken description goes by rows and columns. In a small window it leaves out the sky, so that the squares fit a finger.
 - **Undo,** or Z, takes back one whole stroke, change of sun or fresh start. One that changed nothing isn't a step. A reload forgets the steps, and so does another tab's change to the draft.
 - **A name** has up to 30 characters, as a reader counts them, and no spaces at its ends. No name gives "Unnamed valley". A fresh start clears the name, except that a copy of a made valley takes that valley's.
-- **The verdict** is "Par N", "No way to the hut", which of the sled and the hut is missing, or "Too tangled to check". Until it's known, it reads "Checking…". "Save and play" needs a par.
+- **The verdict** is "Par N", "No way to the hut", which of the sled and the hut is missing, or "Too tangled to check". Until it's known, it reads "Checking…". "Save and play" and Replace need a par.
 
 **The search's limit is 10,000 positions,** on every device. A verdict, or a hint in a made valley, gives up only once it has seen more than that. The hint then says that it can't tell. Those searches run in a worker, so the page carries on, and take about half a second at the limit on a desktop computer. Only if the worker's script can't be loaded does the page do the search itself. Hints in the twelve have no limit.
 
@@ -45,6 +45,17 @@ A made valley is listed under "My valleys", and plays like any other, with its o
 - Opening a link adds its valley and opens it. One that you have resumes, under your name for it. The link then leaves the address, so a reload returns to the valley last opened.
 - A link that's malformed, or has no par, gets a message that says why, and changes nothing saved. An address counts as a link if it has `valley` or `sun`.
 - A par is never read from a link or from storage. It's found again at each visit, so a made valley takes a moment to open. One whose saved drawing has no par is listed with its verdict, and can be deleted but not played.
+
+## Replacing a valley
+
+While the open valley is a made one, the maker has Replace beside "Save and play". It never makes My valleys longer or changes the order of its cards, and the old version's best and trip never show up in a changed one.
+
+- Replace asks first, naming the open valley. The draft then takes that valley's place in the list, under the draft's name, and opens at Moves 0 with no best. It stays in the maker too.
+- The old version goes as it does by Delete, with its best and its trip. A link to it still opens it, as a valley that you don't have.
+- If the draft is still the open valley, whatever its margins, Replace asks nothing and only renames it.
+- **If the draft is another valley that you have,** the list can't hold it twice, and moving its card would change the order. So that card stays where it is, with its own best and trip, and takes the draft's name. The open valley goes, and the question says all this first. The ticket left this case open.
+- A yes is for the draft as it was when Replace was pressed. If another tab has deleted or replaced the open valley by then, nothing is replaced or added.
+- Enter in the name's field is always "Save and play".
 
 ## What's saved
 
