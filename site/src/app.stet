@@ -27,13 +27,18 @@ claim never uses Scores.record except [progress.save]
 claim never uses Storage.set except [
   progress.save,
   progress.keep,
+  progress.replace_valley,
   progress.forget,
   sound.toggle,
   workshop.save,
 ]
 
-// A made valley is deleted only after the player has said yes.
+// A made valley is deleted, or replaced by a changed one, only after the player has said yes.
 claim before progress.forget(_) { dialog.confirm returned true }
+claim before progress.replace_valley(former, made, _) {
+  former == made.drawing or dialog.confirm returned true
+}
+
 claim never uses Scores.forget except [progress.forget]
 
 type DialogName = atlas | rules

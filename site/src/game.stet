@@ -91,6 +91,12 @@ pub fn keep_and_open(made: Made, name: Str) {
   open_level(:made(made))
 }
 
+pub fn replace_and_open(former: Drawing, made: Made, name: Str) -> Bool {
+  if not progress.replace_valley(former, made, name) { return false }
+  open_level(:made(made))
+  true
+}
+
 pub fn delete(drawing: Drawing) {
   progress.forget(drawing)
   if @course is :made(open) and open.drawing == drawing { open_level(:level(1)) }

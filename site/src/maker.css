@@ -107,6 +107,15 @@ form {
   & input, & button { min-height: 2.75rem; }
 }
 
+/* A phone held upright fits Replace in the name's row, which keeps the form on the first screen. */
+form:has(.replace) { grid-template-columns: minmax(0, 1fr) auto auto; }
+form:has(.replace) button { width: 100%; padding-inline: 0.6rem; }
+
+@media (max-width: 374px), (min-width: 761px), (orientation: landscape) {
+  form:has(.replace) { grid-template-columns: 1fr 1fr; }
+  form:has(.replace) input { grid-column: 1 / -1; }
+}
+
 .how { margin-top: auto; color: var(--mist); font-size: 0.88rem; }
 
 @media (max-width: 760px) and (orientation: portrait), (max-height: 480px) {

@@ -3,6 +3,7 @@ import icons { Icon }
 import ./board { Board }
 import ./compass { Sun }
 import ./drawing { Mark }
+import ./game
 import ./words
 import ./workshop
 
@@ -43,6 +44,11 @@ pub view Maker() {
       value={workshop.name}
       on.input={workshop.rename(value)}
     />
+    if game.course is :made(_) {
+      <button type="button" class="replace" disabled={not @has_par} on.click={await workshop.replace_open_valley()}>
+        "Replace"
+      </button>
+    }
     <button class="primary" disabled={not @has_par}>"Save and play"</button>
   </form>
   <p id="how-to-paint" class="how">

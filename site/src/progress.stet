@@ -134,6 +134,24 @@ pub fn forget(drawing: Drawing) {
   })
 }
 
+// Puts a valley in another's place, or just renames it if they're the same. Gives false, and changes
+// nothing, if another tab has already deleted or replaced that one.
+pub fn replace_valley(former: Drawing, made: Made, name: Str) -> Bool {
+  if name_of(former) is none { return false }
+  is_changed = former != made.drawing
+
+  // A valley whose line was lost may have left a best or a trip behind.
+  if is_changed and not @shelf.names.has(made.drawing) { forget(made.drawing) }
+  @saved_shelf.change(it => {
+    var kept = Shelf.read(it)
+    kept.replace(former, made.drawing, name)
+    it = kept.write()
+  })
+
+  if is_changed { forget(former) }
+  true
+}
+
 pub fn is_deleted(course: Course) -> Bool {
   course is :made(made) and not @shelf.names.has(made.drawing)
 }

@@ -128,3 +128,11 @@ fn by_rows(found: [Square]) -> Text {
 
   if rows.is_empty() { "none" } else { rows.join("; ") }
 }
+
+// What Replace will do. `twin` names the valley that's the same as the draft, if there is one.
+pub fn for_replacing(twin: Text?) -> Text {
+  loss = "Its best and its trip will go."
+  name = twin else return loss
+  "{loss} You already have the new version, as “{name}”. That one takes the draft's name, and "
+    + "keeps its own place, best and trip."
+}

@@ -1,6 +1,7 @@
 // The maker's state: the draft, the brush, and the stroke that's under way.
 import browser
 import storage
+import widgets/dialog
 import ./checks
 import ./compass { Sun }
 import ./design { Design, cut_short }
@@ -9,6 +10,7 @@ import ./drawing { Drawing, Mark }
 import ./game
 import ./grid { Square }
 import ./progress
+import ./words
 
 // A quick hand needn't start a search at every square.
 const pause_before_search = 100ms
@@ -106,4 +108,23 @@ pub fn save_and_play() {
   some(:playable(made)) = @verdict else return
   game.keep_and_open(made, @name)
   close()
+}
+
+// A yes is for the draft that was asked about, even if another tab changes it meanwhile.
+pub fn replace_open_valley() {
+  some(:playable(made)) = @verdict else return
+  :made(opened) = game.course else return
+  (former, called) = (opened.drawing, @name)
+  former_name = progress.name_of(former) else return
+  if former != made.drawing {
+    is_sure = await dialog.confirm(
+      "Replace “{former_name}”?",
+      detail: words.for_replacing(progress.name_of(made.drawing)),
+      accept: "Replace",
+      is_destructive: true,
+    )
+    if not is_sure { return }
+  }
+
+  if game.replace_and_open(former, made, called) { close() }
 }
