@@ -134,8 +134,8 @@ pub fn forget(drawing: Drawing) {
   })
 }
 
-// Puts a valley in another's place, or just renames it if they're the same. Gives false, and changes
-// nothing, if another tab has already deleted or replaced that one.
+// Puts a valley in another's place, or just renames it if they're the same. Gives false, and
+// changes nothing, if another tab has already deleted or replaced that one.
 pub fn replace_valley(former: Drawing, made: Made, name: Str) -> Bool {
   if name_of(former) is none { return false }
   is_changed = former != made.drawing
@@ -179,6 +179,11 @@ pub fn save(session: Session) {
   // A valley that was added while storage was full is saved once there's room.
   if @saved_shelf.has_failed {
     @saved_shelf.change(_ => {})
+  }
+
+  // So is the loss of a replaced valley's best, or its old link would bring that back.
+  if @saved_scores.has_failed {
+    @saved_scores.change(_ => {})
   }
 
   if session.trip.valley.is_home() { @saved_scores.change(it => it.record(session)) }

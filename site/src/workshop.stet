@@ -2,6 +2,7 @@
 import browser
 import storage
 import widgets/dialog
+import widgets/toasts
 import ./checks
 import ./compass { Sun }
 import ./design { Design, cut_short }
@@ -115,7 +116,7 @@ pub fn replace_open_valley() {
   some(:playable(made)) = @verdict else return
   :made(opened) = game.course else return
   (former, called) = (opened.drawing, @name)
-  former_name = progress.name_of(former) else return
+  former_name = progress.name_of(former) else return say_too_late()
   if former != made.drawing {
     is_sure = await dialog.confirm(
       "Replace “{former_name}”?",
@@ -126,5 +127,12 @@ pub fn replace_open_valley() {
     if not is_sure { return }
   }
 
-  if game.replace_and_open(former, made, called) { close() }
+  if game.replace_and_open(former, made, called) { close() } else { say_too_late() }
+}
+
+fn say_too_late() {
+  toasts.show(
+    "Nothing was replaced. Another tab has deleted or replaced that valley.",
+    kind: :error,
+  )
 }

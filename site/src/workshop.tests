@@ -1,8 +1,9 @@
 import test_tabs { BrowserTab, css, wait }
 import ./drawing_helpers { small }
-import ./maker_helpers { copy_open_valley, mark_at, open_maker, paint, verdict }
+import ./maker_helpers { copy_open_valley, mark_at, open_maker, paint, save_as, verdict }
 import ./play_helpers {
-  choose_valley, drive, figures, heading, my_valleys, open_game, open_link, reload, wait_for_valley,
+  choose_valley, drive, figures, heading, my_valleys, open_game, open_link, reload, report,
+  wait_for_valley,
 }
 
 with test_tabs
@@ -10,6 +11,7 @@ with test_tabs
 const first_link = "valley={small}&sun=n&name=First"
 const first_card = "First Best 8 · Par 8 1 move under way"
 const second_card = "Second Par 1"
+const too_late = "Nothing was replaced. Another tab has deleted or replaced that valley."
 
 // Leaves the maker open on a copy of First, which has a best and a trip, and is listed before
 // Second.
@@ -155,4 +157,119 @@ fn is_in_view(tab: BrowserTab, target: Str, count: Int, width: Int, height: Int)
       and box.x + box.width <= F64(width)
       and box.y + box.height <= F64(height)
   })
+}
+
+test "another tab that had the old version open shows valley 1, and lists the new one" {
+  set_time_limit(180s)
+  tab = copy_first()
+  other = open_game()
+  wait_for_valley(other)
+  expect heading(other) == "First"
+  move_hut_north(tab)
+  replace_first(tab)
+  expect heading(other) == "Follow the Shade" and cards(other) == ["First Par 7", second_card]
+  reload(tab)
+  expect heading(tab) == "First" and figures(tab) == "Moves 0, Par 7, Sun N Midnight"
+}
+
+test "a draft that's another of my valleys keeps that one's place, best and trip" {
+  set_time_limit(180s)
+  tab = copy_first()
+  move_hut_north(tab)
+  save_as(tab, "Third")
+  drive(tab, "ensneee")
+  tab.click("Play again")
+  drive(tab, "en")
+  open_link(tab, first_link)
+  open_maker(tab)
+  tab.type("Name", "Final")
+  expect verdict(tab) == "Par 7"
+  tab.click("Replace")
+  expect tab.is_visible("Replace “First”?")
+  expect tab.has_text(css("dialog"), "You already have the new version, as “Third”.")
+  say_yes(tab)
+  expect heading(tab) == "Final" and figures(tab) == "Moves 2, Par 7, Sun E 6 am"
+  expect cards(tab) == [second_card, "Final Best 7 · Par 7 2 moves under way"]
+}
+
+test "when two tabs replace one valley at once, only the first yes counts" {
+  set_time_limit(180s)
+  tab = copy_first()
+  other = open_game()
+  wait_for_valley(other)
+  move_hut_north(tab)
+  tab.click("Replace")
+  open_maker(other)
+  other.click("SE")
+  paint(other, "Hut", 6, 4)
+  expect verdict(other) == "Par 6"
+  replace_first(other)
+  say_yes(tab)
+  expect tab.is_visible(too_late) and not tab.is_visible("Replace")
+  tab.click("Back")
+  expect heading(tab) == "Follow the Shade" and cards(tab) == ["First Par 6", second_card]
+}
+
+test "a tab that missed a deletion adds nothing by Replace" {
+  set_time_limit(120s)
+  is_changed = each(true, false)
+  tab = copy_first()
+  if is_changed {
+    move_hut_north(tab)
+    tab.click("Replace")
+  }
+
+  left = "valley=sh&sun=n&name=Second"
+  tab.store(:local, "valleys", left, is_heard: false)
+  if is_changed { say_yes(tab) } else { tab.click("Replace") }
+  expect tab.stored(:local, "valleys") == left
+  expect tab.is_visible(too_late) and not tab.is_visible("Replace")
+}
+
+test "a yes is for the draft that was asked about" {
+  set_time_limit(120s)
+  tab = copy_first()
+  move_hut_north(tab)
+  tab.click("Replace")
+  tab.store(:local, "draft", `"valley=hs&sun=n&name=Other"`)
+  say_yes(tab)
+  expect cards(tab) == ["First Par 7", second_card]
+  open_maker(tab)
+  expect tab.value("Name") == "Other"
+}
+
+test "a new version has no best or trip, even if a lost valley with its drawing left some" {
+  set_time_limit(120s)
+  tab = open_game()
+  open_link(tab, first_link)
+  copy_open_valley(tab)
+  tab.click("SE")
+  expect verdict(tab) == "Par 6"
+  tab.store(:local, "scores", `{"bests":{"made/se/` + small + `":9}}`)
+  tab.store(:local, "routes", `{"level":"made/se/` + small + `","route":["east"]}`)
+  replace_first(tab)
+  expect figures(tab) == "Moves 0, Par 6, Sun SE 9 am" and cards(tab) == ["First Par 6"]
+}
+
+test "while storage is full, the new version still plays, and is saved once there's room" {
+  set_time_limit(180s)
+  tab = copy_first()
+  move_hut_north(tab)
+  tab.set_storage_full(true)
+  replace_first(tab)
+  expect figures(tab) == "Moves 0, Par 7, Sun N Midnight"
+  tab.set_storage_full(false)
+  drive(tab, "e")
+  open_link(tab, first_link)
+  expect cards(tab) == ["First Par 7 1 move under way", second_card, "First Par 8"]
+}
+
+test "a double click on the yes doesn't also steer the new version" {
+  tab = open_game()
+  open_link(tab, first_link)
+  copy_open_valley(tab)
+  move_hut_north(tab)
+  tab.click("Replace")
+  tab.double_click(css(".confirm-buttons .danger"))
+  expect figures(tab) == "Moves 0, Par 7, Sun N Midnight" and not report(tab).contains("slush")
 }
