@@ -54,12 +54,12 @@ While the open valley is a made one, the maker has Replace beside "Save and play
 - The old version goes as it does by Delete, with its best and its trip. A link to it still opens it, as a valley that you don't have.
 - If the draft is still the open valley, whatever its margins, Replace asks nothing and only renames it.
 - **If the draft is another valley that you have,** the list can't hold it twice, and moving its card would change the order. So that card stays where it is, with its own best and trip, and takes the draft's name. The open valley goes, and the question says all this first. The ticket left this case open.
-- A yes is for the draft as it was when Replace was pressed. If another tab has deleted or replaced the open valley by then, nothing is replaced or added.
+- A yes is for the draft as it was when Replace was pressed. If another tab has deleted or replaced the open valley by then, nothing is replaced or added, and a message says so.
 - Enter in the name's field is always "Save and play".
 
 ## What's saved
 
-The browser remembers your best scores, each valley's unfinished trip, your made valleys and your draft. The page says so if it can't save them.
+The browser remembers your best scores, each valley's unfinished trip, your made valleys and your draft. The page says so if it can't save them, and tries your bests and your made valleys again at the next move.
 
 - Opening a valley, from the list or by Next valley, resumes its trip, and Undo then takes its moves back one by one. A valley whose trip ended at the hut opens afresh.
 - The list shows which valleys have a trip under way, and its count of moves.
@@ -105,6 +105,7 @@ These are **proved** of made valleys:
 - A drawing's rows and sun, as a link spells them, are never read as another drawing. That they're accepted, and that they and the name come through the address unchanged, is only tested.
 - No two different drawings, and no drawing and one of the twelve, share the key that a best and a trip are saved under.
 - Keeping, renaming or removing one valley changes no other's drawing or name, and forgetting one's best or trip changes no other's. That Delete does all three, to what's in storage, is only tested. It's never done unless the player has just said yes.
+- Replacing a valley in the list never makes the list longer, or changes the order of the valleys that stay. The new version takes the old one's position, unless it has its own, and no other valley's drawing or name changes. Nothing changes if the old one has gone. Replace never changes a drawing, or forgets a best, unless the player has just said yes. That it's the open valley and the draft that are used, that the list is stored in that order, and that the old best and trip go and the new version has none, is only tested.
 - Painting a square changes that square alone, except that the sled or the hut leaves snow where it was. Which squares a stroke paints is only tested.
 - Undo straight after a stroke, a change of sun or a fresh start that changed the draft gives exactly the draft from before it.
 
@@ -123,6 +124,7 @@ These are **only tested**:
 - That a best, a trip or a made valley which can't be read costs no other valley its own.
 - Links: what's added, resumed or refused, that a refused one changes nothing saved, and how names are cut.
 - The maker: painting by mouse, finger and keyboard, that no key there steers, that the verdict shown is the shown drawing's, and that the draft is kept. At 390 by 800, 740 by 360 and 1280 by 800, the 81 squares and the verdict are in view together.
+- Replace: when it's offered, what it asks, what then opens, and what happens with other tabs or full storage. At those three sizes, it and the rest of the maker's form can be reached.
 - What the page shows. The tests read back its figures, its messages and the picture's description, and read the sun, snow, shadows, sled, trail, marks and each look ahead from the canvas's pixels. They cross every valley at 390 by 800, 740 by 360 and 1280 by 800, and find the picture, the card and Undo all in view.
 
 Nothing checks how the chimes sound. That a search doesn't hold up the page was measured by hand, and no test covers a worker that can't be loaded.
@@ -152,4 +154,4 @@ It's all in site/src.
 
 To add a valley to the twelve, draw its chart in levels.stet. The tests fail until its par is right.
 
-The page uses Stet's look, icons, dialog, toasts, tooltips, shortcuts, list_keys and extra/undo. Toasts are only for links, because any other message here is about one position or drawing, and has to last exactly as long as that does. The card at the hut isn't a dialog, so that Undo still works.
+The page uses Stet's look, icons, dialog, toasts, tooltips, shortcuts, list_keys and extra/undo. Toasts are only for links and for a Replace that came too late, because any other message here is about one position or drawing, and has to last exactly as long as that does. The card at the hut isn't a dialog, so that Undo still works.
