@@ -35,6 +35,7 @@ claim never uses Storage.set except [
 
 // A made valley is deleted, or replaced by a changed one, only after the player has said yes.
 claim before progress.forget(_) { dialog.confirm returned true }
+
 claim before progress.replace_valley(former, made, _) {
   former == made.drawing or dialog.confirm returned true
 }

@@ -45,7 +45,12 @@ pub view Maker() {
       on.input={workshop.rename(value)}
     />
     if game.course is :made(_) {
-      <button type="button" class="replace" disabled={not @has_par} on.click={await workshop.replace_open_valley()}>
+      <button
+        type="button"
+        class="replace"
+        disabled={not @has_par}
+        on.click={await workshop.replace_open_valley()}
+      >
         "Replace"
       </button>
     }
