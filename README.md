@@ -79,41 +79,52 @@ These are **proved**, for every valley and every move:
 - The sled enters only snow that is firm when the move begins. Until it's home, it's never refused a firm square that's clear, or whose crate has open snow behind it.
 - Snow is slush exactly when the sun has been on it for both of the last two turns.
 - The sled is never in the water, on bare ground, off the map, or inside anything but the hut.
-- A pushed crate goes one square on, and nothing else on the ground appears, vanishes or moves. A refused move changes nothing, and isn't counted.
-- The reason for a refusal is true.
-- A trip's valley is its start with its route played, and the rules allowed each of those moves. The trail's squares are those that the sled stood on.
-- A forecast has the sun, the ground and the snow that so many moves really make, whichever they are, if none pushes a crate. "Now" is the valley as it is.
-- A hint gives the first move of a shortest way home, and its length. It says to go back only at a dead end, and going back then ends at the latest position that still had a way. There's always a hint short of the hut, if the valley can be crossed. In one of the twelve it comes at once and never gives up. In a made valley it may say that it can't tell, and one that arrives for another trip is dropped. That a made valley's hint does arrive is only tested.
+- A pushed crate goes one square on, and nothing else on the ground appears, vanishes or moves.
+- A refused move changes nothing and isn't counted, and the reason for it is true.
+- Looking ahead gives the sun, the ground and the snow that so many moves would really make, if none pushes a crate. "Now" is the valley as it is.
 - Par earns three stars, up to eight moves more earns two, and any more earns one.
 
-These are **proved** of the session, which holds the open valley and the trip:
+These are **proved** of your trip, which is the moves that you've made in the open valley:
 
-- The trip is always one of the open valley, whatever a handler does. A hint that's showing is true of that trip.
-- Steering, undo, restart, hints and going back keep the same valley open.
-- Steering makes just the move that was asked for, if it's allowed. Restart goes to the start. Undo straight after a move, a restart or going back gives exactly the trip from before it.
-- Looking ahead changes nothing else in the session, and a press or a drag on the canvas changes no trip while it's held.
-- Whatever a handler does, a score is recorded only at the hut, under the open valley, with the number of moves in the trip. Recording it keeps the better of it and any old best that counts, and changes no other valley's. That it's recorded among the scores that were saved before, and not in a fresh set, is only tested.
-- No best that's given out, to be shown or to earn stars, is below par, and none that's par or more is held back.
-- Opening a valley gives the trip of the route that it's handed, if the rules allow all of it, or a fresh one if that ended at the hut. Keeping one valley's route among the others changes none of theirs. That the right route is fetched and stored is only tested.
-- A bookmark leads back to the valley and the trip that it was made from. One that has been tampered with is followed up to its first refused move. Finding the made valley that it names is only tested.
+- The position is always the open valley's start with those moves played, and the rules allowed each of them. The trail is the squares that the sled stood on.
+- Steering makes just the move that you asked for, if it's allowed, and Restart goes to the start.
+- Undo straight after a move, a restart or going back gives exactly the trip from before it.
+- Steering, Undo, Restart, hints and going back keep the same valley open.
+- Looking ahead changes neither the trip nor its hint. A press or a drag on the picture makes no move while it's held.
+- A hint gives the first move of a shortest way home, and that way's length. One that arrives after the trip has changed is dropped.
+- A hint says to go back only at a dead end. Going back then ends at the latest position that still had a way.
+- In one of the twelve, a hint never gives up, and there's always one short of the hut if the valley can be crossed. In a made valley, the hint may say that it can't tell, and it's only tested that one arrives at all.
+
+These are **proved** of bests and saved trips:
+
+- A score is recorded only at the hut, under the open valley, with the number of moves in the trip. The better of it and your old best is kept.
+- A best below par counts as no score, and any other counts.
+- A saved trip resumes just where it was left. One that has been tampered with is followed up to its first refused move. Opening a valley whose trip ended at the hut starts it afresh.
+- Recording or forgetting one valley's best or trip changes no other's. No two made valleys, and no made valley and one of the twelve, are saved under the same key.
 
 These are **proved** of made valleys:
 
-- A made valley's par is the fewest moves from its start, whatever a link or storage says. No code can make one with another par.
-- A verdict is true of the drawing that it's given out for, once that drawing's margins are trimmed. "No way to the hut" means that there's none, and what's called missing is missing. That trimming leaves play the same is only tested.
-- A search gives up only once it has seen more positions than the limit that it's given, and no verdict or hint is asked for with a limit below 10,000. That the limit is handed on to the search unchanged is only tested.
-- A drawing's rows and sun, as a link spells them, are never read as another drawing. That they're accepted, and that they and the name come through the address unchanged, is only tested.
-- No two different drawings, and no drawing and one of the twelve, share the key that a best and a trip are saved under.
-- Keeping, renaming or removing one valley changes no other's drawing or name, and forgetting one's best or trip changes no other's. That Delete does all three, to what's in storage, is only tested. It's never done unless the player has just said yes.
-- Replacing a valley in the list never makes the list longer, or changes the order of the valleys that stay. The new version takes the old one's position, unless it has its own, and no other valley's drawing or name changes. Nothing changes if the old one has gone. Replace never changes a drawing, or forgets a best, unless the player has just said yes. That it's the open valley and the draft that are used, that the list is stored in that order, and that the old best and trip go and the new version has none, is only tested.
-- Painting a square changes that square alone, except that the sled or the hut leaves snow where it was. Which squares a stroke paints is only tested.
+- A made valley's par is the fewest moves from its start, whatever a link or storage says.
+- A verdict belongs to its own drawing. "No way to the hut" means that there's none, and what's called missing is missing.
+- The rows and the sun in a link are never read as another drawing.
+- Adding, renaming or removing one valley in the list changes no other's drawing or name.
+- Replacing a valley never makes the list longer, or changes the order of the valleys that stay. The new version takes the old one's position, unless it's in the list already. No other valley's drawing or name changes, and nothing does if the old one has gone.
+- Delete, and a Replace that changes the drawing, go ahead only after you've said yes.
+- Painting a square changes that square alone, except that the sled or the hut leaves snow where it was.
 - Undo straight after a stroke, a change of sun or a fresh start that changed the draft gives exactly the draft from before it.
 
-**Where the proofs stop.** They're about calls that return, so they don't say that a hint comes quickly. They end at the values that are handed to the canvas, the views and the browser's storage. They don't say which action a key or a button asks for, or that its handler in game.stet passes that on and then saves.
+**Where the proofs stop.** They don't say that a hint or a verdict comes quickly. And the rules above depend on these jobs, which are only tested:
+
+- **Saving and loading.** The proofs are about one tab's bests, trips and list. They don't say that the right ones reach storage or come back from it, or that nothing else there is lost. Two tabs can lose a save, as REVIEWS.md shows.
+- **Delete and Replace.** It's only tested that they act on the valley that you were asked about, that Replace uses your draft, that the old best and trip go, and that the new version starts with none.
+- **Giving up.** "Too tangled to check" and "can't tell" should come only after more than 10,000 positions. It's proved that the search keeps to the limit that it's given, but not that those answers come only from a search that reached 10,000.
+- **From a drawing to a valley.** It's only tested that play starts with the ground, the sled and the sun that were drawn, and that trimming bare margins leaves play the same.
+- **Links.** It's only tested that a copied link is accepted, and that its drawing and its name come through the address unchanged.
+- **Controls and what's shown.** The proofs don't say what a key or a button does, which squares a stroke paints, or that the words and the picture match the game.
 
 These are **checked at run time**, and panic if they're false: a valley's chart can be read, and the valley that's asked for is one of the twelve. The tests open all twelve.
 
-These are **only tested**:
+These are also **only tested**:
 
 - The heights: 1 for a boulder or the hut, 2 for a crate and 3 for a spruce.
 - Each of the twelve can be crossed in par and in no fewer moves, by the hints' search and by a separate one. Following the hints from the start makes par.
@@ -121,7 +132,7 @@ These are **only tested**:
 - Any other undo, such as a second in a row or one after a reload, against a plain stack of trips.
 - That the keys, the buttons, the mouse and a finger do the right thing, and that one press acts on one thing.
 - That each arrival, each change to a trip and each opening of a valley is saved and read back, across reloads and tabs, and that an action which does none of those leaves the saved trips alone.
-- That a best, a trip or a made valley which can't be read costs no other valley its own.
+- That a best, a trip or a made valley which can't be read costs no other valley its own. If the saved bests as a whole aren't JSON, they're all lost.
 - Links: what's added, resumed or refused, that a refused one changes nothing saved, and how names are cut.
 - The maker: painting by mouse, finger and keyboard, that no key there steers, that the verdict shown is the shown drawing's, and that the draft is kept. At 390 by 800, 740 by 360 and 1280 by 800, the 81 squares and the verdict are in view together.
 - Replace: when it's offered, what it asks, what then opens, and what happens with other tabs or full storage. At those three sizes, it and the rest of the maker's form can be reached.
