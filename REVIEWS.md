@@ -56,3 +56,36 @@ In a scratch copy, these six slips together passed `stet prove`. I didn't run th
 - Saving a valley removes the oldest one, with no question.
 - A yes to deleting one valley deletes another.
 - The hint's words give one move too many.
+
+## 2027-01-08, of 60ccebb
+
+I found one more bug, in the layout, and no lost data or wrong answer. The code is the same as in the review above, so I didn't try its three bugs again. I drove the built site in Chromium, with emulated sizes, fingers and keyboards.
+
+### Bug
+
+**In a small window that's wider than it's tall, the picture covers Valleys and Hint.**
+
+- Input: open the page at 390 by 380, with a finger. That's about what a phone's split screen leaves.
+- Right: every control can be seen and pressed, as they all can at 390 by 391. README.md gives no smallest size, and Valleys is the way to the list and the maker.
+- Seen: Valleys, Hint and the looks ahead from +5 to +7 lie wholly under the picture. Tapping where Valleys or Hint is doesn't press it, and the page won't scroll sideways. With no keyboard there's no hint, and no way to the list but the card at the hut of valley 12 or of a made valley. That card also covers some of the picture, though README.md says that it covers none.
+- At 427 by 267, which is 1280 by 800 zoomed to 300%, Hint is hidden and so is most of Valleys. At 740 by 360 with the browser's font at 24 pixels, most of each is. At 568 by 320, over half of each shows. With the usual font, both are clear at 667 by 375.
+
+### For the owner to decide
+
+- **With forced colors, as in Windows' high contrast,** the maker doesn't show which brush is chosen, and its sun buttons all look alike. The key to the snow loses its three colors too.
+- **A stroke goes on with no button held, if the page misses the mouse's release.** I pressed on the first square with Water, and then moved along the row with the button up. All nine showed water, and the saved draft had none. I caused this only with injected events. A menu that opens during a press might do the same.
+- **On a Russian keyboard layout,** the keys in the places of D, H and Z do nothing. Ctrl+Z still undoes.
+- **A name can be invisible.** `?valley=sh&sun=n&name=%E2%80%8B` gives a blank heading and a card with no name, and not "Unnamed valley".
+- **Pars come slowly while a very long list is open.** With 1,000 valleys of 9 by 9, the list took 8 s to open, and 323 still read "Checking…" after 90 s. With the list closed, all were done in about 30 s. With 300 valleys and the list open, all were done in 15 s.
+
+### Tried, and sound
+
+- **Two tabs that take turns,** against a separate model of the list, the bests and the trips. They agreed after each of 828 random steps: links, moves, Restart and Undo, reloads, choosing a valley, Delete, Replace and "Save and play".
+- **The draft,** after going Back to a page that the browser had kept, and in a frozen tab, when it had been changed elsewhere meanwhile. Also a stroke let go off the grid, both mouse buttons at once, and Z behind Replace's question.
+- **The name's field:** composing Chinese past 30 letters, the field's own undo, and steering straight after Enter, "Save and play" or Replace.
+- **Keys:** Caps Lock, the number pad, and steering after the focused button is disabled or removed.
+- **A double press on a card in the list that lies over Restart,** by mouse and by finger. The trip is kept.
+- **Hints:** moving, or opening the maker, while one is being sought. By the model, none of the twelve has more than 1,274 positions, so their hints need no limit.
+- **Sound:** the first key or swipe starts it, moves and a refusal ask for the right notes, and turning it off stops them. I didn't listen to it.
+
+I didn't try another browser, a real touch screen or a screen reader.
