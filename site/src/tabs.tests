@@ -1,0 +1,78 @@
+// What's saved when there are several tabs.
+import test_tabs
+import ./drawing_helpers { small }
+import ./maker_helpers { open_maker }
+import ./play_helpers { choose_valley, drive, figures, heading, open_link, reload }
+import ./storage_helpers { cards, crossed, delete_valley, notice, open_small }
+
+with test_tabs
+
+const link_a = "valley={small}&sun=n&name=A"
+const link_b = "valley={small}&sun=se&name=B"
+const link_d = "valley=sh&sun=n&name=D"
+
+test "a tab that met full storage saves its bests and its trip, beside another tab's best" {
+  set_time_limit(180s)
+  first = open_small()
+  drive(first, "enees")
+  first.set_storage_full(true)
+  drive(first, "e")
+  expect first.is_visible(notice)
+  first.click("Dismiss")
+  first.set_storage_full(false)
+  second = open_small()
+  choose_valley(second, 2)
+  drive(second, "eenneenwn")
+  second.close()
+  choose_valley(first, 3)
+  drive(first, "nnneesenen")
+  choose_valley(first, 4)
+  drive(first, "eee")
+  for is_reloaded in [false, true] {
+    if is_reloaded { reload(first) }
+    expect heading(first) == "The Ferry" and figures(first) == "Moves 3, Par 7, Sun E 6 am"
+    expect crossed(first) == [
+      "1. Follow the Shade Best 6 · Par 6",
+      "2. Stepping Stones Best 9 · Par 9",
+      "3. Long Shadows Best 10 · Par 10",
+    ]
+  }
+}
+
+test "a tab that met full storage saves its valley, and brings back none that was deleted" {
+  set_time_limit(180s)
+  first = open_small()
+  open_link(first, link_d)
+  first.set_storage_full(true)
+  open_link(first, link_a)
+  expect first.is_visible(notice)
+  first.set_storage_full(false)
+  second = open_small()
+  open_link(second, link_b)
+  delete_valley(second, "D")
+  drive(first, "e")
+  expect not first.is_visible(notice)
+  reload(first)
+  expect heading(first) == "A" and figures(first) == "Moves 1, Par 8, Sun NE 3 am"
+  for tab in [first, second] {
+    expect cards(tab).sorted() == ["A Par 8 1 move under way", "B Par 6"]
+  }
+}
+
+test "the next move saves a draft and a choice of sound that had no room" {
+  set_time_limit(120s)
+  tab = open_small()
+  tab.set_storage_full(true)
+  tab.click("Turn sound off")
+  tab.click("Dismiss")
+  open_maker(tab)
+  tab.type("Name", "Pond")
+  tab.click("Dismiss")
+  tab.click("Back")
+  tab.set_storage_full(false)
+  drive(tab, "e")
+  reload(tab)
+  expect tab.is_visible("Turn sound on")
+  open_maker(tab)
+  expect tab.value("Name") == "Pond"
+}
