@@ -1,5 +1,7 @@
 // What's saved when there are several tabs.
+import random
 import test_tabs
+import ./deed_helpers { Model, first_saves }
 import ./drawing_helpers { small }
 import ./maker_helpers { open_maker }
 import ./play_helpers { choose_valley, drive, figures, heading, open_link, reload }
@@ -75,4 +77,33 @@ test "the next move saves a draft and a choice of sound that had no room" {
   expect tab.is_visible("Turn sound on")
   open_maker(tab)
   expect tab.value("Name") == "Pond"
+}
+
+test "whatever two tabs do round a spell of full storage, the next move leaves all of it saved" {
+  set_time_limit(300s)
+  var dice = random.new(each(1..=5))
+  (first, second) = (open_small(first_saves()), open_small())
+  var expected = Model.of_first_saves(), shown = Model.of_first_saves()
+  first.set_storage_full(true)
+  for _ in 0..4 {
+    // A browser always has room for a deletion, which this fake of full storage may refuse.
+    deed = expected.draw_deed(edit dice, can_delete: false)
+    deed.perform(first)
+    expected.apply(deed)
+    if first.is_visible(notice) { first.click("Dismiss") }
+  }
+
+  first.set_storage_full(false)
+  for _ in 0..3 {
+    deed = shown.draw_deed(edit dice)
+    deed.perform(second)
+    shown.apply(deed)
+    expected.apply(deed)
+  }
+
+  choose_valley(first, 1)
+  drive(first, "e")
+  expect cards(first).sorted() == expected.cards()
+  reload(second)
+  expect cards(second).sorted() == expected.cards()
 }

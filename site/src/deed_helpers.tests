@@ -1,0 +1,89 @@
+// Things that a player can do to some small made valleys, and a plain model of what they leave.
+import random
+import test_tabs { BrowserTab, css }
+import ./compass { Sun }
+import ./maker_helpers { open_maker, save_as }
+import ./play_helpers { drive, my_valleys }
+import ./storage_helpers { delete_valley }
+
+// Its snow is firm under every sun. Each sun makes it another valley, which is named for that sun.
+pub const grove = "ttttt-tosht-ttttt"
+
+// Going east crosses it, and so does going west first.
+pub type Deed = add(Sun) | delete(Sun) | cross(Sun, moves: Int) | begin(Sun, moves: Int)
+
+pub fn Deed.perform(self, tab: BrowserTab) {
+  match self {
+    :add(sun) => {
+      open_maker(tab)
+      tab.click(sun.initials)
+      save_as(tab, sun.name)
+    }
+    :delete(sun) => delete_valley(tab, sun.name)
+    :cross(sun, moves) => play(tab, sun, "we".repeat(moves / 2) + "e")
+    :begin(sun, moves) => play(tab, sun, "wew"[..moves])
+  }
+}
+
+fn play(tab: BrowserTab, sun: Sun, route: Str) {
+  tab.click("Valleys")
+  _ = my_valleys(tab)
+  tab.click(css(".made:has([aria-label='{sun.name}']) .valley"))
+  tab.press("r")
+  drive(tab, route)
+}
+
+pub data Standing { best: Int? = none, under_way: Int = 0 }
+pub data Model { valleys: Map<Sun, Standing> }
+
+// Two valleys, and the grove as the draft, as they were saved before each valley had its own keys.
+pub fn first_saves() -> Map<Text, Text> {
+  var saved = Map<Text, Text>()
+  saved["valleys"] = "valley={grove}&sun=n&name=north\nvalley={grove}&sun=e&name=east"
+  saved["scores"] = `{"bests":{"made/n/` + grove + `":5}}`
+  saved["routes"] = `{"level":"made/e/` + grove + `","route":["west"]}`
+  saved["draft"] = `"valley=` + grove + `&sun=n&name="`
+  saved
+}
+
+pub fn Model.of_first_saves() -> Model {
+  var valleys = Map<Sun, Standing>()
+  valleys[:north] = Standing { best: 5 }
+  valleys[:east] = Standing { under_way: 1 }
+  Model { valleys }
+}
+
+pub fn Model.apply(edit self, deed: Deed) {
+  match deed {
+    :add(sun) => if not @valleys.has(sun) { @valleys[sun] = Standing {} }
+    :delete(sun) => _ = @valleys.swap_remove(sun)
+    :cross(sun, moves) => if edit @valleys.get(sun) is some(standing) {
+      standing = Standing { best: min(moves, standing.best else moves) }
+    }
+    :begin(sun, moves) => if edit @valleys.get(sun) is some(standing) {
+      standing.under_way = moves
+    }
+  }
+}
+
+// What My valleys should say, sorted.
+pub fn Model.cards(self) -> List<Text> {
+  @valleys
+    .map((sun, standing) => {
+      best = standing.best.map(moves => "Best {moves} · ") else ""
+      trip = " {standing.under_way.with_noun("move", "moves")} under way"
+      "{sun.name} {best}Par 1{if standing.under_way > 0 { trip } else { "" }}"
+    })
+    .sorted()
+}
+
+// Something that a tab can do while it shows these valleys.
+pub fn Model.draw_deed(self, edit dice: random.Rng, can_delete: Bool = true) -> Deed {
+  sun = [Sun.north, :east, :south][dice.below(3)]
+  if not @valleys.has(sun) { return :add(sun) }
+  match dice.below(if can_delete { 5 } else { 4 }) {
+    0 | 1 => :cross(sun, 1 + 2 * dice.below(3))
+    2 | 3 => :begin(sun, 1 + dice.below(3))
+    else => :delete(sun)
+  }
+}
