@@ -12,6 +12,12 @@ pub const grove = "ttttt-tosht-ttttt"
 // Going east crosses it, and so does going west first.
 pub type Deed = add(Sun) | delete(Sun) | cross(Sun, moves: Int) | begin(Sun, moves: Int)
 
+pub fn Deed.sun(self) -> Sun {
+  match self {
+    :add(sun) | :delete(sun) | :cross(sun, _) | :begin(sun, _) => sun
+  }
+}
+
 pub fn Deed.perform(self, tab: BrowserTab) {
   match self {
     :add(sun) => {

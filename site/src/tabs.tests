@@ -5,7 +5,7 @@ import ./deed_helpers { Model, first_saves }
 import ./drawing_helpers { small }
 import ./maker_helpers { open_maker }
 import ./play_helpers { choose_valley, drive, figures, heading, open_link, reload }
-import ./storage_helpers { cards, crossed, delete_valley, notice, open_small }
+import ./storage_helpers { all_saved, cards, crossed, delete_valley, notice, open_small }
 
 with test_tabs
 
@@ -106,4 +106,40 @@ test "whatever two tabs do round a spell of full storage, the next move leaves a
   expect cards(first).sorted() == expected.cards()
   reload(second)
   expect cards(second).sorted() == expected.cards()
+}
+
+// A browser tells a tab of another's writes a few milliseconds late. So two tabs that act at the
+// same moment are like two browsers, whose writes are then put together.
+test "whatever two tabs do at the same moment, both are saved" {
+  set_time_limit(300s)
+  var dice = random.new(each(1..=3))
+  var saved = first_saves(), expected = Model.of_first_saves()
+  tabs = ["one", "other"].map(browser => open_small(saved, browser: browser))
+  for _ in 0..4 {
+    first = expected.draw_deed(edit dice)
+    var second = expected.draw_deed(edit dice)
+
+    // Of two trips in one valley, or a trip and its valley's deletion, only the later counts.
+    while first.sun() == second.sun()
+        and not (first is :add(_) or (first is :cross(_, _) and second is :cross(_, _))) {
+      second = expected.draw_deed(edit dice)
+    }
+
+    before = copy saved
+    for index, deed in [first, second] {
+      deed.perform(tabs[index])
+      expected.apply(deed)
+      after = all_saved(tabs[index])
+      saved.retain((key, _) => after.has(key) or not before.has(key))
+      for key, text in after {
+        if before.get(key) != text { saved[key] = text }
+      }
+    }
+
+    for tab in tabs {
+      for key in tab.stored_keys(:local) + saved.keys() { tab.store(:local, key, saved.get(key)) }
+    }
+
+    expect cards(tabs[0]).sorted() == expected.cards()
+  }
 }
