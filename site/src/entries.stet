@@ -1,0 +1,53 @@
+// The keys that the page has in storage.
+//
+// A browser has no lock for storage, so of two tabs that write one key at the same moment, one
+// loses. So no two valleys share a key, and nor do two bests.
+
+// The last four are what earlier versions saved, with all the valleys under each.
+pub type Name = open | draft | sound | valleys | scores | routes | bookmark
+
+// `valley` is a course's key.
+pub type Key =
+  | card(valley: Text)
+  | best(valley: Text, moves: Int)
+  | trip(valley: Text)
+  | named(Name)
+
+pub type Entries = Map<Key, Text>
+
+pub fn Key.valley(self) -> Text? {
+  match self {
+    :card(valley) | :best(valley, _) | :trip(valley) => valley
+    :named(_) => none
+  }
+}
+
+pub fn Key.spelling(self) -> Text {
+  match self {
+    :card(valley) => "card/{valley}"
+    :best(valley, moves) => "best/{moves}/{valley}"
+    :trip(valley) => "trip/{valley}"
+    :named(name) => name.name
+  }
+}
+
+// Gives none for a key that isn't the page's.
+pub fn Key.read(text: Str) -> Key? {
+  claim if result is some(key) { key.spelling() == text }
+
+  (kind, some(rest)) = text.cut('/') else return Name.from_name(text).map(name => Key.named(name))
+  if kind == "card" { return :card(rest) }
+  if kind == "trip" { return :trip(rest) }
+  (count, some(valley)) = rest.cut('/') else return none
+  best = Key.best(valley, try count.to_int())
+  if best.spelling() == text { best } else { none }
+}
+
+// So no two keys are spelled alike.
+pub proof fn key_reads_back(key: Key) { claim Key.read(key.spelling()) == key }
+
+test "a key is read back from its spelling" (key: Key) { expect Key.read(key.spelling()) == key }
+
+test "other keys are left alone" {
+  expect Key.read(each("", "filler", "scores.unread", "best/six/A", "best/06/A", "x/6/A")) is none
+}

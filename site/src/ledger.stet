@@ -1,0 +1,130 @@
+// What a tab last saw in storage, and the changes that it's holding until there's room for them.
+import ./course { key_for }
+import ./drawing { Drawing }
+import ./earlier
+import ./entries { Entries, Key }
+
+// To erase a made valley is to remove its bests and its trip, and all that earlier versions saved
+// of it.
+pub type Change = put(Key, Text) | erase(Drawing)
+
+// It takes the place of a deleted valley's card, with the time. A tab that slept while a valley was
+// added and deleted can then still tell.
+const deleted = "deleted "
+
+pub fn deletion(drawing: Drawing, now: Moment) -> List<Change> {
+  [:erase(drawing), :put(:card(key_for(drawing)), "{deleted}{now.ms()}")]
+}
+
+pub fn Change.key(self) -> Key {
+  match self {
+    :put(key, _) => key
+    :erase(drawing) => :card(key_for(drawing))
+  }
+}
+
+// What to write, in order. A key that has no text is removed.
+pub fn Change.writes(self, saved: Entries) -> List<(Key, Text?)> {
+  claim if self is :put(key, text) { result == [(key, some(text))] }
+
+  // No other valley's card, best or trip is touched.
+  claim every write in result { write.0 is :named(_) or write.0.valley() == @key().valley() }
+
+  match self {
+    :put(key, text) => [(key, text)]
+    :erase(drawing) => {
+      var writes = List<(Key, Text?)>()
+      valley = key_for(drawing)
+      for key, text in saved {
+        if key is :named(name) {
+          left = earlier.without(name, text, drawing)
+          if left != text { writes.push((key, left)) }
+        } else if key is not :card(_) and key.valley() == valley {
+          writes.push((key, none))
+        }
+      }
+
+      writes
+    }
+  }
+}
+
+fn write(edit saved: Entries, key: Key, text: Text?) {
+  claim saved.get(key) == text
+  claim every other: Key { other == key or saved.get(other) == (old saved).get(other) }
+
+  if text is some(given) { saved[key] = given } else { _ = saved.swap_remove(key) }
+}
+
+// The changes are saved in order, so that a valley is saved before its trip, and before the version
+// that it replaces goes.
+pub type Ledger { pub readonly stored: Entries, pub readonly held: List<Change> = [] }
+
+pub fn Ledger.new(take stored: Entries) -> Ledger { Ledger { stored } }
+
+// What storage would hold if there were room.
+pub fn Ledger.entries(self) -> Entries {
+  claim if @held.is_empty() { result == @stored }
+
+  var saved = @stored
+  for change in @held {
+    for (key, text) in change.writes(saved) { write(edit saved, key, text) }
+  }
+
+  saved
+}
+
+spec fn is_newly_deleted(valley: Text, before: Entries, now: Entries) -> Bool {
+  now.get(:card(valley)) is some(card)
+    and card.starts_with(deleted)
+    and before.get(:card(valley)) != card
+}
+
+// Takes in what other tabs have saved. That's later than anything that this tab holds.
+pub fn Ledger.catch_up(edit self, take now: Entries) {
+  spec before = old @stored
+  claim @stored == old now
+
+  // A change is given up only if another tab has saved that very thing, or deleted its valley.
+  claim every change: Change {
+    @held.has(change)
+      == ((old @held).has(change)
+        and @stored.get(change.key()) == before.get(change.key())
+        and if change.key().valley() is some(valley) {
+          not is_newly_deleted(valley, before, @stored)
+        })
+  }
+
+  @held = @held.filter(change => not is_overruled(change.key(), @stored, now))
+  @stored = now
+}
+
+fn is_overruled(key: Key, before: Entries, now: Entries) -> Bool {
+  if now.get(key) != before.get(key) { return true }
+  card = Key.card(key.valley() else return false)
+  now.get(card) is some(text) and text.starts_with(deleted) and before.get(card) != text
+}
+
+pub fn Ledger.hold(edit self, change: Change) {
+  claim @held.last() == change and @stored == old @stored
+  claim every other in old @held { @held.has(other) or other.key() == change.key() }
+
+  // Only the latest trip or draft matters, but other changes may be waiting behind a card.
+  if change.key() is not :card(_) { @held.retain(other => other.key() != change.key()) }
+  @held.push(change)
+}
+
+// A deletion makes room, so it doesn't wait its turn.
+pub fn Ledger.delete(edit self, drawing: Drawing, now: Moment) {
+  claim @stored == old @stored
+  claim every other in old @held { @held.has(other) or other.key().valley() == key_for(drawing) }
+
+  others = @held.filter(change => change.key().valley() != key_for(drawing))
+  @held = deletion(drawing, now) + others
+}
+
+// Notes a write that storage has taken.
+pub fn Ledger.note_write(edit self, key: Key, text: Text?) { write(edit @stored, key, text) }
+
+// Notes that storage has taken all of the first change.
+pub fn Ledger.note_saved(edit self) { _ = @held.remove(0) }
