@@ -5,6 +5,7 @@ A puzzle game on a canvas. Take a sled across twelve Arctic valleys, on snow tha
     stet run --watch    # serves it at http://127.0.0.1:8080
     stet prove          # proves the claims
     stet test           # runs the tests, which need Chromium
+    stet test --scripts # also drives the built site, with Python 3
     stet release        # writes the site to site/dist
 
 It's written in Stet, and needs Node 22.15 or later. Stet's pages are experimental, and this one has been tried only in Chromium.
@@ -59,8 +60,12 @@ While the open valley is a made one, the maker has Replace beside "Save and play
 
 ## What's saved
 
-The browser remembers your best scores, each valley's unfinished trip, your made valleys and your draft. The page says so if it can't save them, and tries your bests and your made valleys again at the next move.
+The browser remembers your best scores, each valley's unfinished trip, your made valleys and your draft. **While there's room, one tab's saving never loses a valley, a best or another valley's trip that any tab has saved,** even if they save at the same moment.
 
+If there's no room, the page says so, once for each kind of thing, and the tab holds its changes until it's closed or reloaded. Once there's room, the next move saves them all, and the notice goes.
+
+- What other tabs have saved meanwhile is kept. Of two bests, the better stays. Another tab's trip in the same valley, name for it, or draft is the later, and takes the place of the held one. A valley that another tab deleted stays deleted.
+- Delete needs no room. A Replace does, and until there is some, storage keeps the old version with its best and its trip. Those then go as the question said, even if another tab has played it since, unless that tab has renamed it.
 - Opening a valley, from the list or by Next valley, resumes its trip, and Undo then takes its moves back one by one. A valley whose trip ended at the hut opens afresh.
 - The list shows which valleys have a trip under way, and its count of moves.
 - A reload returns to the valley that was last opened or played, in whichever tab, just as it was left, even at the hut.
@@ -68,7 +73,17 @@ The browser remembers your best scores, each valley's unfinished trip, your made
 - A best that isn't a whole number, or is below its valley's par, counts as no score for that valley alone. The next arrival there sets a true one.
 - A trip or a made valley that can't be read costs no other valley its own. A draft that can't be read starts again from snow.
 
-In storage, "routes" has a line for each valley's trip, "bookmark" has the latest valley and its trip, and "scores" has the bests. A trip that's only in "bookmark" counts too. Those three know one of the twelve by its name, and a made valley as `made/POINT/ROWS`. "valleys" has a line for each made valley, and "draft" has the draft, both spelled as in a link.
+A browser has no lock for storage, so no two valleys share a key there. Below, VALLEY is the name of one of the twelve, or `made/POINT/ROWS`.
+
+| Key | Holds |
+|-|-|
+| `card/VALLEY` | A made valley's name and its place in the list, or else the time when it was deleted |
+| `best/MOVES/VALLEY` | Nothing. There's one for each best that the valley has had, and the least counts |
+| `trip/VALLEY` | Its trip's moves |
+| `open`, `draft`, `sound` | The latest valley, the draft as it's spelled in a link, and whether sound is on |
+| `valleys`, `scores`, `routes`, `bookmark` | What earlier versions saved. It still counts, unless a valley has its own card or trip, and it's written only to take out a valley that's deleted |
+
+An earlier version of the page doesn't see what this one saves, apart from the draft and the sound.
 
 ## The rules
 
@@ -97,17 +112,18 @@ These are **proved** of your trip, which is the moves that you've made in the op
 
 These are **proved** of bests and saved trips:
 
-- A score is recorded only at the hut, under the open valley, with the number of moves in the trip. The better of it and your old best is kept.
-- A best below par counts as no score, and any other counts.
+- A score is recorded only at the hut, under the open valley, with the number of moves in the trip.
+- A valley's best is the least of its saved scores. One below par counts as no score, and any other counts.
 - A saved trip resumes just where it was left. One that has been tampered with is followed up to its first refused move. Opening a valley whose trip ended at the hut starts it afresh.
-- Recording or forgetting one valley's best or trip changes no other's. No two made valleys, and no made valley and one of the twelve, are saved under the same key.
+- Saving a card, a best or a trip writes its own key alone, and erasing a valley removes no other's keys. No two made valleys, and no made valley and one of the twelve, are saved under the same key.
+- When a tab takes in what others have saved, it gives up a change that it's holding exactly if one of them has changed that very key, or deleted that valley.
 
 These are **proved** of made valleys:
 
 - A made valley's par is the fewest moves from its start, whatever a link or storage says.
 - A verdict belongs to its own drawing. "No way to the hut" means that there's none, and what's called missing is missing.
 - The rows and the sun in a link are never read as another drawing.
-- Adding, renaming or removing one valley in the list changes no other's drawing or name.
+- The list is in the order of its valleys' places. A new valley's place is after all the rest, and adding or renaming one changes no other's drawing, name or place.
 - Replacing a valley never makes the list longer, or changes the order of the valleys that stay. The new version takes the old one's position, unless it's in the list already. No other valley's drawing or name changes, and nothing does if the old one has gone.
 - Delete, and a Replace that changes the drawing, go ahead only after you've said yes.
 - Painting a square changes that square alone, except that the sled or the hut leaves snow where it was.
@@ -115,7 +131,7 @@ These are **proved** of made valleys:
 
 **Where the proofs stop.** They don't say that a hint or a verdict comes quickly. And the rules above depend on these jobs, which are only tested:
 
-- **Saving and loading.** The proofs are about one tab's bests, trips and list. They don't say that the right ones reach storage or come back from it, or that nothing else there is lost. Two tabs can lose a save, as REVIEWS.md shows.
+- **Saving and loading.** The proofs are about one tab's bests, trips, list and held changes. It's only tested that the right ones reach storage and come back from it, that held changes are saved once there's room, that tabs which save at the same moment lose nothing, and that a deletion leaves the other valleys in what earlier versions saved.
 - **Delete and Replace.** It's only tested that they act on the valley that you were asked about, that Replace uses your draft, that the old best and trip go, and that the new version starts with none.
 - **Giving up.** "Too tangled to check" and "can't tell" should come only after more than 10,000 positions. It's proved that the search keeps to the limit that it's given, but not that those answers come only from a search that reached 10,000.
 - **From a drawing to a valley.** It's only tested that play starts with the ground, the sled and the sun that were drawn, and that trimming bare margins leaves play the same.
@@ -132,7 +148,8 @@ These are also **only tested**:
 - Any other undo, such as a second in a row or one after a reload, against a plain stack of trips.
 - That the keys, the buttons, the mouse and a finger do the right thing, and that one press acts on one thing.
 - That each arrival, each change to a trip and each opening of a valley is saved and read back, across reloads and tabs, and that an action which does none of those leaves the saved trips alone.
-- That a best, a trip or a made valley which can't be read costs no other valley its own. If the saved bests as a whole aren't JSON, they're all lost.
+- That a best, a trip or a made valley which can't be read costs no other valley its own. If an earlier version's bests as a whole aren't JSON, those are all lost.
+- What two tabs do at the same moment, or round a spell of full storage, against a plain model. A script opens four links at once in Chromium, 20 times.
 - Links: what's added, resumed or refused, that a refused one changes nothing saved, and how names are cut.
 - The maker: painting by mouse, finger and keyboard, that no key there steers, that the verdict shown is the shown drawing's, and that the draft is kept. At 390 by 800, 740 by 360 and 1280 by 800, the 81 squares and the verdict are in view together.
 - Replace: when it's offered, what it asks, what then opens, and what happens with other tabs or full storage. At those three sizes, it and the rest of the maker's form can be reached.
@@ -158,11 +175,12 @@ It's all in site/src.
 |-|-|
 | The rules, with no vars or views | compass, grid, terrain, valley, trip, course, session, scores |
 | The rules of made valleys | drawing, verdict, draft, shelf, and design for links and names |
+| What's saved | entries has the keys, ledger what a tab holds, earlier the older saves, and vault reads and writes storage |
 | The valleys and the hints | levels, chart, solver, and its lemmas in proofs/solver |
 | State, input and sound | game, progress, checks, workshop, keys, pointer, sound, copier |
 | The picture | stage has the canvas, scene eases it toward the game, camera fits it, and draw/ paints it |
-| The rest of the page | app, panel, arrival, atlas, maker, board, help, stars, words |
+| The rest of the page | app, panel, arrival, atlas, maker, board, help, notice, stars, words |
 
 To add a valley to the twelve, draw its chart in levels.stet. The tests fail until its par is right.
 
-The page uses Stet's look, icons, dialog, toasts, tooltips, shortcuts, list_keys and extra/undo. Toasts are only for links and for a Replace that came too late, because any other message here is about one position or drawing, and has to last exactly as long as that does. The card at the hut isn't a dialog, so that Undo still works.
+The page uses Stet's look, icons, dialog, toasts, tooltips, shortcuts, list_keys and extra/undo. Toasts are only for links and for a Replace that came too late, because any other message here is about one position or drawing, and has to last exactly as long as that does. The card at the hut isn't a dialog, so that Undo still works. Saving doesn't use storage.slot, which stops hearing other tabs once a save has failed, or storage.records, whose saves come a moment late. The notice that there's no room isn't a toast, since the page has to take it down.

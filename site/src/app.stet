@@ -9,11 +9,12 @@ import ./game
 import ./help { Legend, Rules }
 import ./keys
 import ./maker { Maker }
+import ./notice { Notice }
 import ./panel { Briefing, Controls }
 import ./progress
-import ./scores { Scores }
 import ./sound
 import ./stage { Stage }
+import ./vault
 import ./workshop
 
 with Copier = BrowserCopier {}
@@ -22,7 +23,7 @@ with Copier = BrowserCopier {}
 // is saved in one way only, and is always that of the session that's being played. What
 // progress.save then puts in storage is only tested.
 claim before progress.save(saved) { identical(saved, game.current) }
-claim never uses Scores.record except [progress.save]
+claim never uses vault.record except [progress.save]
 
 claim never uses Storage.set except [
   progress.save,
@@ -40,7 +41,9 @@ claim before progress.replace_valley(former, made, _) {
   former == made.drawing or dialog.confirm returned true
 }
 
-claim never uses Scores.forget except [progress.forget]
+claim never uses vault.delete except [progress.forget]
+claim before vault.erase(_) { dialog.confirm returned true }
+claim before vault.retire(_) { dialog.confirm returned true }
 
 type DialogName = atlas | rules
 
@@ -54,6 +57,7 @@ view Page() {
       <Game/>
     }
     <dialog.ConfirmDialog/>
+    <Notice/>
     <toasts.ToastList/>
     <tooltips.Tooltips/>
   </main>

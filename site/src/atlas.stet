@@ -62,12 +62,12 @@ pub view Atlas(on.close) {
       }
     </ol>
     <h3 id="my-valleys" tabindex="-1">"My valleys"</h3>
-    if progress.shelf.names.is_empty() {
+    if progress.shelf.cards.is_empty() {
       <p class="none-yet">"The valleys that you make, or open from a link, are kept here."</p>
     } else {
       <ul aria-labelledby="my-valleys">
-        for drawing, name in progress.shelf.names key key_for(drawing) {
-          <MadeCard design={Design { drawing, name }} on.choose={@wanted = drawing}/>
+        for (drawing, card) in progress.shelf.listed() key key_for(drawing) {
+          <MadeCard design={Design { drawing, name: card.name }} on.choose={@wanted = drawing}/>
         }
       </ul>
     }

@@ -145,7 +145,7 @@ test "two tabs share a made valley's trip, and both leave it when one deletes it
 test "a tab that missed a deletion doesn't bring back that valley's best or its trip" {
   tab = open_game()
   open_link(tab, "valley=sh&sun=n")
-  for key in ["valleys", "routes", "bookmark"] { tab.store(:local, key, none, is_heard: false) }
+  for key in tab.stored_keys(:local) { tab.store(:local, key, none, is_heard: false) }
   drive(tab, "e")
   expect heading(tab) == "Follow the Shade" and tab.stored_keys(:local).is_empty()
 }

@@ -10,8 +10,8 @@ var known = Verdicts()
 task check_shelf {
   restart on progress.shelf
 
-  drawings = progress.shelf.names.keys()
-  for drawing in drawings { _ = await check(drawing) }
+  listed = progress.shelf.listed()
+  for (drawing, _) in listed { _ = await check(drawing) }
 }
 
 pub fn verdict_on(drawing: Drawing) -> Verdict? { @known.of(drawing) }

@@ -45,6 +45,15 @@ pub proof fn keys_differ(first: Drawing, second: Drawing) {
   claim first == second or key_for(first) != key_for(second)
 }
 
+// The trimmed drawing that has this key, if there is one.
+pub fn drawing_for(key: Str) -> Drawing? {
+  claim if result is some(drawn) { key_for(drawn) == key }
+
+  (point, some(rows)) = (try key.strip_prefix("made/")).cut('/') else return none
+  drawn = (Drawing.read(rows, point) catch _ { return none }).trimmed()
+  if key_for(drawn) == key { drawn } else { none }
+}
+
 // Three stars for par, and two for arriving within one more turn of the sun.
 pub fn Course.stars(self, moves: Int) -> Int {
   claim 1 <= result <= 3

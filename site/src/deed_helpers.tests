@@ -66,9 +66,7 @@ pub fn Model.apply(edit self, deed: Deed) {
     :cross(sun, moves) => if edit @valleys.get(sun) is some(standing) {
       standing = Standing { best: min(moves, standing.best else moves) }
     }
-    :begin(sun, moves) => if edit @valleys.get(sun) is some(standing) {
-      standing.under_way = moves
-    }
+    :begin(sun, moves) => if edit @valleys.get(sun) is some(standing) { standing.under_way = moves }
   }
 }
 

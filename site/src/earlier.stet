@@ -27,8 +27,7 @@ pub fn Earlier.read(saved: Entries) -> Earlier {
 pub fn without(name: Name, text: Str, drawing: Drawing) -> Text {
   match name {
     // A valley's place is its line's number, so the line stays, empty.
-    :valleys => text
-      .split('\n')
+    :valleys => text.split('\n')
       .list()
       .map(line => if valley_on(line)?.drawing == drawing { "" } else { line })
       .join("\n")
@@ -38,8 +37,7 @@ pub fn without(name: Name, text: Str, drawing: Drawing) -> Text {
       kept.forget(drawing)
       if kept == found { text } else { json.encode(kept) }
     }
-    :routes | :bookmark => text
-      .split('\n')
+    :routes | :bookmark => text.split('\n')
       .list()
       .filter(line => json.try_decode<Bookmark>(line)?.level != key_for(drawing))
       .join("\n")

@@ -3,12 +3,9 @@ import ./drawing_helpers { big, small }
 import ./play_helpers {
   choose_valley, drive, figures, heading, open_game, open_link, reload, report,
 }
+import ./storage_helpers { all_saved, saved_keys }
 
 with test_tabs
-
-fn all_saved(tab: BrowserTab) -> List<(Text, Text?)> {
-  tab.stored_keys(:local).map(key => (key, tab.stored(:local, key)))
-}
 
 test "a link that can't be opened says why, and changes nothing saved" {
   set_time_limit(120s)
@@ -54,9 +51,10 @@ test "a link to a valley that's kept resumes it under its own name, and a reload
   tab = open_game()
   open_link(tab, "valley={small}&sun=se&name=The%20Ferry")
   drive(tab, "en")
+  before = all_saved(tab)
   open_link(tab, "valley=xxx-xxtoo-xooooo-xsoboh-xooooo-xxtoo&sun=se&name=Other")
   expect heading(tab) == "The Ferry" and figures(tab) == "Moves 2, Par 6, Sun SW 3 pm"
-  expect tab.stored(:local, "valleys") == "valley={small}&sun=se&name=The%20Ferry"
+  expect saved_keys(tab, "card/") == ["card/made/se/{small}"] and all_saved(tab) == before
   reload(tab)
   tab.click("Undo")
   expect heading(tab) == "The Ferry" and figures(tab) == "Moves 1, Par 6, Sun S Noon"

@@ -4,6 +4,7 @@ import ./maker_helpers {
   copy_open_valley, count_of, mark_at, open_maker, paint, save_as, square, verdict, verdict_now,
 }
 import ./play_helpers { drive, figures, heading, my_valleys, open_game, open_link, wait_for_valley }
+import ./storage_helpers { all_saved, saved_keys }
 
 with test_tabs
 
@@ -30,7 +31,7 @@ test "the verdict follows each change to a copy, which outlasts a reload and lea
   tab.type("Name", "Nearly ")
   drawn = tab.name_of(css("canvas"))
   tab.reload()
-  expect figures(tab) == "Moves 1, Par 6, Sun SE 9 am" and tab.stored(:local, "valleys") is none
+  expect figures(tab) == "Moves 1, Par 6, Sun SE 9 am" and saved_keys(tab, "card/").is_empty()
   open_maker(tab)
   expect verdict(tab) == "Par 5" and tab.name_of(css("canvas")) == drawn
   expect tab.value("Name") == "Nearly " and tab.is_checked("E")
@@ -106,14 +107,15 @@ test "the name stops at 30 characters" {
 test "no key in the maker steers, restarts or undoes the trip" {
   tab = open_game()
   drive(tab, "ene")
-  saved = tab.stored(:local, "routes")
+  saved = all_saved(tab).filter((key, _) => key != "draft")
   open_maker(tab)
   for target in [css("h1"), square(4, 4), "Name", "Back"] {
     for key in "right d left a r z h e".words() { tab.press_in(target, key) }
   }
 
   tab.click("Back")
-  expect figures(tab) == "Moves 3, Par 6, Sun SW 3 pm" and tab.stored(:local, "routes") == saved
+  expect figures(tab) == "Moves 3, Par 6, Sun SW 3 pm"
+  expect all_saved(tab).filter((key, _) => key != "draft") == saved
   drive(tab, "e")
   expect figures(tab) == "Moves 4, Par 6, Sun W 6 pm"
 }

@@ -15,7 +15,7 @@ pub view Briefing() {
       }
       :made(made) => {
         <p class="eyebrow">"One of my valleys"</p>
-        <h2>{progress.shelf.names.get(made.drawing) else ""}</h2>
+        <h2>{progress.shelf.name_of(made.drawing) else ""}</h2>
       }
     }
   </section>

@@ -1,8 +1,13 @@
 import random
 import test_tabs { BrowserTab, css, wait }
 import ./canvas_helpers { seven_wide }
-import ./play_helpers { choose_valley, drive, figures, first_route, open_game, report }
+import ./play_helpers {
+  choose_valley, drive, figures, first_route, heading, open_game, open_link, reload, report,
+}
 import ./solver
+import ./storage_helpers {
+  all_saved, cards, crossed, delete_valley, fill_storage, notice, open_small, saved_keys,
+}
 import ./trip { Trip }
 import ./words
 
@@ -107,12 +112,15 @@ test "a score is saved only at the hut, beside the others, and leaves out moves 
   drive(tab, "ne")
   tab.click("Hint")
   tab.click("+1")
-  expect tab.stored(:local, "scores") == earlier
+  expect saved_keys(tab, "best/").is_empty()
   drive(tab, "n")
-  expect tab.stored(:local, "scores") == `{"bests":{"Follow the Shade":14,"The Ferry":7}}`
+  expect saved_keys(tab, "best/") == ["best/7/The Ferry"]
   for key in ["z", "r", "z"] { tab.press(key) }
   choose_valley(tab, 2)
-  expect tab.stored(:local, "scores") == `{"bests":{"Follow the Shade":14,"The Ferry":7}}`
+  expect saved_keys(tab, "best/") == ["best/7/The Ferry"]
+    and tab.stored(:local, "scores") == earlier
+  expect crossed(tab)
+    == ["1. Follow the Shade Best 14 · Par 6", "4. The Ferry Best 7 · Par 7 6 moves under way"]
 }
 
 test "a shorter trip replaces the best" {
@@ -161,22 +169,21 @@ test "Z in a tab with nothing to undo doesn't erase the trip that another tab sa
 
 test "an action replaces another tab's bookmark exactly when it opens a valley or changes the trip" {
   set_time_limit(120s)
-  theirs = `{"level":"The Ford","route":["north"]}`
+  theirs = "The Ford"
   tab = open_game()
   tab.set_reduced_motion(true)
 
   // A number chooses that valley, and the rest are keys.
   for step in "z r h e s 1 d d 1 h w d a h h z r r z d d s d h d 1 4 4".words() {
-    tab.store(:local, "bookmark", theirs)
+    tab.store(:local, "open", theirs)
     before = figures(tab)
     if step.to_int() is some(number) { choose_valley(tab, number) } else { tab.press(step) }
     is_idle = step.to_int() is none and figures(tab) == before
-    expect (tab.stored(:local, "bookmark") == theirs) == is_idle
+    expect (tab.stored(:local, "open") == theirs) == is_idle
   }
 }
 
 test "the player is told once if the trip can't be saved, and again if the score can't" {
-  notice = "Your changes couldn't be saved on this device."
   tab = open_game()
   tab.set_storage_full(true)
   drive(tab, "e")
@@ -281,17 +288,32 @@ test "whatever two tabs do, each valley opens on the trip that was last changed 
 }
 
 test "a trip or a bookmark that can't be read costs no other valley its trip" {
-  tab = open_game()
-  drive(tab, "ene")
-  for number in [2, 4] {
-    choose_valley(tab, number)
-    drive(tab, "ee")
+  set_time_limit(120s)
+  is_earlier = each(false, true)
+  sound = if is_earlier {
+    `{"level":"Stepping Stones","route":["east","east"]}`
+  } else {
+    `["east","east"]`
   }
 
-  sound = `{"level":"Stepping Stones","route":["east","east"]}`
-  damaged = each(sound.replace("east", "up"), sound[..40], "null")
-  tab.store(:local, "routes", tab.stored(:local, "routes")?.replace(sound, damaged))
-  tab.store(:local, "bookmark", damaged)
+  damaged = each(sound.replace("east", "up"), sound[..sound.size - 11], "null")
+  tab = open_game()
+  if is_earlier {
+    first = `{"level":"Follow the Shade","route":["east","north","east"]}`
+    last = `{"level":"The Ferry","route":["east","east"]}`
+    tab.store(:local, "routes", "{first}\n{damaged}\n{last}")
+    tab.store(:local, "bookmark", damaged)
+  } else {
+    drive(tab, "ene")
+    for number in [2, 4] {
+      choose_valley(tab, number)
+      drive(tab, "ee")
+    }
+
+    expect tab.stored(:local, "trip/Stepping Stones") == sound
+    for key in ["trip/Stepping Stones", "open"] { tab.store(:local, key, damaged) }
+  }
+
   tab.reload()
   expect figures(tab) == "Moves 3, Par 6, Sun SW 3 pm"
   choose_valley(tab, 2)
@@ -322,8 +344,7 @@ test "while storage is full, each valley keeps its trip in the tab, and is saved
 test "a tab that missed another's save doesn't put back that valley's older trip" {
   tab = open_game()
   drive(tab, "e")
-  later = `{"level":"Follow the Shade","route":["east","north"]}`
-  for key in ["routes", "bookmark"] { tab.store(:local, key, later, is_heard: false) }
+  tab.store(:local, "trip/Follow the Shade", `["east","north"]`, is_heard: false)
   if each(true, false) { choose_valley(tab, 4) }
   choose_valley(tab, 1)
   expect figures(tab) == "Moves 2, Par 6, Sun S Noon"
@@ -332,12 +353,10 @@ test "a tab that missed another's save doesn't put back that valley's older trip
 test "a lone bookmark isn't replaced while there's no room to keep its trip" {
   tab = open_game()
   tab.store(:local, "bookmark", `{"level":"The Ferry","route":["east","east"]}`)
-
-  // This leaves room for one bookmark, and no more.
-  tab.store(:local, "filler", "x".repeat(5 * 1024 * 1024 - 80))
+  fill_storage(tab)
   tab.reload()
-  expect tab.is_visible("Your changes couldn't be saved on this device.")
   choose_valley(tab, 8)
+  expect tab.is_visible(notice)
   tab.reload()
   choose_valley(tab, 4)
   expect figures(tab) == "Moves 2, Par 7, Sun NE 3 am"
@@ -386,4 +405,43 @@ test "a bad best counts as no score for its valley alone, until the next arrival
   tab.click("Valleys")
   expect tab.texts(css("dialog small", showing: "Best")) == ["Best 6 · Par 6", "Best 7 · Par 7"]
   expect tab.texts(css(".total")) == ["6 of 36 stars"]
+}
+
+// As the page saved them before each valley had keys of its own.
+fn earlier_saves() -> Map<Text, Text> {
+  var saved = Map<Text, Text>()
+  saved["valleys"] = ["w&name=Zed", "e&name=Mid", "n&name=Ace"]
+    .map(rest => "valley=ttttt-tosht-ttttt&sun={rest}")
+    .join("\n")
+  saved["scores"] = `{"bests":{"The Ferry":7,"made/e/ttttt-tosht-ttttt":3}}`
+  saved["bookmark"] = `{"level":"made/e/ttttt-tosht-ttttt","route":["west"]}`
+  saved["routes"] = `{"level":"made/n/ttttt-tosht-ttttt","route":["west","east"]}`
+  saved["sound"] = "false"
+  saved
+}
+
+test "what an earlier version saved opens untouched, and its valleys keep their order" {
+  set_time_limit(120s)
+  tab = open_small(earlier_saves())
+  expect heading(tab) == "Mid" and figures(tab) == "Moves 1, Par 1, Sun SE 9 am"
+  expect tab.is_visible("Turn sound on") and crossed(tab) == ["4. The Ferry Best 7 · Par 7"]
+  (mid, ace) = ("Mid Best 3 · Par 1 1 move under way", "Ace Par 1 2 moves under way")
+  expect cards(tab) == ["Zed Par 1", mid, ace] and all_saved(tab) == earlier_saves()
+  delete_valley(tab, "Zed")
+  open_link(tab, "valley=ttttt-tosht-ttttt&sun=w&name=Again")
+  expect cards(tab) == [mid, ace, "Again Par 1"]
+}
+
+test "Delete works while storage is full, even behind a trip that has no room" {
+  set_time_limit(120s)
+  tab = open_small(earlier_saves())
+  open_link(tab, "valley=sh&sun=n&name=New")
+  choose_valley(tab, 1)
+  fill_storage(tab)
+  drive(tab, "e")
+  tab.click("Dismiss")
+  (name, left) = each(("Mid", "New Par 1"), ("New", "Mid Best 3 · Par 1 1 move under way"))
+  delete_valley(tab, name)
+  reload(tab)
+  expect cards(tab).sorted() == ["Ace Par 1 2 moves under way", left, "Zed Par 1"]
 }

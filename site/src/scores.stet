@@ -2,13 +2,13 @@
 import json { Json }
 import ./course { Course, key_for }
 import ./drawing { Drawing }
+import ./entries { Entries }
 import ./levels { levels }
-import ./session { Session }
-import ./solver { leads_home }
 
-// Storage may hold a number that no trip could make, so other files have to go through `best`.
+// The bests as earlier versions saved them. Storage may hold a number that no trip could make, so
+// other files have to go through `best`.
 pub type Scores { bests: Map<Text, Int> = Map() }
-pub Scores is Json
+pub Scores is Json { is_saved = true }
 
 pub fn Scores.new() -> Scores {
   claim result.bests.is_empty()
@@ -40,30 +40,6 @@ pub fn Scores.best(self, course: Course) -> Int? {
   if moves >= course.par() { moves } else { none }
 }
 
-// This is the only way to gain a score. It takes a whole session, so that no caller can name the
-// wrong valley or miscount the moves.
-pub fn Scores.record(edit self, session: Session) {
-  spec open = session.course
-  spec route = session.trip.route
-
-  // A score is recorded only at the hut, under the open valley, with the true count of moves.
-  proved require leads_home(open.start(), route)
-  claim @bests.get(open.key()) == min(route.size, (old self).best(open) else route.size)
-
-  // No best is ever lost or made worse, except that a true one replaces one that's below par.
-  claim every name, best in old @bests {
-    @bests.get(name) is some(now) and (now <= best or (name == open.key() and best < open.par()))
-  }
-
-  // No other valley gains a score, or has its own changed.
-  claim every other: Text {
-    other == open.key() or @bests.get(other) == (old @bests).get(other)
-  }
-
-  (course, moves) = (session.course, session.trip.route.size)
-  @bests[course.key()] = min(moves, @best(course) else moves)
-}
-
 pub fn Scores.forget(edit self, drawing: Drawing) {
   claim not @bests.has(key_for(drawing))
 
@@ -75,4 +51,31 @@ pub fn Scores.forget(edit self, drawing: Drawing) {
   claim every level in levels { @bests.get(level.name) == (old @bests).get(level.name) }
 
   _ = @bests.swap_remove(key_for(drawing))
+}
+
+// Each best that a valley has had keeps its own key, so saving one can't make another worse.
+pub fn best_of(course: Course, saved: Entries, earlier: Scores) -> Int? {
+  // No best that's shown, or that earns stars, is below par or is another valley's.
+  claim if result is some(moves) {
+    moves >= course.par()
+      and (saved.has(:best(course.key(), moves)) or earlier.best(course) == moves)
+  }
+
+  // No better one has been saved.
+  claim if earlier.best(course) is some(moves) { result is some(best) and best <= moves }
+  claim every key, _ in saved {
+    if key is :best(valley, moves) and valley == course.key() and moves >= course.par() {
+      result is some(best) and best <= moves
+    }
+  }
+
+  (wanted, par) = (course.key(), course.par())
+  var best = earlier.best(course)
+  for key, _ in saved {
+    if key is :best(valley, moves) and valley == wanted and moves >= par {
+      best = min(moves, best else moves)
+    }
+  }
+
+  best
 }

@@ -1,98 +1,98 @@
 // The made valleys that a player has kept, oldest first.
+import json { Json }
+import ./course { drawing_for, key_for }
 import ./design { Design, title }
 import ./drawing { Drawing }
+import ./earlier { valley_on }
+import ./entries { Entries }
+
+// Two tabs may give out one number at the same moment, so `first` is the key of the valley that
+// first had this place. For a valley that an earlier version saved, the number is its line's.
+pub data Place { number: Int, first: Text }
+Place is Json
+
+pub data Card { name: Text, place: Place }
+pub Card is Json { is_saved = true }
 
 // A valley is known by its trimmed drawing, which includes its starting sun.
-pub type Shelf { pub readonly names: Map<Drawing, Text> = Map() }
+pub type Shelf { pub readonly cards: Map<Drawing, Card> = Map() }
 
-// Adds a valley, or renames it if it's here already.
-pub fn Shelf.keep(edit self, drawing: Drawing, name: Str) {
-  claim @names.get(drawing) == title(name)
-  claim every other: Drawing {
-    other == drawing or @names.get(other) == (old @names).get(other)
-  }
+pub fn Shelf.name_of(self, drawing: Drawing) -> Text? { @cards.get(drawing)?.name }
 
-  @names[drawing] = title(name)
+// My valleys, in the order of their places.
+pub fn Shelf.listed(self) -> List<(Drawing, Card)> {
+  claim is_permutation(result, @cards.map((drawing, card) => (drawing, card)))
+  claim every later in 1..result.size { rank(result[later - 1].1) <= rank(result[later].1) }
+
+  @cards.map((drawing, card) => (drawing, card)).sorted_by(pair => rank(pair.1))
 }
 
-pub fn Shelf.remove(edit self, drawing: Drawing) {
-  claim not @names.has(drawing)
-  claim every other: Drawing {
-    other == drawing or @names.get(other) == (old @names).get(other)
+fn rank(card: Card) -> (Int, Text) { (card.place.number, card.place.first) }
+
+// Adds a valley at the end, or renames it if it's here already.
+pub fn Shelf.keep(edit self, drawing: Drawing, name: Str, now: Moment) {
+  spec before = old @cards
+  claim @cards.get(drawing) is some(kept)
+    and kept.name == title(name)
+    and if before.get(drawing) is some(card) {
+      kept.place == card.place
+    } else {
+      every _, other in before { other.place.number < kept.place.number }
+    }
+
+  claim every other: Drawing { other == drawing or @cards.get(other) == before.get(other) }
+
+  place = @cards.get(drawing)?.place else {
+    last = @cards.values().map(card => card.place.number).max() else 0
+    Place { number: max(last + 1, now.ms()), first: key_for(drawing) }
   }
 
-  @names.retain((other, _) => other != drawing)
+  @cards[drawing] = Card { name: title(name), place }
 }
 
 // Puts a drawing in a valley's place. If the drawing has a place already, it keeps that one.
 pub fn Shelf.replace(edit self, former: Drawing, drawing: Drawing, name: Str) {
-  spec before = old @names
-  claim if before.has(former) {
-    @names.get(drawing) == title(name) and (former == drawing or not @names.has(former))
+  spec before = old @cards
+  claim if before.get(former) is some(card) {
+    @cards.get(drawing) == Card { name: title(name), place: (before.get(drawing) else card).place }
+      and (former == drawing or not @cards.has(former))
   } else {
     identical(self, old self)
   }
 
   claim every other: Drawing {
-    other == former or other == drawing or @names.get(other) == before.get(other)
+    other == former or other == drawing or @cards.get(other) == before.get(other)
   }
 
-  claim before.has(drawing) or @names.position(drawing) == before.position(former)
+  // The list never grows, and the valleys that stay in it keep their places.
+  claim @cards.size <= before.size
+  claim every other, card in before {
+    if @cards.get(other) is some(kept) { kept.place == card.place }
+  }
 
-  // The list never grows, and the valleys that stay in it never change their order.
-  claim @names.size <= before.size
-  claim every later in 0..@names.size {
-    every earlier in 0..later {
-      if before.position(@names.key_at(earlier)) is some(first)
-          and before.position(@names.key_at(later)) is some(second) {
-        first < second
-      }
+  replaced = @cards.swap_remove(former) else return
+  place = @cards.get(drawing)?.place else replaced.place
+  @cards[drawing] = Card { name: title(name), place }
+}
+
+// A valley's own card has the last word. One that can't be read costs no other valley its place.
+pub fn Shelf.read(saved: Entries) -> Shelf {
+  var cards = Map<Drawing, Card>()
+  for number, line in (saved.get(:named(:valleys)) else "").lines() {
+    found = valley_on(line) else continue
+    place = cards.get(found.drawing)?.place else Place { number, first: "" }
+    cards[found.drawing] = Card { name: title(found.name), place }
+  }
+
+  for key, text in saved {
+    :card(valley) = key else continue
+    drawing = drawing_for(valley) else continue
+    if json.try_decode<Card>(text) is some(card) {
+      cards[drawing] = Card { ..card, name: title(card.name) }
+    } else {
+      _ = cards.swap_remove(drawing)
     }
   }
 
-  if not @names.has(former) { return }
-  if not @names.has(drawing) {
-    @names = with_new_key(@names, former, drawing)
-  } else if former != drawing {
-    @remove(former)
-  }
-
-  @keep(drawing, name)
-}
-
-fn with_new_key(
-  names: Map<Drawing, Text>,
-  former: Drawing,
-  drawing: Drawing,
-) -> Map<Drawing, Text> {
-  proved require not names.has(drawing)
-
-  var changed = Map<Drawing, Text>()
-  for at in 0..names.size {
-    invariant changed.size == at
-    invariant every i in 0..at {
-      changed.key_at(i) == (if names.key_at(i) == former { drawing } else { names.key_at(i) })
-        and changed.value_at(i) == names.value_at(i)
-    }
-
-    other = names.key_at(at)
-    changed[if other == former { drawing } else { other }] = names.value_at(at)
-  }
-
-  changed
-}
-
-// Each valley has a line of its own, so one that can't be read costs no other its place.
-pub fn Shelf.write(self) -> Text {
-  @names.map((drawing, name) => Design { drawing, name }.query()).join("\n")
-}
-
-pub fn Shelf.read(text: Str) -> Shelf {
-  var shelf = Shelf {}
-  for line in text.lines() {
-    found = Design.read(line) catch _ { continue }
-    shelf.keep(found.drawing.trimmed(), found.name)
-  }
-
-  shelf
+  Shelf { cards }
 }

@@ -1,7 +1,7 @@
 // Each point of the compass has a note, so a trip plays the sun's rise and fall as a tune.
 import browser
-import storage
 import ./compass { Sun }
+import ./vault
 
 // A pentatonic scale in hertz, which is lowest at midnight and highest at noon.
 table pitch(sun: Sun) -> F64 {
@@ -12,13 +12,12 @@ table pitch(sun: Sun) -> F64 {
   :south                   => 493.88
 }
 
-live setting = storage.slot("sound", true)
-pub live is_on = @setting.value
+pub live is_on = vault.saved.get(:named(:sound)) != "false"
 
 // A browser allows sound only after a click or a key press, so this is made for the first note.
 var audio: AudioContext? = none
 
-pub fn toggle() { @setting.set(not @is_on) }
+pub fn toggle() { vault.put(:named(:sound), "{not @is_on}") }
 
 pub fn play_move(sun: Sun) { chime(pitch(sun), seconds: 0.9) }
 

@@ -7,6 +7,17 @@ pub fn all_saved(tab: BrowserTab) -> Map<Text, Text> {
   Map.of(tab.stored_keys(:local), key => (key, tab.stored(:local, key) else panic("it has a key")))
 }
 
+// The keys that begin with `prefix`, sorted.
+pub fn saved_keys(tab: BrowserTab, prefix: Str) -> List<Text> {
+  tab.stored_keys(:local).filter(key => key.starts_with(prefix))
+}
+
+// Fills storage to the brim. Unlike `set_storage_full`, this lets a text be replaced by a shorter.
+pub fn fill_storage(tab: BrowserTab) {
+  used = all_saved(tab).map((key, text) => key.size + text.size).sum()
+  tab.store(:local, "filler", "x".repeat(5 * 1024 * 1024 - used - "filler".size))
+}
+
 // A small, still picture is quicker to paint.
 pub fn open_small(saved: Map<Text, Text> = Map(), browser: Str = "tab") -> BrowserTab {
   tab = open_blank_tab(browser: browser)

@@ -1,6 +1,6 @@
 // The maker's state: the draft, the brush, and the stroke that's under way.
 import browser
-import storage
+import json
 import widgets/dialog
 import widgets/toasts
 import ./checks
@@ -11,12 +11,13 @@ import ./drawing { Drawing, Mark }
 import ./game
 import ./grid { Square }
 import ./progress
+import ./vault
 import ./words
 
 // A quick hand needn't start a search at every square.
 const pause_before_search = 100ms
 
-live saved_draft = storage.slot("draft", "", on.outside_change: @current = saved())
+live saved_draft = json.try_decode<Text>(vault.saved.get(:named(:draft)) else "") else ""
 
 var current = saved()
 
@@ -44,12 +45,20 @@ task check_shown {
   _ = await checks.check(@shown)
 }
 
+task follow_other_tabs {
+  restart on @saved_draft
+
+  if @saved_draft != @current.design.query() { @current = saved() }
+}
+
 fn saved() -> Draft {
-  found = Design.read(@saved_draft.value) catch _ { Design { drawing: Drawing.snowfield() } }
+  found = Design.read(@saved_draft) catch _ { Design { drawing: Drawing.snowfield() } }
   Draft(Design { ..found, name: cut_short(found.name) })
 }
 
-pub fn save() { @saved_draft.set(@current.design.query()) }
+pub fn save() {
+  vault.put(:named(:draft), json.encode(@current.design.query()))
+}
 
 pub fn open() { show(true) }
 

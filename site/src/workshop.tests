@@ -5,6 +5,7 @@ import ./play_helpers {
   choose_valley, drive, figures, heading, my_valleys, open_game, open_link, reload, report,
   wait_for_valley,
 }
+import ./storage_helpers { all_saved, cards, fill_storage, notice }
 
 with test_tabs
 
@@ -39,13 +40,6 @@ fn say_yes(tab: BrowserTab) { tab.click(css(".confirm-buttons .danger")) }
 fn replace_first(tab: BrowserTab) {
   tab.click("Replace")
   say_yes(tab)
-}
-
-fn cards(tab: BrowserTab) -> List<Text> {
-  tab.click("Valleys")
-  listed = my_valleys(tab)
-  tab.click("Close")
-  listed
 }
 
 test "a changed valley takes the old one's place, without its best or its trip" {
@@ -219,10 +213,10 @@ test "a tab that missed a deletion adds nothing by Replace" {
     tab.click("Replace")
   }
 
-  left = "valley=sh&sun=n&name=Second"
-  tab.store(:local, "valleys", left, is_heard: false)
+  tab.store(:local, "card/made/n/{small}", "deleted 1", is_heard: false)
+  left = all_saved(tab)
   if is_changed { say_yes(tab) } else { tab.click("Replace") }
-  expect tab.stored(:local, "valleys") == left
+  expect all_saved(tab) == left
   expect tab.is_visible(too_late) and not tab.is_visible("Replace")
 }
 
@@ -247,6 +241,8 @@ test "a new version has no best or trip, even if a lost valley with its drawing 
   expect verdict(tab) == "Par 6"
   tab.store(:local, "scores", `{"bests":{"made/se/` + small + `":9}}`)
   tab.store(:local, "routes", `{"level":"made/se/` + small + `","route":["east"]}`)
+  tab.store(:local, "best/8/made/se/{small}", "")
+  tab.store(:local, "trip/made/se/{small}", `["east"]`)
   replace_first(tab)
   expect figures(tab) == "Moves 0, Par 6, Sun SE 9 am" and cards(tab) == ["First Par 6"]
 }
@@ -262,6 +258,17 @@ test "while storage is full, the new version still plays, and is saved once ther
   drive(tab, "e")
   open_link(tab, first_link)
   expect cards(tab) == ["First Par 7 1 move under way", second_card, "First Par 8"]
+}
+
+test "a Replace that has no room leaves the old version saved, with its best and its trip" {
+  set_time_limit(180s)
+  tab = copy_first()
+  move_hut_north(tab)
+  fill_storage(tab)
+  replace_first(tab)
+  expect tab.is_visible(notice)
+  reload(tab)
+  expect cards(tab) == [first_card, second_card]
 }
 
 test "a double click on the yes doesn't also steer the new version" {
