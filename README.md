@@ -23,6 +23,8 @@ It's written in Stet, and needs Node 22.15 or later. Stet's pages are experiment
 
 At the hut, a card with your stars takes the place of the figures, and covers none of the picture. In a low window, the valley's note makes room for it. Par earns three stars, up to eight moves more earns two, and any other arrival earns one. Hints and undos are free, and every valley is open from the start.
 
+**The smallest window is 320 by 256.** From there up, and at 740 by 360 with the browser's font at 24 pixels, every control is whole and can be pressed, and nothing scrolls sideways. In a window that's under 560 pixels wide, or upright and at most 760, the picture sits above the controls, and you may have to scroll down to them.
+
 ## Making a valley
 
 "Make a valley", in the list, opens the maker on your draft. It can start again from 9 by 9 squares of snow, or from a copy of the open valley's start, which is put in the middle.
@@ -154,6 +156,7 @@ These are also **only tested**:
 - The maker: painting by mouse, finger and keyboard, that no key there steers, that the verdict shown is the shown drawing's, and that the draft is kept. At 390 by 800, 740 by 360 and 1280 by 800, the 81 squares and the verdict are in view together.
 - Replace: when it's offered, what it asks, what then opens, and what happens with other tabs or full storage. At those three sizes, it and the rest of the maker's form can be reached.
 - What the page shows. The tests read back its figures, its messages and the picture's description, and read the sun, snow, shadows, sled, trail, marks and each look ahead from the canvas's pixels. They cross every valley at 390 by 800, 740 by 360 and 1280 by 800, and find the picture, the card and Undo all in view.
+- Windows of other sizes. A script tries every control of play, the hut, the rules, the list and the maker at 38 sizes, and at 740 by 360 with the large font.
 
 Nothing checks how the chimes sound. That a search doesn't hold up the page was measured by hand, and no test covers a worker that can't be loaded.
 

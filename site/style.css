@@ -11,7 +11,7 @@
   --mist: #b3bce0;
   --snow: #fff8ec;
   --gold: #ffc46b;
-  --panel-width: min(23rem, 44vw);
+  --panel-width: clamp(19rem, 44vw, 23rem);
 }
 
 html, body { background: var(--night); }
@@ -96,8 +96,14 @@ dialog.confirm { overflow-wrap: anywhere; }
   .game { gap: 0.7rem; padding-block: 0.7rem; }
 }
 
-/* On a phone, the picture sits between the briefing and the controls. */
-@media (max-width: 760px) and (orientation: portrait) {
+/* Below 740 pixels, the panel needs its margins for its controls. */
+@media (width < 46.25em) {
+  .game { padding-inline: 0.75rem; }
+}
+
+/* On a phone, or where the panel would leave it no room, the picture sits between the briefing and
+   the controls. */
+@media (max-width: 760px) and (orientation: portrait), (width < 560px), (width < 30em) {
   .game {
     gap: 0.7rem;
     width: auto;
@@ -108,6 +114,7 @@ dialog.confirm { overflow-wrap: anywhere; }
     position: relative;
     inset: auto;
     height: min(100vw, 62dvh);
+    min-height: 200px;
     margin-inline: -1rem;
   }
 }

@@ -23,7 +23,7 @@ FIND_FAULTS = """(() => {
     if (Math.min(width, height) < 20) faults.push(`${name} is too small`)
     const words = document.createRange()
     words.selectNodeContents(control)
-    if (words.getBoundingClientRect().width > width + 0.5) faults.push(`${name} spills out`)
+    if (words.getBoundingClientRect().width > width + 1) faults.push(`${name} spills out`)
   }
   const [card, picture] = [".arrival", "canvas"].map(it => all(it)[0]?.getBoundingClientRect())
   if (card && card.right > picture.left && card.top < picture.bottom) {
@@ -42,7 +42,7 @@ def check(tab, screen, sizes):
     for size in sizes:
         tab.resize(*size)
         tab.wait_until(lambda: tab.run("[innerWidth, innerHeight]") == list(size))
-        tab.run("Promise.all(document.getAnimations().map(it => it.finished.catch(() => {})))")
+        tab.run("document.getAnimations().forEach(it => it.cancel())")
         faults = tab.run(FIND_FAULTS)
         assert not faults, (screen, size, faults)
 

@@ -8,6 +8,7 @@ import functools
 import http.server
 import json
 import os
+import select
 import shutil
 import signal
 import subprocess
@@ -42,6 +43,7 @@ class Browser:
         self.send(method, session, **params)
         while True:
             while b"\0" not in self.unread:
+                assert select.select([self.replies], [], [], 60)[0], f"no reply to {method} {params}"
                 more = self.replies.read(1 << 16)
                 assert more, "Chromium has ended"
                 self.unread += more

@@ -60,3 +60,9 @@ small, .total, .none-yet { color: var(--mist); }
   .dialog-title { flex-wrap: wrap; row-gap: 0.6rem; }
   .make { order: 1; width: 100%; }
 }
+
+/* In a very low window, this leaves room for a whole card. */
+@media (max-height: 22em) {
+  ol, ul { grid-template-columns: repeat(auto-fill, minmax(min(12.5rem, 100%), 1fr)); }
+  .map { width: 3rem; height: 3rem; }
+}

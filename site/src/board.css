@@ -27,3 +27,8 @@ canvas { cursor: default; }
 @media (hover: hover) {
   [role="gridcell"]:hover { background: #ffffff38; }
 }
+
+/* In a very low window the picture may fill the screen, so a finger can scroll by its margins. */
+@media (max-height: 22em) {
+  canvas { touch-action: auto; }
+}

@@ -7,7 +7,8 @@
 
 h1 { font: 400 1.85rem / 1.15 var(--font-heading); color: var(--snow); outline: none; }
 
-.easel { container-type: size; }
+/* The least height that gives squares of 24 pixels. */
+.easel { container-type: size; min-height: 240px; }
 
 /* In a low window the panel scrolls, and the verdict stays in view beside the picture. */
 .standing {
@@ -122,4 +123,14 @@ form:has(.replace) button { width: 100%; padding-inline: 0.6rem; }
   h1 { font-size: 1.4rem; }
   .brushes label { padding-block: 0.2rem; }
   i { font-size: 1.1rem; }
+}
+
+/* In a very low window, the verdict would cover some of the squares. */
+@media (max-height: 22em) {
+  .standing { position: static; }
+}
+
+/* A narrow panel has no room for "Bare ground" on one line. */
+@media (width < 46.25em) {
+  .brushes label { white-space: normal; text-align: center; }
 }
