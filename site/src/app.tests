@@ -98,6 +98,19 @@ test "the description gives the snow that's shown, now or looking ahead" {
   )
 }
 
+test "the description counts the valley's reach and its bare ground from the sled" {
+  tab = open_game()
+  expect tab.name_of(css("canvas")).contains(
+    "The valley reaches 2 north, 4 east and 2 south, and no farther west. "
+      + "Bare ground: 2 north; 2 south; 2 north and 4 east; 4 east and 2 south. "
+  )
+  drive(tab, "e")
+  expect tab.name_of(css("canvas")).contains(
+    "The valley reaches 2 north, 3 east, 2 south and 1 west. Bare ground: "
+      + "2 north and 1 west; 2 south and 1 west; 2 north and 3 east; 3 east and 2 south. "
+  )
+}
+
 test "the page fits a phone, either way up" {
   tab = open_game()
   (width, height) = each((360, 740), (740, 360))

@@ -36,6 +36,16 @@ test "a listener finds just the open snow that's shaded, and that's thawing" (
   }
 }
 
+test "the description gives the valley's reach and its bare ground, whatever its margins" {
+  rows = each("txt-osh-ooo", "xxxx-xtxt-xosh-xooo")
+  expect Drawing.read(rows, "n").start().map(for_picture)
+    == "The sun is in the north. From the sled: spruce 1 north and 1 west, "
+      + "spruce 1 north and 1 east, hut 1 east. "
+      + "Shaded snow: 1 west; 1 south and 1 west; 1 east and 1 south. Thawing snow: here. "
+      + "The valley reaches 1 north, 1 east, 1 south and 1 west. Bare ground: 1 north. "
+      + "Every other square within that reach is slush."
+}
+
 expect chart.read("S.H", :north).map(valley => for_snow(valley, :frozen)) == "none"
 
 test "a drawing is described by rows and columns, with or without a sled" {
