@@ -1,23 +1,81 @@
 import ./chart
+import ./drawing_helpers { Sketch }
 import ./levels { levels }
 
-// Follows the directions after a heading, as a listener would.
-fn squares_heard(description: Str, heading: Str, sled: Square) -> List<Square> {
-  list = (description.cut_text(heading).1 else panic("there's no such heading")).cut('.').0
-  var heard = List<Square>()
-  if list == "none" { return heard }
-  for place in list.split_text("; ") {
-    var square = sled
-    for leg in place.split_text(" and ") {
-      (count, some(name)) = leg.cut(' ') else continue
-      way = Direction.from_name(name) else panic("that's no direction")
-      for _ in 0..(count.to_int() else panic("that's no count")) { square = square.next(way) }
-    }
-
-    heard.push(square)
+// Follows directions such as "2 north and 1 west", as a listener would.
+fn square_heard(place: Str, sled: Square) -> Square {
+  var square = sled
+  for leg in place.split_text(" and ") {
+    (count, some(name)) = leg.cut(' ') else continue
+    way = Direction.from_name(name) else panic("that's no direction")
+    for _ in 0..(count.to_int() else panic("that's no count")) { square = square.next(way) }
   }
 
-  heard.sorted_by(square => square.index())
+  square
+}
+
+fn sentence_after(description: Str, heading: Str) -> Str? {
+  description.cut_text(heading).1?.cut('.').0
+}
+
+fn squares_heard(description: Str, heading: Str, sled: Square) -> List<Square> {
+  list = sentence_after(description, heading) else "none"
+  if list == "none" { return [] }
+  list.split_text("; ").list().map(place => square_heard(place, sled)).sorted_by(it => it.index())
+}
+
+// What a listener takes a square to be. Whatever isn't named, or put out of reach, is slush.
+fn heard_at(description: Str, sled: Square, square: Square) -> Text {
+  var names = List<Text>()
+  for thing in (sentence_after(description, "From the sled: ") else "").split_text(", ") {
+    (name, some(place)) = thing.cut(' ') else continue
+    if square_heard(place, sled) == square { names.push(name) }
+  }
+
+  for heading in ["Shaded snow", "Thawing snow", "Bare ground"] {
+    if squares_heard(description, "{heading}: ", sled).has(square) { names.push(heading) }
+  }
+
+  if sentence_after(description, "The valley reaches ") is some(reach) {
+    words = reach.replace(",", "").words().list()
+    is_beyond = Direction.all.any(way => {
+      at = words.find(way.name) else panic("a direction was left out")
+      (square.x - sled.x) * way.dx + (square.y - sled.y) * way.dy > (words[at - 1].to_int() else 0)
+    })
+
+    if is_beyond { names.push("Bare ground") }
+  }
+
+  if names.is_empty() { "slush" } else { names.join(" and ") }
+}
+
+test "a listener takes every square, on the grid or off it, for just what it is" (
+  sketch: Sketch,
+  route: [Direction; 8],
+  ahead: u8,
+) {
+  drawn = sketch.drawing()
+  starts = [drawn, drawn.trimmed()].filter_map(drawing => drawing.start())
+  var valley = copy starts[0], trimmed = copy starts[1]
+  for way in route { expect valley.move(way) == trimmed.move(way) }
+
+  shown = valley.forecast(ahead % 8)
+  description = for_picture(shown)
+  expect description == for_picture(trimmed.forecast(ahead % 8))
+  for y in -1..=grid.side {
+    for x in -1..=grid.side {
+      square = Square { x, y }
+      truth = match shown.terrain.at(square) {
+        :tundra => "Bare ground"
+        :snow if not shown.is_firm(square) => "slush"
+        :snow if shown.terrain.is_shaded(square, shown.sun) => "Shaded snow"
+        :snow => "Thawing snow"
+        else => shown.terrain.at(square).name
+      }
+
+      expect heard_at(description, shown.sled, square) == truth
+    }
+  }
 }
 
 test "a listener finds just the open snow that's shaded, and that's thawing" (
