@@ -14,7 +14,7 @@ It's written in Stet, and needs Node 22.15 or later. Stet's pages are experiment
 
 - **Steer** with the arrow keys or WASD, or by a tap or a swipe. Drive into a crate to push it.
 - **Read the snow.** Blue is shaded and white is thawing, and both bear the sled. The rest is slush. A snowflake marks where the shade falls next, if no crate moves.
-- **The picture's spoken description** gives the sun, what stands where, and the open snow that's shaded or thawing, nearest first. It counts from the sled, whose own square is "here". While you look ahead, it gives the snow that's shown.
+- **The picture's spoken description** gives the sun, what stands where, and the open snow that's shaded or thawing, nearest first. It then says how far the valley reaches in each direction, and names the bare ground within that reach. It never calls a square something that it isn't, so only snow is left as slush. It counts from the sled, whose own square is "here". While you look ahead, it gives the snow that's shown.
 - **Look ahead** by dragging the sun, or with the buttons, or E and Q. It costs no moves.
 - **A finger's stroke** that starts on the ground is a swipe if it ends 16 pixels or more away, and otherwise a tap. For a mouse, that's 24. A tap steers the sled toward the spot, unless that's the sled's own square.
 - **One press acts on one thing.** If the first half of a double press puts the picture in a control's place, or the other way round, the second half is dropped.
@@ -156,6 +156,7 @@ These are also **only tested**:
 - The maker: painting by mouse, finger and keyboard, that no key there steers, that the verdict shown is the shown drawing's, and that the draft is kept. At 390 by 800, 740 by 360 and 1280 by 800, the 81 squares and the verdict are in view together.
 - Replace: when it's offered, what it asks, what then opens, and what happens with other tabs or full storage. At those three sizes, it and the rest of the maker's form can be reached.
 - What the page shows. The tests read back its figures, its messages and the picture's description, and read the sun, snow, shadows, sled, trail, marks and each look ahead from the canvas's pixels. They cross every valley at 390 by 800, 740 by 360 and 1280 by 800, and find the picture, the card and Undo all in view.
+- The spoken description in play. From it alone, a model of a listener works out every square of generated valleys.
 - Windows of other sizes. A script tries every control of play, the hut, the rules, the list and the maker at 38 sizes, and at 740 by 360 with the large font.
 
 Nothing checks how the chimes sound. That a search doesn't hold up the page was measured by hand, and no test covers a worker that can't be loaded.

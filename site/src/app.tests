@@ -82,19 +82,25 @@ test "the picture is described in words" {
     == "The sun is in the south. From the sled: spruce 1 north, "
       + "boulder 1 east and 1 south, hut 3 east and 1 south, spruce 3 south. "
       + "Shaded snow: here; 1 east; 1 south; 2 south; 3 east. "
-      + "Thawing snow: 2 east; 2 south and 1 west. The rest is slush."
+      + "Thawing snow: 2 east; 2 south and 1 west. "
+      + "The valley reaches 1 north, 3 east, 3 south and 1 west. Bare ground: "
+      + "1 north and 1 west; 1 north and 3 east; 3 south and 1 west; 3 east and 3 south. "
+      + "Every other square within that reach is slush."
 }
 
 test "the description gives the snow that's shown, now or looking ahead" {
+  ground = "The valley reaches 2 north, 4 east and 2 south, and no farther west. "
+    + "Bare ground: 2 north; 2 south; 2 north and 4 east; 4 east and 2 south. "
+    + "Every other square within that reach is slush."
   tab = open_game()
   expect tab.name_of(css("canvas")).ends_with(
     "Shaded snow: 1 east; 3 east. "
-      + "Thawing snow: 1 north; 1 east and 1 south; 3 east and 1 south. The rest is slush."
+      + "Thawing snow: 1 north; 1 east and 1 south; 3 east and 1 south. {ground}"
   )
   tab.click("+1")
   expect tab.name_of(css("canvas")).ends_with(
     "Shaded snow: 1 south; 1 north and 1 east; 1 north and 3 east. "
-      + "Thawing snow: 1 east; 3 east. The rest is slush."
+      + "Thawing snow: 1 east; 3 east. {ground}"
   )
 }
 

@@ -76,23 +76,63 @@ pub fn for_picture(valley: Valley) -> Text {
   places = things.map(square => "{valley.terrain.at(square).name} {offset(valley.sled, square)}")
   "The sun is in the {valley.sun.name}. From the sled: {places.join(", ")}. "
     + "Shaded snow: {for_snow(valley, :frozen)}. Thawing snow: {for_snow(valley, :thawing)}. "
-    + "The rest is slush."
+    + "{for_reach(valley)} Bare ground: {for_bare_ground(valley)}. "
+    + "Every other square within that reach is slush."
+}
+
+fn for_snow(valley: Valley, snow: Snow) -> Text {
+  nearest_first(
+    valley.sled,
+    squares.filter(square => valley.terrain.at(square) == :snow and valley.snow_at(square) == snow),
+  )
+}
+
+fn for_reach(valley: Valley) -> Text {
+  open = Direction.all.filter(way => reach(valley, way) > 0)
+  closed = Direction.all.filter(way => not open.has(way))
+  limit = "no farther {series(closed.map(way => way.name), "or")}"
+  if open.is_empty() { return "The valley reaches {limit}." }
+  legs = series(open.map(way => "{reach(valley, way)} {way.name}"), "and")
+  "The valley reaches {legs}{if closed.is_empty() { "" } else { ", and {limit}" }}."
+}
+
+fn for_bare_ground(valley: Valley) -> Text {
+  reaches = Direction.all.map(way => (way, reach(valley, way)))
+  within = squares.filter(square => {
+    reaches.all(((way, most)) => distance(valley.sled, square, way) <= most)
+  })
+
+  nearest_first(valley.sled, within.filter(square => valley.terrain.at(square) == :tundra))
+}
+
+// How far beyond the sled there's anything but bare ground.
+fn reach(valley: Valley, way: Direction) -> Int {
+  ground = squares.filter(square => valley.terrain.at(square) != :tundra)
+  ground.map(square => distance(valley.sled, square, way)).max() else panic("the sled is on snow")
 }
 
 // The nearest squares come first, since the next move depends on them.
-fn for_snow(valley: Valley, snow: Snow) -> Text {
-  found = squares
-    .filter(square => valley.terrain.at(square) == :snow and valley.snow_at(square) == snow)
-    .sorted_by(square => (square.x - valley.sled.x).abs() + (square.y - valley.sled.y).abs())
+fn nearest_first(sled: Square, found: [Square]) -> Text {
   if found.is_empty() { return "none" }
-  found.map(square => offset(valley.sled, square)).join("; ")
+  found
+    .sorted_by(square => (square.x - sled.x).abs() + (square.y - sled.y).abs())
+    .map(square => offset(sled, square))
+    .join("; ")
+}
+
+fn series(items: [Text], conjunction: Str) -> Text {
+  if items.size <= 1 { return items.join("") }
+  "{items[..items.size - 1].join(", ")} {conjunction} {items[items.size - 1]}"
+}
+
+fn distance(from: Square, to: Square, way: Direction) -> Int {
+  (to.x - from.x) * way.dx + (to.y - from.y) * way.dy
 }
 
 fn offset(from: Square, to: Square) -> Text {
-  legs = Direction.all.filter_map(way => {
-    distance = (to.x - from.x) * way.dx + (to.y - from.y) * way.dy
-    if distance > 0 { some("{distance} {way.name}") } else { none }
-  })
+  legs = Direction.all
+    .filter(way => distance(from, to, way) > 0)
+    .map(way => "{distance(from, to, way)} {way.name}")
 
   if legs.is_empty() { "here" } else { legs.join(" and ") }
 }

@@ -117,3 +117,6 @@ test "a drawing is described by rows and columns, with or without a sled" {
       + "Bare ground: {bare}. Shaded snow: row 1, column 1; row 2, columns 1, 2. "
       + "Thawing snow: none. The rest is slush."
 }
+
+expect chart.read("SH", :north).map(for_reach)
+  == "The valley reaches 1 east, and no farther north, south or west."
