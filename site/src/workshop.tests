@@ -5,7 +5,7 @@ import ./play_helpers {
   choose_valley, drive, figures, heading, my_valleys, open_game, open_link, reload, report,
   wait_for_valley,
 }
-import ./storage_helpers { all_saved, cards, fill_storage, notice }
+import ./storage_helpers { all_saved, cards, delete_valley, fill_storage, notice, open_small }
 
 with test_tabs
 
@@ -13,6 +13,7 @@ const first_link = "valley={small}&sun=n&name=First"
 const first_card = "First Best 8 · Par 8 1 move under way"
 const second_card = "Second Par 1"
 const too_late = "Nothing was replaced. Another tab has deleted or replaced that valley."
+const outdated = "Nothing was replaced. Another tab changed My valleys while you were being asked."
 
 // Leaves the maker open on a copy of First, which has a best and a trip, and is listed before
 // Second.
@@ -202,6 +203,42 @@ test "when two tabs replace one valley at once, only the first yes counts" {
   expect tab.is_visible(too_late) and not tab.is_visible("Replace")
   tab.click("Back")
   expect heading(tab) == "Follow the Shade" and cards(tab) == ["First Par 6", second_card]
+}
+
+test "a yes changes nothing if another tab has saved the draft, and Replace then names that valley" {
+  set_time_limit(180s)
+  tab = copy_first()
+  move_hut_north(tab)
+  tab.click("Replace")
+  other = open_small()
+  open_maker(other)
+  save_as(other, "Third")
+  drive(other, "ensneee")
+  say_yes(tab)
+  expect cards(other) == [first_card, second_card, "Third Best 7 · Par 7"]
+  expect tab.is_visible(outdated) and tab.is_visible("Save and play")
+  tab.click("Replace")
+  expect tab.is_visible("Replace “First”?")
+  expect tab.has_text(css("dialog"), "You already have the new version, as “Third”.")
+}
+
+test "a yes changes nothing if another tab has deleted the draft's valley, and the next one counts" {
+  set_time_limit(180s)
+  tab = copy_first()
+  open_link(tab, "valley=xtoo-ooooh-soboo-ooooo-xtoo&sun=n&name=C")
+  open_link(tab, first_link)
+  copy_open_valley(tab)
+  move_hut_north(tab)
+  tab.click("Replace")
+  expect tab.has_text(css("dialog"), "You already have the new version, as “C”.")
+  other = open_small()
+  delete_valley(other, "C")
+  say_yes(tab)
+  expect cards(other) == [first_card, second_card]
+  expect tab.is_visible(outdated) and tab.is_visible("Save and play")
+  replace_first(tab)
+  expect heading(tab) == "First" and figures(tab) == "Moves 0, Par 7, Sun N Midnight"
+  expect cards(tab) == ["First Par 7", second_card]
 }
 
 test "a tab that missed a deletion adds nothing by Replace" {
