@@ -1,9 +1,10 @@
 // What's saved when there are several tabs.
 import random
-import test_tabs
-import ./deed_helpers { Model, first_saves }
+import test_tabs { css }
+import ./compass { Sun }
+import ./deed_helpers { Deed, Model, first_saves }
 import ./drawing_helpers { small }
-import ./maker_helpers { open_maker }
+import ./maker_helpers { open_maker, save_as, verdict }
 import ./play_helpers { choose_valley, drive, figures, heading, open_link, reload }
 import ./storage_helpers { all_saved, cards, crossed, delete_valley, notice, open_small }
 
@@ -142,4 +143,56 @@ test "whatever two tabs do at the same moment, both are saved" {
 
     expect cards(tabs[0]).sorted() == expected.cards()
   }
+}
+
+// What another tab does while the question is up.
+type Meddling = does(Deed) | renames(Sun)
+
+// The list that Replace's question promises, if "north" is to be replaced by a draft called "New".
+fn promised_by(question: Str, listed: [Text]) -> List<Text> {
+  expect question.contains("Replace “north”?")
+  if not question.contains("You already have the new version, as “south”.") {
+    return listed.map(card => if card.starts_with("north ") { "New Par 1" } else { card })
+  }
+
+  listed.filter(card => not card.starts_with("north ")).map(card => card.replace("south ", "New "))
+}
+
+test "whatever another tab does meanwhile, a yes to Replace does what was asked, or says why not" {
+  set_time_limit(400s)
+  (has_twin, steps, is_still_true) = each<(Bool, List<Meddling>, Bool)>(
+    (false, [:does(:add(:south))], false),
+    (false, [:does(:add(:south)), :does(:delete(:south))], false),
+    (false, [:renames(:north)], false),
+    (false, [:does(:delete(:east)), :does(:add(:west)), :does(:cross(:north, 1))], true),
+    (true, [:does(:delete(:south))], false),
+    (true, [:does(:delete(:south)), :does(:add(:south))], false),
+    (true, [:renames(:south)], false),
+    (true, [:does(:cross(:south, 3)), :does(:begin(:south, 1)), :renames(:east)], true),
+  )
+  (tab, other) = (open_small(first_saves()), open_small())
+  if has_twin { Deed.add(:south).perform(other) }
+  Deed.begin(:north, 1).perform(tab)
+  open_maker(tab)
+  tab.click("S")
+  tab.type("Name", "New")
+  expect verdict(tab) == "Par 1"
+  tab.click("Replace")
+  question = tab.texts(css("dialog")).join("")
+  for step in steps {
+    match step {
+      :does(deed) => deed.perform(other)
+      :renames(sun) => {
+        open_maker(other)
+        other.click(sun.initials)
+        save_as(other, "Renamed")
+      }
+    }
+  }
+
+  before = cards(other)
+  tab.click(css(".confirm-buttons .danger"))
+  expect cards(other) == if is_still_true { promised_by(question, before) } else { before }
+  expect tab.is_visible("Save and play") != is_still_true
+  expect tab.has_text(css("body"), "Nothing was replaced.") != is_still_true
 }
