@@ -57,7 +57,7 @@ While the open valley is a made one, the maker has Replace beside "Save and play
 - The old version goes as it does by Delete, with its best and its trip. A link to it still opens it, as a valley that you don't have.
 - If the draft is still the open valley, whatever its margins, Replace asks nothing and only renames it.
 - **If the draft is another valley that you have,** the list can't hold it twice, and moving its card would change the order. So that card stays where it is, with its own best and trip, and takes the draft's name. The open valley goes, and the question says all this first. The ticket left this case open.
-- A yes is for the draft as it was when Replace was pressed. If another tab has deleted or replaced the open valley by then, nothing is replaced or added, and a message says so.
+- **A yes does what its question said, or nothing.** It's for the draft as it was when Replace was pressed. If another tab has added, renamed, deleted or replaced the open valley or the draft's valley by then, nothing changes. You stay in the maker, and a message says why.
 - Enter in the name's field is always "Save and play".
 
 ## What's saved
@@ -134,7 +134,7 @@ These are **proved** of made valleys:
 **Where the proofs stop.** They don't say that a hint or a verdict comes quickly. And the rules above depend on these jobs, which are only tested:
 
 - **Saving and loading.** The proofs are about one tab's bests, trips, list and held changes. It's only tested that the right ones reach storage and come back from it, that held changes are saved once there's room, that tabs which save at the same moment lose nothing, and that a deletion leaves the other valleys in what earlier versions saved.
-- **Delete and Replace.** It's only tested that they act on the valley that you were asked about, that Replace uses your draft, that the old best and trip go, and that the new version starts with none.
+- **Delete and Replace.** It's only tested that they act on the valley that you were asked about, that Replace uses your draft and does what its question said or nothing, that the old best and trip go, and that the new version starts with none.
 - **Giving up.** "Too tangled to check" and "can't tell" should come only after more than 10,000 positions. It's proved that the search keeps to the limit that it's given, but not that those answers come only from a search that reached 10,000.
 - **From a drawing to a valley.** It's only tested that play starts with the ground, the sled and the sun that were drawn, and that trimming bare margins leaves play the same.
 - **Links.** It's only tested that a copied link is accepted, and that its drawing and its name come through the address unchanged.

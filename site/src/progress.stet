@@ -81,6 +81,14 @@ pub fn name_of(drawing: Drawing) -> Text? {
   @shelf.name_of(drawing)
 }
 
+// How a valley stands in My valleys. Its card also shows if it has come and gone, or gone and come.
+pub data Listing { name: Text?, card: Text? }
+
+pub fn listing_of(drawing: Drawing) -> Listing {
+  name = name_of(drawing)
+  Listing { name, card: vault.saved.get(:card(key_for(drawing))) }
+}
+
 pub fn keep(made: Made, name: Str) {
   vault.catch_up()
   var kept = copy @shelf

@@ -120,28 +120,33 @@ pub fn save_and_play() {
   close()
 }
 
-// A yes is for the draft that was asked about, even if another tab changes it meanwhile.
+// A yes is for the draft that was asked about, even if another tab changes it meanwhile. It counts
+// only while the two valleys stand as they did when the question was worded.
 pub fn replace_open_valley() {
   some(:playable(made)) = @verdict else return
   :made(opened) = game.course else return
   (former, called) = (opened.drawing, @name)
   former_name = progress.name_of(former) else return say_too_late()
   if former != made.drawing {
+    asked = [former, made.drawing].map(drawing => progress.listing_of(drawing))
     is_sure = await dialog.confirm(
       "Replace “{former_name}”?",
-      detail: words.for_replacing(progress.name_of(made.drawing)),
+      detail: words.for_replacing(asked[1].name),
       accept: "Replace",
       is_destructive: true,
     )
     if not is_sure { return }
+    if progress.name_of(former) is none { return say_too_late() }
+    if [former, made.drawing].map(drawing => progress.listing_of(drawing)) != asked {
+      return say_not_replaced("Another tab changed My valleys while you were being asked.")
+    }
   }
 
   if game.replace_and_open(former, made, called) { close() } else { say_too_late() }
 }
 
 fn say_too_late() {
-  toasts.show(
-    "Nothing was replaced. Another tab has deleted or replaced that valley.",
-    kind: :error,
-  )
+  say_not_replaced("Another tab has deleted or replaced that valley.")
 }
+
+fn say_not_replaced(reason: Str) { toasts.show("Nothing was replaced. {reason}", kind: :error) }
