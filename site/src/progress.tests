@@ -442,6 +442,7 @@ test "Delete works while storage is full, even behind a trip that has no room" {
   tab.click("Dismiss")
   (name, left) = each(("Mid", "New Par 1"), ("New", "Mid Best 3 · Par 1 1 move under way"))
   delete_valley(tab, name)
+  expect not tab.is_visible(notice)
   reload(tab)
   expect cards(tab).sorted() == ["Ace Par 1 2 moves under way", left, "Zed Par 1"]
 }

@@ -2,6 +2,7 @@
 //
 // It doesn't use storage.slot, which stops hearing other tabs once a save has failed.
 import storage
+import ./course { key_for }
 import ./drawing { Drawing }
 import ./entries { Entries, Key }
 import ./ledger { Change, Ledger, deletion }
@@ -73,8 +74,8 @@ pub fn retire(drawing: Drawing) {
 pub fn delete(drawing: Drawing) {
   catch_up()
   @book.delete(drawing, Clock.now())
-  @is_dismissed = false
   write_held()
+  if @book.held.first()?.key() == Key.card(key_for(drawing)) { @is_dismissed = false }
 }
 
 pub fn try_again() {
