@@ -2,6 +2,7 @@ import test_tabs { BrowserTab, TestColor, css, wait }
 import ./canvas_helpers { Framing, suns_drawn }
 import ./maker_helpers { copy_open_valley, count_of, mark_at, open_maker, square, verdict }
 import ./play_helpers { figures, open_game }
+import ./window_helpers { usual_sizes }
 
 with test_tabs
 
@@ -135,7 +136,7 @@ test "the picture shows the sun, the shade and the snow that play would start wi
 }
 
 test "each square lies over its place in the picture, whatever the window" {
-  (width, height) = each((390, 800), (740, 360), (1280, 800))
+  (width, height) = each(usual_sizes)
   tab = open_copy()
   tab.resize(width, height)
   tab.click("Sled")

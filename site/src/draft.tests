@@ -2,7 +2,7 @@ import ./drawing_helpers { Sketch, small }
 
 type Change = paint(Mark, List<(u8, u8)>) | sun(Sun) | start(Sketch) | undo
 
-// Paints the drawing's letters, as the ticket words it.
+// A plain model of a stroke, on the drawing's letters. The sled and the hut move to where it ends.
 fn plainly_painted(before: Drawing, mark: Mark, crossed: [(u8, u8)]) -> Drawing {
   var letters = before.marks.map(it => it.letter)
   var places = crossed.filter(((x, y)) => x < 9 and y < 9).map(((x, y)) => Int(y) * 9 + x)

@@ -1,18 +1,15 @@
 import test_tabs { BrowserTab, css, wait }
 import ./canvas_helpers { five_wide, halo_color }
 import ./levels { levels }
-import ./play_helpers { choose_valley, drive, figures, open_game, report }
+import ./play_helpers { choose_valley, drive, figures, open_game, open_still, report }
+import ./window_helpers { desktop, phone }
 
 with test_tabs
 
 test "following the hints crosses each valley in par" {
   set_time_limit(300s)
   index = each(0..levels.size)
-  tab = open_game()
-
-  // A small, still picture is quicker to paint.
-  tab.resize(390, 800)
-  tab.set_reduced_motion(true)
+  tab = open_still(size: phone)
   choose_valley(tab, index + 1)
   for left in reverse 1..=levels[index].par {
     tab.press("h")
@@ -104,8 +101,7 @@ fn Press.make(self, tab: BrowserTab) {
 
 test "however it's pressed, the first press gives the advice and only the next one takes it" {
   press = each(Press.double_click, Press.double_tap, Press.held_key, Press.held_enter)
-  tab = open_game()
-  tab.set_reduced_motion(true)
+  tab = open_still(size: desktop)
   drive(tab, "enew")
   if press == :held_enter { tab.focus("Hint") }
   press.make(tab)

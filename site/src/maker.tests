@@ -5,6 +5,7 @@ import ./maker_helpers {
 }
 import ./play_helpers { drive, figures, heading, my_valleys, open_game, open_link, wait_for_valley }
 import ./storage_helpers { all_saved, saved_keys }
+import ./window_helpers { is_in_view, usual_sizes }
 
 with test_tabs
 
@@ -140,7 +141,7 @@ test "a draft that can't be read starts again from snow" {
 
 test "at each size, every square and the verdict are in view, and the valley can be shared" {
   set_time_limit(180s)
-  (width, height) = each((390, 800), (740, 360), (1280, 800))
+  (width, height) = each(usual_sizes)
   name = "Åsa's <b> & co #1"
   tab = open_game()
   tab.resize(width, height)
@@ -153,12 +154,10 @@ test "at each size, every square and the verdict are in view, and the valley can
     expect mark_at(tab, x, y) == "Boulder"
   }
 
-  boxes = tab.bounding_boxes(css("[role=gridcell], .verdict"))
-  expect boxes.size == 82 and not tab.overflows_horizontally(css("html"))
-  for box in boxes {
-    expect min(box.x, box.y) >= 0.0 and min(box.width, box.height) >= 35.0
-    expect box.x + box.width <= F64(width) and box.y + box.height <= F64(height)
-  }
+  wanted = css("[role=gridcell], .verdict")
+  expect is_in_view(tab, wanted, (width, height), count: 82)
+  expect not tab.overflows_horizontally(css("html"))
+  for box in tab.bounding_boxes(wanted) { expect min(box.width, box.height) >= 35.0 }
 
   for _ in 0..4 { tab.click("Undo") }
 

@@ -1,4 +1,4 @@
-import test_tabs { BrowserTab, becomes_true, css, open_tab }
+import test_tabs { BrowserTab, becomes_true, css, open_blank_tab, open_tab }
 
 // The way through the first valley, in par.
 pub const first_route = "eneese"
@@ -7,6 +7,25 @@ pub const first_route = "eneese"
 pub fn open_game() -> BrowserTab {
   tab = open_tab("/")
   tab.set_frame_rate(5)
+  tab
+}
+
+// Opens the game on a still picture, which is quicker to paint, and all the more so if it's small.
+pub fn open_still(
+  size: (Int, Int) = (320, 480),
+  saved: Map<Text, Text> = Map(),
+  browser: Str = "tab",
+  has_touch_screen: Bool = false,
+) -> BrowserTab {
+  tab = open_blank_tab(browser: browser)
+  for key, text in saved { tab.store(:local, key, text) }
+
+  if has_touch_screen { tab.add_touch_screen() }
+  tab.resize(size.0, size.1)
+  tab.set_reduced_motion(true)
+  tab.visit("/")
+  tab.set_frame_rate(5)
+  wait_for_valley(tab)
   tab
 }
 

@@ -1,6 +1,7 @@
 import test_tabs { BrowserTab, css, wait }
 import ./canvas_helpers { arrow_color, five_wide, seven_wide, suns_drawn }
-import ./play_helpers { choose_valley, drive, figures, open_game, report }
+import ./play_helpers { choose_valley, drive, figures, open_game, open_still, report }
+import ./window_helpers { desktop, phone }
 
 with test_tabs
 
@@ -148,8 +149,7 @@ test "a double press on a control over the valley steers nothing, though a later
     ("Valleys", css("dialog li:nth-child(4) button"), "Moves 0, Par 7, Sun NW 9 pm"),
   )
   device = each(Device.mouse, Device.finger)
-  tab = open_game()
-  tab.set_reduced_motion(true)
+  tab = open_still(size: desktop)
   drive(tab, "en")
   tab.click(opener)
   (over, under) = over_and_under(tab, control)
@@ -163,9 +163,7 @@ test "a double press on a control over the valley steers nothing, though a later
 
 test "a single or double press that reaches the hut stops there" {
   set_time_limit(120s)
-  tab = open_game()
-  tab.resize(390, 800)
-  tab.set_reduced_motion(true)
+  tab = open_still(size: phone)
   drive(tab, "neeee")
   (left, top) = five_wide.pixel(tab, each(1.0, 3.0), 4.7)
   south = Spot { target: css("canvas"), left, top }
@@ -175,8 +173,7 @@ test "a single or double press that reaches the hut stops there" {
 }
 
 test "quick presses on the valley all count, and a swipe counts once" {
-  tab = open_game()
-  tab.set_reduced_motion(true)
+  tab = open_still(size: desktop)
   choose_valley(tab, 4)
   wait(1s)
   (left, top) = seven_wide.pixel(tab, 6.0, 3.0)
@@ -229,9 +226,7 @@ test "once two fingers are down anywhere, none steers or drags the sun until all
   sky = Spot { target: css("canvas"), left: 20.0, top: 40.0 }
   panel = Spot { target: css(".actions"), left: 20.0, top: 8.0 }
   (first, second) = (each(ground, sky, panel), each(ground, sky, panel))
-  tab = open_game()
-  tab.resize(390, 800)
-  tab.set_reduced_motion(true)
+  tab = open_still(size: phone)
   spots = [first, Spot { ..second, top: second.top + 30.0 }]
   for lifted in [1, 2] {
     for index, spot in spots { spot.touch(tab, finger: index + 1) }
@@ -260,9 +255,7 @@ test "once two fingers are down anywhere, none steers or drags the sun until all
 test "a finger's stroke on the ground makes one move, however far, slow or winding it is" {
   set_time_limit(120s)
   (detour, held) = each((0.0, 0s), (60.0, 0s), (0.0, 2s))
-  tab = open_game()
-  tab.resize(390, 800)
-  tab.set_reduced_motion(true)
+  tab = open_still(size: phone)
 
   // The crate can go east twice, so a stroke that counted as both a tap and a swipe would show.
   choose_valley(tab, 4)

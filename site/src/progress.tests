@@ -2,13 +2,15 @@ import random
 import test_tabs { BrowserTab, css, wait }
 import ./canvas_helpers { seven_wide }
 import ./play_helpers {
-  choose_valley, drive, figures, first_route, heading, open_game, open_link, reload, report,
+  choose_valley, drive, figures, first_route, heading, open_game, open_link, open_still, reload,
+  report,
 }
 import ./solver
 import ./storage_helpers {
-  all_saved, cards, crossed, delete_valley, fill_storage, notice, open_small, saved_keys,
+  all_saved, cards, crossed, delete_valley, fill_storage, notice, saved_keys,
 }
 import ./trip { Trip }
+import ./window_helpers { desktop, phone }
 import ./words
 
 with test_tabs
@@ -170,8 +172,7 @@ test "Z in a tab with nothing to undo doesn't erase the trip that another tab sa
 test "an action replaces another tab's bookmark exactly when it opens a valley or changes the trip" {
   set_time_limit(120s)
   theirs = "The Ford"
-  tab = open_game()
-  tab.set_reduced_motion(true)
+  tab = open_still(size: desktop)
 
   // A number chooses that valley, and the rest are keys.
   for step in "z r h e s 1 d d 1 h w d a h h z r r z d d s d h d 1 4 4".words() {
@@ -240,13 +241,9 @@ test "whatever two tabs do, each valley opens on the trip that was last changed 
   set_time_limit(120s)
   var dice = random.new(each(1, 2, 3))
   var kept = levels.map(level => Trip(level.start())), latest = 0
-  var players = [open_game(), open_game()].map(tab => Player { tab, index: 0, trip: kept[0] })
-
-  // A small, still picture is quicker to paint.
-  for player in players {
-    player.tab.resize(390, 800)
-    player.tab.set_reduced_motion(true)
-  }
+  var players = List.filled_by(2, _ => {
+    Player { tab: open_still(size: phone), index: 0, trip: kept[0] }
+  })
 
   for _ in 0..80 {
     edit player = players[dice.below(2)]
@@ -422,7 +419,7 @@ fn earlier_saves() -> Map<Text, Text> {
 
 test "what an earlier version saved opens untouched, and its valleys keep their order" {
   set_time_limit(120s)
-  tab = open_small(earlier_saves())
+  tab = open_still(saved: earlier_saves())
   expect heading(tab) == "Mid" and figures(tab) == "Moves 1, Par 1, Sun SE 9 am"
   expect tab.is_visible("Turn sound on") and crossed(tab) == ["4. The Ferry Best 7 · Par 7"]
   (mid, ace) = ("Mid Best 3 · Par 1 1 move under way", "Ace Par 1 2 moves under way")
@@ -434,7 +431,7 @@ test "what an earlier version saved opens untouched, and its valleys keep their 
 
 test "Delete works while storage is full, even behind a trip that has no room" {
   set_time_limit(120s)
-  tab = open_small(earlier_saves())
+  tab = open_still(saved: earlier_saves())
   open_link(tab, "valley=sh&sun=n&name=New")
   choose_valley(tab, 1)
   fill_storage(tab)

@@ -3,8 +3,9 @@ import ./canvas_helpers { arrow_color, five_wide, snowflake_color, suns_drawn }
 import ./compass { Direction }
 import ./grid { Square }
 import ./levels { levels }
-import ./play_helpers { drive, open_game }
+import ./play_helpers { drive, open_game, open_still }
 import ./valley { Snow, Valley }
+import ./window_helpers { desktop }
 
 with test_tabs
 
@@ -62,8 +63,7 @@ test "each shadow is drawn as far as its shade reaches" {
 }
 
 test "the trail follows the moves, an undo and a restart" {
-  tab = open_game()
-  tab.set_reduced_motion(true)
+  tab = open_still(size: desktop)
   drive(tab, "ene")
   wait(1s)
   expect five_wide.trail(tab) == [(1.5, 1.0), (1.0, 1.5), (0.5, 2.0)]
@@ -96,8 +96,7 @@ fn snow_rows(valley: Valley, hidden: Square) -> List<Text> {
 }
 
 test "each look ahead draws the sun and the snow that so many moves really make" {
-  tab = open_game()
-  tab.set_reduced_motion(true)
+  tab = open_still(size: desktop)
   drive(tab, "e")
   var real = levels[0].start()
   for ahead, way in [Direction.east, :north, :east, :east, :south, :south, :west, :west] {

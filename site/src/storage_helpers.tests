@@ -1,5 +1,5 @@
-import test_tabs { BrowserTab, css, open_blank_tab }
-import ./play_helpers { my_valleys, wait_for_valley }
+import test_tabs { BrowserTab, css }
+import ./play_helpers { my_valleys }
 
 pub const notice = "Your changes couldn't be saved on this device."
 
@@ -16,19 +16,6 @@ pub fn saved_keys(tab: BrowserTab, prefix: Str) -> List<Text> {
 pub fn fill_storage(tab: BrowserTab) {
   used = all_saved(tab).map((key, text) => key.size + text.size).sum()
   tab.store(:local, "filler", "x".repeat(5 * 1024 * 1024 - used - "filler".size))
-}
-
-// A small, still picture is quicker to paint.
-pub fn open_small(saved: Map<Text, Text> = Map(), browser: Str = "tab") -> BrowserTab {
-  tab = open_blank_tab(browser: browser)
-  for key, text in saved { tab.store(:local, key, text) }
-
-  tab.resize(320, 480)
-  tab.set_reduced_motion(true)
-  tab.visit("/")
-  tab.set_frame_rate(5)
-  wait_for_valley(tab)
-  tab
 }
 
 pub fn cards(tab: BrowserTab) -> List<Text> {

@@ -5,8 +5,8 @@ import ./compass { Sun }
 import ./deed_helpers { Deed, Model, first_saves }
 import ./drawing_helpers { small }
 import ./maker_helpers { open_maker, save_as, verdict }
-import ./play_helpers { choose_valley, drive, figures, heading, open_link, reload }
-import ./storage_helpers { all_saved, cards, crossed, delete_valley, notice, open_small }
+import ./play_helpers { choose_valley, drive, figures, heading, open_link, open_still, reload }
+import ./storage_helpers { all_saved, cards, crossed, delete_valley, notice }
 
 with test_tabs
 
@@ -16,14 +16,14 @@ const link_d = "valley=sh&sun=n&name=D"
 
 test "a tab that met full storage saves its bests and its trip, beside another tab's best" {
   set_time_limit(180s)
-  first = open_small()
+  first = open_still()
   drive(first, "enees")
   first.set_storage_full(true)
   drive(first, "e")
   expect first.is_visible(notice)
   first.click("Dismiss")
   first.set_storage_full(false)
-  second = open_small()
+  second = open_still()
   choose_valley(second, 2)
   drive(second, "eenneenwn")
   second.close()
@@ -44,13 +44,13 @@ test "a tab that met full storage saves its bests and its trip, beside another t
 
 test "a tab that met full storage saves its valley, and brings back none that was deleted" {
   set_time_limit(180s)
-  first = open_small()
+  first = open_still()
   open_link(first, link_d)
   first.set_storage_full(true)
   open_link(first, link_a)
   expect first.is_visible(notice)
   first.set_storage_full(false)
-  second = open_small()
+  second = open_still()
   open_link(second, link_b)
   delete_valley(second, "D")
   drive(first, "e")
@@ -64,7 +64,7 @@ test "a tab that met full storage saves its valley, and brings back none that wa
 
 test "the next move saves a draft and a choice of sound that had no room" {
   set_time_limit(120s)
-  tab = open_small()
+  tab = open_still()
   tab.set_storage_full(true)
   tab.click("Turn sound off")
   tab.click("Dismiss")
@@ -83,7 +83,7 @@ test "the next move saves a draft and a choice of sound that had no room" {
 test "whatever two tabs do round a spell of full storage, the next move leaves all of it saved" {
   set_time_limit(300s)
   var dice = random.new(each(1..=5))
-  (first, second) = (open_small(first_saves()), open_small())
+  (first, second) = (open_still(saved: first_saves()), open_still())
   var expected = Model.of_first_saves(), shown = Model.of_first_saves()
   first.set_storage_full(true)
   for _ in 0..4 {
@@ -115,7 +115,7 @@ test "whatever two tabs do at the same moment, both are saved" {
   set_time_limit(300s)
   var dice = random.new(each(1..=3))
   var saved = first_saves(), expected = Model.of_first_saves()
-  tabs = ["one", "other"].map(browser => open_small(saved, browser: browser))
+  tabs = ["one", "other"].map(browser => open_still(saved: saved, browser: browser))
   for _ in 0..4 {
     first = expected.draw_deed(edit dice)
     var second = expected.draw_deed(edit dice)
@@ -170,7 +170,7 @@ test "whatever another tab does meanwhile, a yes to Replace does what was asked,
     (true, [:renames(:south)], false),
     (true, [:does(:cross(:south, 3)), :does(:begin(:south, 1)), :renames(:east)], true),
   )
-  (tab, other) = (open_small(first_saves()), open_small())
+  (tab, other) = (open_still(saved: first_saves()), open_still())
   if has_twin { Deed.add(:south).perform(other) }
   Deed.begin(:north, 1).perform(tab)
   open_maker(tab)

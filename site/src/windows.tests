@@ -1,8 +1,8 @@
 // Small windows. test/any_window.py tries many more sizes, and a large font.
-import test_tabs { BrowserTab, becomes_true, css, open_blank_tab, wait }
+import test_tabs { BrowserTab, becomes_true, css, wait }
 import ./drawing_helpers { small }
 import ./maker_helpers { verdict }
-import ./play_helpers { drive, figures, open_link, report }
+import ./play_helpers { drive, figures, open_link, open_still, report }
 
 with test_tabs
 
@@ -14,11 +14,8 @@ fn scroll_and_tap(tab: BrowserTab, label: Str) {
 
 test "in a small, wide window, a finger can play a valley and save it from the maker" {
   set_time_limit(180s)
-  (width, height) = each((390, 380), (320, 256), (427, 267), (568, 320))
-  tab = open_blank_tab()
-  tab.add_touch_screen()
-  tab.resize(width, height)
-  tab.set_reduced_motion(true)
+  size = each((390, 380), (320, 256), (427, 267), (568, 320))
+  tab = open_still(size: size, has_touch_screen: true)
   open_link(tab, "valley={small}&sun=n&name=A")
   tab.set_frame_rate(5)
   scroll_and_tap(tab, "Hint")

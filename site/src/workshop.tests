@@ -2,10 +2,11 @@ import test_tabs { BrowserTab, css, wait }
 import ./drawing_helpers { small }
 import ./maker_helpers { copy_open_valley, mark_at, open_maker, paint, save_as, verdict }
 import ./play_helpers {
-  choose_valley, drive, figures, heading, my_valleys, open_game, open_link, reload, report,
-  wait_for_valley,
+  choose_valley, drive, figures, heading, my_valleys, open_game, open_link, open_still, reload,
+  report, wait_for_valley,
 }
-import ./storage_helpers { all_saved, cards, delete_valley, fill_storage, notice, open_small }
+import ./storage_helpers { all_saved, cards, delete_valley, fill_storage, notice }
+import ./window_helpers { is_in_view, usual_sizes }
 
 with test_tabs
 
@@ -120,20 +121,20 @@ test "Replace needs a par and a made valley, and Save and play still keeps both 
 
 test "at each size, the squares and the verdict are in view, and the form can be reached and read" {
   set_time_limit(180s)
-  (width, height) = each((390, 800), (740, 360), (1280, 800))
+  (width, height) = each(usual_sizes)
   tab = open_game()
   tab.resize(width, height)
   open_link(tab, first_link)
   copy_open_valley(tab)
   move_hut_north(tab)
-  expect is_in_view(tab, css("[role=gridcell], .verdict"), 82, width, height)
+  expect is_in_view(tab, css("[role=gridcell], .verdict"), (width, height), count: 82)
 
   // Only the low window has to be scrolled to reach the form.
-  expect height == 360 or is_in_view(tab, css("form input, form button"), 3, width, height)
+  expect height == 360 or is_in_view(tab, css("form input, form button"), (width, height), count: 3)
   tab.type("Name", "Pond")
   tab.focus("Save and play")
-  expect is_in_view(tab, css("form input, form button"), 3, width, height)
-  expect is_in_view(tab, css("[role=gridcell], .verdict"), 82, width, height)
+  expect is_in_view(tab, css("form input, form button"), (width, height), count: 3)
+  expect is_in_view(tab, css("[role=gridcell], .verdict"), (width, height), count: 82)
   expect tab.bounding_box("Name").width >= 140.0
   expect tab.bounding_box("Replace").y == tab.bounding_box("Save and play").y
   for target in [css("html"), "Replace", "Save and play"] {
@@ -143,15 +144,6 @@ test "at each size, the squares and the verdict are in view, and the form can be
   replace_first(tab)
   drive(tab, "e")
   expect heading(tab) == "Pond" and figures(tab) == "Moves 1, Par 7, Sun NE 3 am"
-}
-
-fn is_in_view(tab: BrowserTab, target: Str, count: Int, width: Int, height: Int) -> Bool {
-  boxes = tab.bounding_boxes(target)
-  boxes.size == count and boxes.all(box => {
-    min(box.x, box.y) >= 0.0
-      and box.x + box.width <= F64(width)
-      and box.y + box.height <= F64(height)
-  })
 }
 
 test "another tab that had the old version open shows valley 1, and lists the new one" {
@@ -210,7 +202,7 @@ test "a yes changes nothing if another tab has saved the draft, and Replace then
   tab = copy_first()
   move_hut_north(tab)
   tab.click("Replace")
-  other = open_small()
+  other = open_still()
   open_maker(other)
   save_as(other, "Third")
   drive(other, "ensneee")
@@ -231,7 +223,7 @@ test "a yes changes nothing if another tab has deleted the draft's valley, and t
   move_hut_north(tab)
   tab.click("Replace")
   expect tab.has_text(css("dialog"), "You already have the new version, as “C”.")
-  other = open_small()
+  other = open_still()
   delete_valley(other, "C")
   say_yes(tab)
   expect cards(other) == [first_card, second_card]
