@@ -2,37 +2,19 @@ import test_tabs { BrowserTab, TestColor, css, wait }
 import ./canvas_helpers { Framing, suns_drawn }
 import ./maker_helpers { copy_open_valley, count_of, mark_at, open_maker, square, verdict }
 import ./play_helpers { figures, open_game }
+import ./pointer_helpers { Device, Spot }
 import ./window_helpers { usual_sizes }
 
 with test_tabs
 
 const whole_grid = Framing { middle: 4.0, radius: 6.507 }
 
-fn pixel(tab: BrowserTab, x: Int, y: Int) -> (F64, F64) {
+// The middles of these squares, which may be off the grid.
+fn middles(tab: BrowserTab, places: [(Int, Int)]) -> List<Spot> {
   size = tab.bounding_box(css("#board")).width / 9.0
-  ((F64(x) + 0.5) * size, (F64(y) + 0.5) * size)
-}
-
-type Tool = mouse | finger
-
-// Presses on the first square and leaps to each of the others, without letting go.
-fn Tool.hold(self, tab: BrowserTab, places: [(Int, Int)]) {
-  for index, (x, y) in places {
-    (left, top) = pixel(tab, x, y)
-    if self == :mouse {
-      tab.point_at(css("#board"), left, top)
-      if index == 0 { tab.pointer_down() }
-    } else if index == 0 {
-      tab.finger_down(css("#board"), left, top)
-    } else {
-      tab.finger_move(css("#board"), left, top)
-    }
-  }
-}
-
-fn Tool.stroke(self, tab: BrowserTab, places: [(Int, Int)]) {
-  @hold(tab, places)
-  if self == :mouse { tab.pointer_up() } else { tab.finger_up() }
+  places.map(((x, y)) => {
+    Spot { target: css("#board"), left: (F64(x) + 0.5) * size, top: (F64(y) + 0.5) * size }
+  })
 }
 
 fn open_copy() -> BrowserTab {
@@ -45,7 +27,7 @@ fn open_copy() -> BrowserTab {
 test "a stroke paints every square that it crosses, and one Undo takes it all back" {
   tab = open_copy()
   tab.click("Water")
-  each(Tool.mouse, Tool.finger).stroke(tab, [(3, 3), (5, 3)])
+  each(Device.mouse, Device.finger).stroke(tab, middles(tab, [(3, 3), (5, 3)]))
   expect count_of(tab, "Water") == 3 and mark_at(tab, 4, 3) == "Water"
   expect verdict(tab) == "No way to the hut"
   tab.click("Undo")
@@ -57,14 +39,14 @@ test "a stroke paints every square that it crosses, and one Undo takes it all ba
 test "a stroke paints nothing while it's off the grid" {
   tab = open_copy()
   tab.click("Crate")
-  Tool.mouse.stroke(tab, [(1, 0), (-2, 0), (-2, 8), (0, 8)])
+  Device.mouse.stroke(tab, middles(tab, [(1, 0), (-2, 0), (-2, 8), (0, 8)]))
   expect count_of(tab, "Crate") == 3 and mark_at(tab, 0, 8) == "Crate"
 }
 
 test "dragging the sled moves it, and harms nothing on the way" {
   tab = open_copy()
   tab.click("Sled")
-  Tool.mouse.stroke(tab, [(2, 4), (7, 4)])
+  Device.mouse.stroke(tab, middles(tab, [(2, 4), (7, 4)]))
   expect List.filled_by(6, x => mark_at(tab, x + 2, 4))
     == ["Snow", "Snow", "Boulder", "Snow", "Hut", "Sled"]
 }
@@ -72,7 +54,7 @@ test "dragging the sled moves it, and harms nothing on the way" {
 test "a stroke is dropped if it's interrupted, a second finger lands, or Z is pressed" {
   tab = open_copy()
   tab.click("Water")
-  Tool.finger.hold(tab, [(3, 3), (5, 3)])
+  Device.finger.hold(tab, middles(tab, [(3, 3), (5, 3)]))
   expect count_of(tab, "Water") == 3
   match each("interrupted", "second on the squares", "second elsewhere", "undone") {
     "interrupted" => tab.cancel_touch()

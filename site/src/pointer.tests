@@ -1,6 +1,7 @@
 import test_tabs { BrowserTab, css, wait }
 import ./canvas_helpers { arrow_color, five_wide, seven_wide, suns_drawn }
 import ./play_helpers { choose_valley, drive, figures, open_game, open_still, report }
+import ./pointer_helpers { Device, Spot }
 import ./window_helpers { desktop, phone }
 
 with test_tabs
@@ -11,9 +12,8 @@ fn point_at(tab: BrowserTab, x: F64, y: F64) {
 }
 
 fn click_at(tab: BrowserTab, x: F64, y: F64) {
-  point_at(tab, x, y)
-  tab.pointer_down()
-  tab.pointer_up()
+  (left, top) = five_wide.pixel(tab, x, y)
+  Device.mouse.press(tab, Spot { target: css("canvas"), left, top })
 }
 
 test "clicking each square in turn reaches the hut, and a double click moves once" {
@@ -103,9 +103,6 @@ test "the tap that reaches the hut doesn't also press the card" {
   expect figures(tab) == "Moves 6, Par 6, Sun N Midnight"
 }
 
-// A point of an element, in pixels from its top left corner.
-data Spot { target: Text, left: F64, top: F64 }
-
 // The point of a control that's nearest the valley's middle, and the point of the canvas under it.
 // That has to be on the ground, where a press steers.
 fn over_and_under(tab: BrowserTab, control: Str) -> (Spot, Spot) {
@@ -116,30 +113,6 @@ fn over_and_under(tab: BrowserTab, control: Str) -> (Spot, Spot) {
   expect (x - middle_x).hypot(y - middle_y) < min(canvas.width, canvas.height) / 2.52
   over = Spot { target: control, left: x - box.x, top: y - box.y }
   (over, Spot { target: css("canvas"), left: x - canvas.x, top: y - canvas.y })
-}
-
-type Device = mouse | finger
-
-fn Device.press(self, tab: BrowserTab, spot: Spot) {
-  if self == :mouse {
-    tab.point_at(spot.target, spot.left, spot.top)
-    tab.pointer_down()
-    tab.pointer_up()
-  } else {
-    tab.finger_down(spot.target, spot.left, spot.top)
-    tab.finger_up()
-  }
-}
-
-// `second` is the same place as `first`, in the element that the first press puts there.
-fn Device.double_press(self, tab: BrowserTab, first: Spot, second: Spot) {
-  if self == :mouse {
-    tab.point_at(first.target, first.left, first.top)
-    tab.double_click(first.target)
-  } else {
-    @press(tab, first)
-    @press(tab, second)
-  }
 }
 
 test "a double press on a control over the valley steers nothing, though a later press does" {
@@ -203,14 +176,6 @@ test "a pinch makes no move, whichever finger lifts first, and a short stroke th
   expect figures(tab) == "Moves 1, Par 6, Sun SE 9 am"
   wait(2s)
   expect five_wide.has_sled(tab, 1, 2)
-}
-
-fn Spot.touch(self, tab: BrowserTab, finger: Int = 1) {
-  tab.finger_down(@target, @left, @top, finger: finger)
-}
-
-fn Spot.slide_east(self, tab: BrowserTab, pixels: F64, finger: Int = 1) {
-  tab.finger_move(@target, @left + pixels, @top, finger: finger)
 }
 
 // Even a refused move would change the report.
