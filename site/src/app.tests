@@ -1,5 +1,6 @@
 import test_tabs { css }
-import ./play_helpers { choose_valley, drive, figures, open_game, report }
+import ./list_helpers { choose_valley }
+import ./play_helpers { drive, figures, open_game, report }
 
 with test_tabs
 

@@ -1,6 +1,7 @@
 import test_tabs { css, wait }
 import ./levels { levels }
-import ./play_helpers { choose_valley, drive, figures, first_route, open_game, open_still }
+import ./list_helpers { choose_valley }
+import ./play_helpers { drive, figures, first_route, open_game, open_still }
 import ./solver
 import ./window_helpers { is_in_view, usual_sizes }
 

@@ -1,9 +1,8 @@
 import test_tabs { BrowserTab, css, open_tab, wait }
 import ./copier { Copier }
 import ./drawing_helpers { small }
-import ./play_helpers {
-  choose_valley, drive, figures, heading, my_valleys, open_game, open_link, reload, wait_for_valley,
-}
+import ./list_helpers { choose_valley, delete_valley, my_valleys, press_delete, say_yes }
+import ./play_helpers { drive, figures, heading, open_game, open_link, reload, wait_for_valley }
 
 with test_tabs
 
@@ -74,18 +73,14 @@ test "a copied link opens the same valley in another browser" {
   expect heading(other) == "A+B & co" and figures(other) == "Moves 0, Par 8, Sun N Midnight"
 }
 
-fn delete_first(tab: BrowserTab) {
-  tab.click("Valleys")
-  tab.click(css(".made:first-child .tools button", text: "Delete"))
-  tab.click(css(".confirm-buttons .danger"))
-}
-
 test "deleting the open valley opens the first, and takes its best and its trip but no other's" {
   set_time_limit(120s)
   tab = open_two_ferries()
   open_link(tab, ferry_link)
   drive(tab, "e")
-  delete_first(tab)
+  tab.click("Valleys")
+  press_delete(tab, "The Ferry")
+  say_yes(tab)
   expect tab.is_focused(css("#my-valleys"))
   tab.press("escape")
   expect heading(tab) == "Follow the Shade"
@@ -116,12 +111,12 @@ test "Delete asks first, and leaves another valley open" {
   set_time_limit(120s)
   tab = open_two_ferries()
   tab.click("Valleys")
-  tab.click(css(".made:first-child .tools button", text: "Delete"))
+  press_delete(tab, "The Ferry")
   expect tab.is_visible("Delete “The Ferry”?")
   tab.click("Cancel")
   expect my_valleys(tab).size == 2
-  tab.click("Close")
-  delete_first(tab)
+  press_delete(tab, "The Ferry")
+  say_yes(tab)
   expect my_valleys(tab) == ["The Ferry Par 6 2 moves under way"]
   reload(tab)
   expect figures(tab) == "Moves 2, Par 6, Sun SW 3 pm"
@@ -138,7 +133,7 @@ test "two tabs share a made valley's trip, and both leave it when one deletes it
   first.click("Valleys")
   expect my_valleys(first) == ["The Ferry Par 8 3 moves under way"]
   first.click("Close")
-  delete_first(first)
+  delete_valley(first, "The Ferry")
   expect heading(second) == "Follow the Shade"
 }
 

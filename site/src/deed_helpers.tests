@@ -2,14 +2,12 @@
 import random
 import test_tabs { BrowserTab, css }
 import ./compass { Sun }
+import ./list_helpers { delete_valley, my_valleys }
 import ./maker_helpers { open_maker, save_as }
-import ./play_helpers { drive, my_valleys }
-import ./storage_helpers { delete_valley }
+import ./play_helpers { drive }
 
-// Its snow is firm under every sun. Each sun makes it another valley, which is named for that sun.
-pub const grove = "ttttt-tosht-ttttt"
-
-// Going east crosses it, and so does going west first.
+// Each valley is the grove, and is named for its sun. Going east crosses it, and so does going west
+// first.
 pub type Deed = add(Sun) | delete(Sun) | cross(Sun, moves: Int) | begin(Sun, moves: Int)
 
 pub fn Deed.sun(self) -> Sun {
@@ -42,20 +40,11 @@ fn play(tab: BrowserTab, sun: Sun, route: Str) {
 pub data Standing { best: Int? = none, under_way: Int = 0 }
 pub data Model { valleys: Map<Sun, Standing> }
 
-// Two valleys, and the grove as the draft, as they were saved before each valley had its own keys.
-pub fn first_saves() -> Map<Text, Text> {
-  var saved = Map<Text, Text>()
-  saved["valleys"] = "valley={grove}&sun=n&name=north\nvalley={grove}&sun=e&name=east"
-  saved["scores"] = `{"bests":{"made/n/` + grove + `":5}}`
-  saved["routes"] = `{"level":"made/e/` + grove + `","route":["west"]}`
-  saved["draft"] = `"valley=` + grove + `&sun=n&name="`
-  saved
-}
-
-pub fn Model.of_first_saves() -> Model {
+pub fn Model.of_earlier_saves() -> Model {
   var valleys = Map<Sun, Standing>()
-  valleys[:north] = Standing { best: 5 }
+  valleys[:southwest] = Standing {}
   valleys[:east] = Standing { under_way: 1 }
+  valleys[:north] = Standing { best: 5, under_way: 2 }
   Model { valleys }
 }
 

@@ -8,6 +8,9 @@ pub const small = "xtoo-ooooo-soboh-ooooo-xtoo"
 pub const big =
   "hoocsoooo-wwooooooo-ootootooo-ocoooooco-ooootoooo-otoooooto-ooococooo-ooootoooo-ooooooooo"
 
+// Its snow is firm under every sun, so each sun makes it another valley with a par of 1.
+pub const grove = "ttttt-tosht-ttttt"
+
 // What a generated drawing is made from. It has bare margins of any width, and one sled and one
 // hut, unless they fall on the same square.
 pub data Sketch { ground: [u8; 81], edges: [u8; 4], sled: u8, hut: u8, sun: Sun }

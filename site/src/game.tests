@@ -1,7 +1,8 @@
 import test_tabs { BrowserTab, css, wait }
 import ./canvas_helpers { five_wide, halo_color }
 import ./levels { levels }
-import ./play_helpers { choose_valley, drive, figures, open_game, open_still, report }
+import ./list_helpers { choose_valley }
+import ./play_helpers { drive, figures, open_game, open_still, report }
 import ./window_helpers { desktop, phone }
 
 with test_tabs

@@ -1,8 +1,7 @@
 import test_tabs { BrowserTab, becomes_true, css, wait }
 import ./drawing_helpers { big, small }
-import ./play_helpers {
-  choose_valley, drive, figures, heading, open_game, open_link, reload, report,
-}
+import ./list_helpers { choose_valley }
+import ./play_helpers { drive, figures, heading, open_game, open_link, reload, report }
 import ./storage_helpers { all_saved, saved_keys }
 
 with test_tabs

@@ -60,14 +60,3 @@ pub fn drive(tab: BrowserTab, route: Str) {
 pub fn figures(tab: BrowserTab) -> Text { tab.texts(css(".figures div")).join(", ") }
 
 pub fn report(tab: BrowserTab) -> Text { tab.texts(css(".report")).join("") }
-
-pub fn choose_valley(tab: BrowserTab, number: Int) {
-  tab.click("Valleys")
-  tab.click(css("dialog ol li:nth-child({number}) button"))
-}
-
-// Reads the cards under My valleys, once their pars have been found. The list has to be open.
-pub fn my_valleys(tab: BrowserTab) -> List<Text> {
-  expect becomes_true(10s, () => not tab.has_text(css("dialog"), "Checking"))
-  tab.texts(css(".made .valley"))
-}

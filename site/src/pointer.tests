@@ -1,6 +1,7 @@
 import test_tabs { BrowserTab, css, wait }
 import ./canvas_helpers { arrow_color, five_wide, seven_wide, suns_drawn }
-import ./play_helpers { choose_valley, drive, figures, open_game, open_still, report }
+import ./list_helpers { choose_valley }
+import ./play_helpers { drive, figures, open_game, open_still, report }
 import ./pointer_helpers { Device, Spot }
 import ./window_helpers { desktop, phone }
 

@@ -1,14 +1,13 @@
 import random
 import test_tabs { BrowserTab, css, wait }
 import ./canvas_helpers { seven_wide }
+import ./drawing_helpers { grove }
+import ./list_helpers { cards, choose_valley, crossed, delete_valley }
 import ./play_helpers {
-  choose_valley, drive, figures, first_route, heading, open_game, open_link, open_still, reload,
-  report,
+  drive, figures, first_route, heading, open_game, open_link, open_still, reload, report,
 }
 import ./solver
-import ./storage_helpers {
-  all_saved, cards, crossed, delete_valley, fill_storage, notice, saved_keys,
-}
+import ./storage_helpers { all_saved, earlier_saves, fill_storage, notice, saved_keys }
 import ./trip { Trip }
 import ./window_helpers { desktop, phone }
 import ./words
@@ -404,29 +403,16 @@ test "a bad best counts as no score for its valley alone, until the next arrival
   expect tab.texts(css(".total")) == ["6 of 36 stars"]
 }
 
-// As the page saved them before each valley had keys of its own.
-fn earlier_saves() -> Map<Text, Text> {
-  var saved = Map<Text, Text>()
-  saved["valleys"] = ["w&name=Zed", "e&name=Mid", "n&name=Ace"]
-    .map(rest => "valley=ttttt-tosht-ttttt&sun={rest}")
-    .join("\n")
-  saved["scores"] = `{"bests":{"The Ferry":7,"made/e/ttttt-tosht-ttttt":3}}`
-  saved["bookmark"] = `{"level":"made/e/ttttt-tosht-ttttt","route":["west"]}`
-  saved["routes"] = `{"level":"made/n/ttttt-tosht-ttttt","route":["west","east"]}`
-  saved["sound"] = "false"
-  saved
-}
-
 test "what an earlier version saved opens untouched, and its valleys keep their order" {
   set_time_limit(120s)
   tab = open_still(saved: earlier_saves())
-  expect heading(tab) == "Mid" and figures(tab) == "Moves 1, Par 1, Sun SE 9 am"
+  expect heading(tab) == "east" and figures(tab) == "Moves 1, Par 1, Sun SE 9 am"
   expect tab.is_visible("Turn sound on") and crossed(tab) == ["4. The Ferry Best 7 · Par 7"]
-  (mid, ace) = ("Mid Best 3 · Par 1 1 move under way", "Ace Par 1 2 moves under way")
-  expect cards(tab) == ["Zed Par 1", mid, ace] and all_saved(tab) == earlier_saves()
-  delete_valley(tab, "Zed")
-  open_link(tab, "valley=ttttt-tosht-ttttt&sun=w&name=Again")
-  expect cards(tab) == [mid, ace, "Again Par 1"]
+  (east, north) = ("east Par 1 1 move under way", "north Best 5 · Par 1 2 moves under way")
+  expect cards(tab) == ["southwest Par 1", east, north] and all_saved(tab) == earlier_saves()
+  delete_valley(tab, "southwest")
+  open_link(tab, "valley={grove}&sun=sw&name=Again")
+  expect cards(tab) == [east, north, "Again Par 1"]
 }
 
 test "Delete works while storage is full, even behind a trip that has no room" {
@@ -437,9 +423,15 @@ test "Delete works while storage is full, even behind a trip that has no room" {
   fill_storage(tab)
   drive(tab, "e")
   tab.click("Dismiss")
-  (name, left) = each(("Mid", "New Par 1"), ("New", "Mid Best 3 · Par 1 1 move under way"))
+  name = each("east", "north", "New")
   delete_valley(tab, name)
   expect not tab.is_visible(notice)
   reload(tab)
-  expect cards(tab).sorted() == ["Ace Par 1 2 moves under way", left, "Zed Par 1"]
+  listed: List<Text> = [
+    "southwest Par 1",
+    "east Par 1 1 move under way",
+    "north Best 5 · Par 1 2 moves under way",
+    "New Par 1",
+  ]
+  expect cards(tab) == listed.filter(card => not card.starts_with(name))
 }

@@ -1,5 +1,5 @@
-import test_tabs { BrowserTab, css }
-import ./play_helpers { my_valleys }
+import test_tabs { BrowserTab }
+import ./drawing_helpers { grove }
 
 pub const notice = "Your changes couldn't be saved on this device."
 
@@ -18,24 +18,17 @@ pub fn fill_storage(tab: BrowserTab) {
   tab.store(:local, "filler", "x".repeat(5 * 1024 * 1024 - used - "filler".size))
 }
 
-pub fn cards(tab: BrowserTab) -> List<Text> {
-  tab.click("Valleys")
-  listed = my_valleys(tab)
-  tab.click("Close")
-  listed
-}
-
-// The cards of those of the twelve that have a best.
-pub fn crossed(tab: BrowserTab) -> List<Text> {
-  tab.click("Valleys")
-  listed = tab.texts(css("dialog ol li", showing: "Best"))
-  tab.click("Close")
-  listed
-}
-
-pub fn delete_valley(tab: BrowserTab, name: Str) {
-  tab.click("Valleys")
-  tab.click(css(".tools[aria-label='{name}'] button", text: "Delete"))
-  tab.click(css(".confirm-buttons .danger"))
-  tab.click("Close")
+// Three groves, in the earlier form of saves, from before each valley had keys of its own. The draft
+// is a grove too.
+pub fn earlier_saves() -> Map<Text, Text> {
+  var saved = Map<Text, Text>()
+  saved["valleys"] = ["sw&name=southwest", "e&name=east", "n&name=north"]
+    .map(rest => "valley={grove}&sun={rest}")
+    .join("\n")
+  saved["scores"] = `{"bests":{"The Ferry":7,"made/n/` + grove + `":5}}`
+  saved["bookmark"] = `{"level":"made/e/` + grove + `","route":["west"]}`
+  saved["routes"] = `{"level":"made/n/` + grove + `","route":["west","east"]}`
+  saved["draft"] = `"valley=` + grove + `&sun=n&name="`
+  saved["sound"] = "false"
+  saved
 }

@@ -2,11 +2,12 @@
 import random
 import test_tabs { css }
 import ./compass { Sun }
-import ./deed_helpers { Deed, Model, first_saves }
+import ./deed_helpers { Deed, Model }
 import ./drawing_helpers { small }
+import ./list_helpers { cards, choose_valley, crossed, delete_valley, say_yes }
 import ./maker_helpers { open_maker, save_as, verdict }
-import ./play_helpers { choose_valley, drive, figures, heading, open_link, open_still, reload }
-import ./storage_helpers { all_saved, cards, crossed, delete_valley, notice }
+import ./play_helpers { drive, figures, heading, open_link, open_still, reload }
+import ./storage_helpers { all_saved, earlier_saves, notice }
 
 with test_tabs
 
@@ -83,8 +84,8 @@ test "the next move saves a draft and a choice of sound that had no room" {
 test "whatever two tabs do round a spell of full storage, the next move leaves all of it saved" {
   set_time_limit(300s)
   var dice = random.new(each(1..=5))
-  (first, second) = (open_still(saved: first_saves()), open_still())
-  var expected = Model.of_first_saves(), shown = Model.of_first_saves()
+  (first, second) = (open_still(saved: earlier_saves()), open_still())
+  var expected = Model.of_earlier_saves(), shown = Model.of_earlier_saves()
   first.set_storage_full(true)
   for _ in 0..4 {
     // A browser always has room for a deletion, which this fake of full storage may refuse.
@@ -114,7 +115,7 @@ test "whatever two tabs do round a spell of full storage, the next move leaves a
 test "whatever two tabs do at the same moment, both are saved" {
   set_time_limit(300s)
   var dice = random.new(each(1..=3))
-  var saved = first_saves(), expected = Model.of_first_saves()
+  var saved = earlier_saves(), expected = Model.of_earlier_saves()
   tabs = ["one", "other"].map(browser => open_still(saved: saved, browser: browser))
   for _ in 0..4 {
     first = expected.draw_deed(edit dice)
@@ -170,7 +171,7 @@ test "whatever another tab does meanwhile, a yes to Replace does what was asked,
     (true, [:renames(:south)], false),
     (true, [:does(:cross(:south, 3)), :does(:begin(:south, 1)), :renames(:east)], true),
   )
-  (tab, other) = (open_still(saved: first_saves()), open_still())
+  (tab, other) = (open_still(saved: earlier_saves()), open_still())
   if has_twin { Deed.add(:south).perform(other) }
   Deed.begin(:north, 1).perform(tab)
   open_maker(tab)
@@ -191,7 +192,7 @@ test "whatever another tab does meanwhile, a yes to Replace does what was asked,
   }
 
   before = cards(other)
-  tab.click(css(".confirm-buttons .danger"))
+  say_yes(tab)
   expect cards(other) == if is_still_true { promised_by(question, before) } else { before }
   expect tab.is_visible("Save and play") != is_still_true
   expect tab.has_text(css("body"), "Nothing was replaced.") != is_still_true

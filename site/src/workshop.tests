@@ -1,11 +1,9 @@
 import test_tabs { BrowserTab, css, wait }
 import ./drawing_helpers { small }
+import ./list_helpers { cards, choose_valley, delete_valley, my_valleys, say_yes }
 import ./maker_helpers { copy_open_valley, mark_at, open_maker, paint, save_as, verdict }
-import ./play_helpers {
-  choose_valley, drive, figures, heading, my_valleys, open_game, open_link, open_still, reload,
-  report, wait_for_valley,
-}
-import ./storage_helpers { all_saved, cards, delete_valley, fill_storage, notice }
+import ./play_helpers { drive, figures, heading, open_game, open_link, open_still, reload, report, wait_for_valley }
+import ./storage_helpers { all_saved, fill_storage, notice }
 import ./window_helpers { is_in_view, usual_sizes }
 
 with test_tabs
@@ -36,8 +34,6 @@ fn move_hut_north(tab: BrowserTab) {
   paint(tab, "Hut", 6, 3)
   expect verdict(tab) == "Par 7"
 }
-
-fn say_yes(tab: BrowserTab) { tab.click(css(".confirm-buttons .danger")) }
 
 fn replace_first(tab: BrowserTab) {
   tab.click("Replace")
