@@ -147,3 +147,12 @@ test "random use doesn't break the page" {
   set_time_limit(120s)
   open_game().run_random_steps(60)
 }
+
+test "keys don't steer behind a dialog, and choosing the open valley keeps its moves" {
+  tab = open_game()
+  drive(tab, "e")
+  tab.click("Valleys")
+  drive(tab, "n")
+  tab.press("enter")
+  expect tab.count(css("dialog")) == 0 and figures(tab) == "Moves 1, Par 6, Sun SE 9 am"
+}

@@ -1,4 +1,4 @@
-import test_tabs { css, wait }
+import test_tabs { BrowserTab, css, wait }
 import ./levels { levels }
 import ./list_helpers { choose_valley }
 import ./play_helpers { drive, figures, first_route, open_game, open_still }
@@ -47,4 +47,41 @@ test "on a short phone, the page scrolls only as far as the card needs" {
   wait(1s)
   expect is_in_view(tab, css("canvas, .arrival .stars, .arrival button"), (360, 560))
   expect tab.is_focused("Next valley")
+}
+
+fn arrival(tab: BrowserTab) -> List<Text> {
+  [tab.name_of(css(".arrival .stars"))] + tab.texts(css(".arrival h2, .arrival p"))
+}
+
+test "arriving in par earns three stars, and Enter goes on to the next valley" {
+  tab = open_game()
+  drive(tab, first_route + "w")
+  expect arrival(tab) == ["3 of 3 stars", "Home in 6 moves", "There's no shorter way."]
+  tab.press("enter")
+  expect tab.is_visible("Stepping Stones") and tab.is_disabled("Undo")
+  expect figures(tab) == "Moves 0, Par 9, Sun NE 3 am"
+}
+
+test "a longer trip earns fewer stars, and doesn't spoil the best" {
+  tab = open_game()
+  drive(tab, first_route)
+  tab.click("Play again")
+  drive(tab, "eneesswwnneese")
+  expect arrival(tab)
+    == ["2 of 3 stars", "Home in 14 moves", "There's a way that's 8 moves shorter."]
+  expect tab.count(css(".arrival .earned")) == 2
+  tab.reload()
+  tab.click("Valleys")
+  expect tab.count(css("dialog .earned")) == 3
+  expect tab.texts(css("dialog small"))[..2] == ["Best 6 · Par 6", "Par 9"]
+  expect tab.texts(css(".total")) == ["3 of 36 stars"]
+}
+
+test "the last valley ends with the total, and leads back to the list" {
+  tab = open_game()
+  choose_valley(tab, 12)
+  drive(tab, "nnenwwnwewwswneeeswnwwseeeesennnnnwn")
+  expect tab.is_visible("That was the last valley. You have 3 of 36 stars.")
+  tab.click("All valleys")
+  expect tab.texts(css("dialog small")).last() == "Best 36 · Par 36"
 }

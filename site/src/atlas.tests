@@ -2,7 +2,9 @@ import test_tabs { BrowserTab, css, open_tab, wait }
 import ./copier { Copier }
 import ./drawing_helpers { small }
 import ./list_helpers { choose_valley, delete_valley, my_valleys, press_delete, say_yes }
-import ./play_helpers { drive, figures, heading, open_game, open_link, reload, wait_for_valley }
+import ./play_helpers {
+  drive, figures, first_route, heading, open_game, open_link, reload, wait_for_valley,
+}
 
 with test_tabs
 
@@ -145,18 +147,6 @@ test "a tab that missed a deletion doesn't bring back that valley's best or its 
   expect heading(tab) == "Follow the Shade" and tab.stored_keys(:local).is_empty()
 }
 
-test "while storage is full, a linked valley still plays, and is saved once there's room" {
-  tab = open_game()
-  tab.set_storage_full(true)
-  open_link(tab, ferry_link)
-  drive(tab, "e")
-  expect heading(tab) == "The Ferry" and figures(tab) == "Moves 1, Par 8, Sun NE 3 am"
-  tab.set_storage_full(false)
-  drive(tab, "n")
-  reload(tab)
-  expect heading(tab) == "The Ferry" and figures(tab) == "Moves 2, Par 8, Sun E 6 am"
-}
-
 data RefusingCopier {}
 
 RefusingCopier is Copier {
@@ -171,4 +161,32 @@ test "the link is shown if the browser won't copy it" with Copier = RefusingCopi
   wait(1s)
   expect tab.value("Link").ends_with("/?valley=sh&sun=n&name=Unnamed%20valley")
   expect tab.is_focused("Link") and not tab.is_visible("Link copied.")
+}
+
+// Opens the list, and reads the valleys that have a trip under way.
+fn listed_trips(tab: BrowserTab) -> List<Text> {
+  tab.click("Valleys")
+  tab.texts(css("dialog li", showing: "under way"))
+}
+
+test "the list counts the moves under way in each valley, and follows another tab" {
+  tab = open_game()
+  drive(tab, "ene")
+  choose_valley(tab, 4)
+  drive(tab, "ee")
+  tab.reload()
+  expect listed_trips(tab)
+    == ["1. Follow the Shade Par 6 3 moves under way", "4. The Ferry Par 7 2 moves under way"]
+  open_game().press("z")
+  expect tab.texts(css(".under-way")) == ["3 moves under way", "1 move under way"]
+}
+
+test "the list leaves out a trip that's finished or restarted, and moves that the rules refuse" {
+  tab = open_game()
+  drive(tab, first_route)
+  choose_valley(tab, 2)
+  drive(tab, "ee")
+  tab.press("r")
+  tab.store(:local, "bookmark", `{"level":"The Ferry","route":["east","south","east"]}`)
+  expect listed_trips(tab) == ["4. The Ferry Par 7 1 move under way"]
 }

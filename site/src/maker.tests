@@ -1,7 +1,9 @@
 import test_tabs { css, open_tab, wait }
 import ./drawing_helpers { big, small }
 import ./list_helpers { my_valleys }
-import ./maker_helpers { copy_open_valley, count_of, mark_at, open_maker, paint, save_as, square, verdict, verdict_now }
+import ./maker_helpers {
+  copy_open_valley, count_of, mark_at, open_maker, paint, save_as, square, verdict, verdict_now,
+}
 import ./play_helpers { drive, figures, heading, open_game, open_link, wait_for_valley }
 import ./storage_helpers { all_saved, saved_keys }
 import ./window_helpers { is_in_view, usual_sizes }

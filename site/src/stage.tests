@@ -1,9 +1,10 @@
 import test_tabs { wait }
-import ./canvas_helpers { arrow_color, five_wide, snowflake_color, suns_drawn }
+import ./canvas_helpers { arrow_color, five_wide, seven_wide, snowflake_color, suns_drawn }
 import ./compass { Direction }
 import ./grid { Square }
 import ./levels { levels }
-import ./play_helpers { drive, open_game, open_still }
+import ./list_helpers { choose_valley }
+import ./play_helpers { drive, figures, open_game, open_still, report }
 import ./valley { Snow, Valley }
 import ./window_helpers { desktop }
 
@@ -106,4 +107,22 @@ test "each look ahead draws the sun and the snow that so many moves really make"
     expect suns_drawn(tab) == [real.sun.initials] and five_wide.has_sled(tab, 1, 2)
     five_wide.expect_ground(tab, snow_rows(real, Square { x: 1, y: 2 }))
   }
+}
+
+test "a pushed crate takes its shade along, and is still there after a reload" {
+  tab = open_game()
+  choose_valley(tab, 4)
+  drive(tab, "eeee")
+  if each(false, true) { tab.reload() }
+  wait(2s)
+  expect figures(tab) == "Moves 4, Par 7, Sun SE 9 am"
+  seven_wide.expect_ground(tab, [
+    "  ~.F", " ~.FtH", "....F..", "..ttS#.", "......~", " ...~~", "  .~~",
+  ])
+  lid = seven_wide.color(tab, 5.07, 2.45)
+  expect (lid.r, lid.g, lid.b) == (255, 212, 136)
+  drive(tab, "ee")
+  expect report(tab) == "Stranded! The sled has nowhere to go, so undo a move."
+  for _ in 0..2 { tab.click("Undo") }
+  expect figures(tab) == "Moves 3, Par 7, Sun E 6 am"
 }

@@ -18,8 +18,8 @@ pub fn fill_storage(tab: BrowserTab) {
   tab.store(:local, "filler", "x".repeat(5 * 1024 * 1024 - used - "filler".size))
 }
 
-// Three groves, in the earlier form of saves, from before each valley had keys of its own. The draft
-// is a grove too.
+// Three groves, in the earlier form of saves, from before each valley had keys of its own. The
+// draft is a grove too.
 pub fn earlier_saves() -> Map<Text, Text> {
   var saved = Map<Text, Text>()
   saved["valleys"] = ["sw&name=southwest", "e&name=east", "n&name=north"]

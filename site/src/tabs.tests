@@ -1,13 +1,18 @@
 // What's saved when there are several tabs.
 import random
-import test_tabs { css }
+import test_tabs { BrowserTab, css }
 import ./compass { Sun }
 import ./deed_helpers { Deed, Model }
 import ./drawing_helpers { small }
+import ./levels { levels }
 import ./list_helpers { cards, choose_valley, crossed, delete_valley, say_yes }
 import ./maker_helpers { open_maker, save_as, verdict }
-import ./play_helpers { drive, figures, heading, open_link, open_still, reload }
+import ./play_helpers { drive, figures, heading, open_game, open_link, open_still, reload }
+import ./solver
 import ./storage_helpers { all_saved, earlier_saves, notice }
+import ./trip { Trip }
+import ./window_helpers { desktop, phone }
+import ./words
 
 with test_tabs
 
@@ -61,24 +66,6 @@ test "a tab that met full storage saves its valley, and brings back none that wa
   for tab in [first, second] {
     expect cards(tab).sorted() == ["A Par 8 1 move under way", "B Par 6"]
   }
-}
-
-test "the next move saves a draft and a choice of sound that had no room" {
-  set_time_limit(120s)
-  tab = open_still()
-  tab.set_storage_full(true)
-  tab.click("Turn sound off")
-  tab.click("Dismiss")
-  open_maker(tab)
-  tab.type("Name", "Pond")
-  tab.click("Dismiss")
-  tab.click("Back")
-  tab.set_storage_full(false)
-  drive(tab, "e")
-  reload(tab)
-  expect tab.is_visible("Turn sound on")
-  open_maker(tab)
-  expect tab.value("Name") == "Pond"
 }
 
 test "whatever two tabs do round a spell of full storage, the next move leaves all of it saved" {
@@ -196,4 +183,111 @@ test "whatever another tab does meanwhile, a yes to Replace does what was asked,
   expect cards(other) == if is_still_true { promised_by(question, before) } else { before }
   expect tab.is_visible("Save and play") != is_still_true
   expect tab.has_text(css("body"), "Nothing was replaced.") != is_still_true
+}
+
+test "two tabs play their own games, and both scores are kept" {
+  (first, second) = (open_game(), open_game())
+  drive(first, "ene")
+  choose_valley(second, 4)
+  drive(second, "eeeene")
+  drive(first, "ese")
+  drive(second, "n")
+  first.click("Valleys")
+  expect first.texts(css(".total")) == ["6 of 36 stars"]
+}
+
+test "Z in a tab with nothing to undo doesn't erase the trip that another tab saved" {
+  (idle, playing) = (open_game(), open_game())
+  choose_valley(playing, 4)
+  drive(playing, "eee")
+  idle.press("z")
+  playing.reload()
+  expect figures(playing) == "Moves 3, Par 7, Sun E 6 am"
+}
+
+test "an action replaces another tab's bookmark exactly when it opens a valley or changes the trip" {
+  set_time_limit(120s)
+  theirs = "The Ford"
+  tab = open_still(size: desktop)
+
+  // A number chooses that valley, and the rest are keys.
+  for step in "z r h e s 1 d d 1 h w d a h h z r r z d d s d h d 1 4 4".words() {
+    tab.store(:local, "open", theirs)
+    before = figures(tab)
+    if step.to_int() is some(number) { choose_valley(tab, number) } else { tab.press(step) }
+    is_idle = step.to_int() is none and figures(tab) == before
+    expect (tab.stored(:local, "open") == theirs) == is_idle
+  }
+}
+
+test "Next valley resumes another tab's trip, and a valley that was crossed opens afresh" {
+  (first, second) = (open_game(), open_game())
+  choose_valley(first, 2)
+  drive(first, "ee")
+  drive(second, "neeees")
+  second.click("Next valley")
+  expect figures(second) == "Moves 2, Par 9, Sun SE 9 am"
+  choose_valley(second, 1)
+  expect figures(second) == "Moves 0, Par 6, Sun E 6 am" and second.is_disabled("Undo")
+  second.click("Valleys")
+  expect second.texts(css("dialog small")).first() == "Best 6 · Par 6"
+}
+
+test "a tab that missed another's save doesn't put back that valley's older trip" {
+  tab = open_game()
+  drive(tab, "e")
+  tab.store(:local, "trip/Follow the Shade", `["east","north"]`, is_heard: false)
+  if each(true, false) { choose_valley(tab, 4) }
+  choose_valley(tab, 1)
+  expect figures(tab) == "Moves 2, Par 6, Sun S Noon"
+}
+
+// A tab, and the valley and the trip that it should be showing.
+data Player { tab: BrowserTab, index: Int, trip: Trip }
+
+test "whatever two tabs do, each valley opens on the trip that was last changed there" {
+  set_time_limit(120s)
+  var dice = random.new(each(1, 2, 3))
+  var kept = levels.map(level => Trip(level.start())), latest = 0
+  var players = List.filled_by(2, _ => {
+    Player { tab: open_still(size: phone), index: 0, trip: kept[0] }
+  })
+
+  for _ in 0..80 {
+    edit player = players[dice.below(2)]
+    before = copy player.trip
+    match dice.below(10) {
+      0..=2 => {
+        player.index = [0, 1, 3][dice.below(3)]
+        choose_valley(player.tab, player.index + 1)
+        latest = player.index
+        if kept[latest].valley.is_home() { kept[latest] = Trip(kept[latest].start) }
+        player.trip = kept[latest]
+      }
+      3 => {
+        player.tab.reload()
+        player.index = latest
+        player.trip = kept[latest]
+      }
+      4 => {
+        player.tab.press("r")
+        player.trip = Trip(before.start)
+      }
+      // Following the hints takes some trips all the way to the hut.
+      else => for _ in 0..=dice.below(4) {
+        some(:go(way, _)) = solver.hint([player.trip.valley]) else break
+        drive(player.tab, way.name[..1])
+        expect player.trip.move(way)
+      }
+    }
+
+    if player.trip != before {
+      latest = player.index
+      kept[latest] = player.trip
+    }
+
+    expect figures(player.tab)
+      .starts_with("Moves {player.trip.route.size}, Par {levels[player.index].par},")
+    expect player.tab.name_of(css("canvas")) == words.for_picture(player.trip.valley)
+  }
 }

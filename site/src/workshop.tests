@@ -2,7 +2,9 @@ import test_tabs { BrowserTab, css, wait }
 import ./drawing_helpers { small }
 import ./list_helpers { cards, choose_valley, delete_valley, my_valleys, say_yes }
 import ./maker_helpers { copy_open_valley, mark_at, open_maker, paint, save_as, verdict }
-import ./play_helpers { drive, figures, heading, open_game, open_link, open_still, reload, report, wait_for_valley }
+import ./play_helpers {
+  drive, figures, heading, open_game, open_link, open_still, reload, report, wait_for_valley,
+}
 import ./storage_helpers { all_saved, fill_storage, notice }
 import ./window_helpers { is_in_view, usual_sizes }
 

@@ -1,0 +1,44 @@
+// What the page does with the earlier form of saves.
+import test_tabs
+import ./drawing_helpers { grove }
+import ./list_helpers { cards, choose_valley, crossed, delete_valley }
+import ./play_helpers { drive, figures, heading, open_game, open_link, open_still }
+import ./storage_helpers { all_saved, earlier_saves, fill_storage, notice }
+
+with test_tabs
+
+test "what an earlier version saved opens untouched, and its valleys keep their order" {
+  set_time_limit(120s)
+  tab = open_still(saved: earlier_saves())
+  expect heading(tab) == "east" and figures(tab) == "Moves 1, Par 1, Sun SE 9 am"
+  expect tab.is_visible("Turn sound on") and crossed(tab) == ["4. The Ferry Best 7 · Par 7"]
+  (east, north) = ("east Par 1 1 move under way", "north Best 5 · Par 1 2 moves under way")
+  expect cards(tab) == ["southwest Par 1", east, north] and all_saved(tab) == earlier_saves()
+  delete_valley(tab, "southwest")
+  open_link(tab, "valley={grove}&sun=sw&name=Again")
+  expect cards(tab) == [east, north, "Again Par 1"]
+}
+
+test "a trip that was saved as a lone bookmark outlasts a visit to another valley" {
+  tab = open_game()
+  tab.store(:local, "bookmark", `{"level":"The Ferry","route":["east","east"]}`)
+  tab.reload()
+  expect figures(tab) == "Moves 2, Par 7, Sun NE 3 am"
+  choose_valley(tab, 1)
+  drive(tab, "e")
+  tab.reload()
+  choose_valley(tab, 4)
+  expect figures(tab) == "Moves 2, Par 7, Sun NE 3 am"
+}
+
+test "a lone bookmark isn't replaced while there's no room to keep its trip" {
+  tab = open_game()
+  tab.store(:local, "bookmark", `{"level":"The Ferry","route":["east","east"]}`)
+  fill_storage(tab)
+  tab.reload()
+  choose_valley(tab, 8)
+  expect tab.is_visible(notice)
+  tab.reload()
+  choose_valley(tab, 4)
+  expect figures(tab) == "Moves 2, Par 7, Sun NE 3 am"
+}
