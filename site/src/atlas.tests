@@ -5,15 +5,17 @@ import ./list_helpers { choose_valley, delete_valley, my_valleys, press_delete, 
 import ./play_helpers {
   drive, figures, first_route, heading, open_game, open_link, reload, wait_for_valley,
 }
+import ./storage_helpers { Form }
 
 with test_tabs
 
 const ferry_link = "valley={small}&sun=n&name=The%20Ferry&par=3"
 
-// Crosses one made valley in par, and leaves another of the same name open after two moves.
-fn open_two_ferries() -> BrowserTab {
+// Crosses one made valley in par, and leaves another of the same name open after two moves. The
+// Ferry of the twelve has a best, which is saved in the given form.
+fn open_two_ferries(form: Form) -> BrowserTab {
   tab = open_game()
-  tab.store(:local, "scores", `{"bests":{"The Ferry":7}}`)
+  form.store_bests(tab, [("The Ferry", "7")])
   open_link(tab, ferry_link)
   expect figures(tab) == "Moves 0, Par 8, Sun N Midnight"
   drive(tab, "ensneees")
@@ -26,7 +28,7 @@ fn open_two_ferries() -> BrowserTab {
 
 test "each made valley is listed with its own best and trip, and its stars aren't among the 36" {
   set_time_limit(120s)
-  tab = open_two_ferries()
+  tab = open_two_ferries(each(Form.all))
   choose_valley(tab, 2)
   reload(tab)
   tab.click("Valleys")
@@ -39,7 +41,7 @@ test "each made valley is listed with its own best and trip, and its stars aren'
 
 test "a made valley that's chosen before its par is known opens once it is" {
   tab = open_game()
-  tab.store(:local, "valleys", "valley={small}&sun=n&name=Mine")
+  each(Form.all).store_valleys(tab, [("n", "Mine")])
   tab.click("Valleys")
   expect tab.texts(css(".made .valley")) == ["Mine Checking…"]
   tab.click(css(".made .valley"))
@@ -48,16 +50,17 @@ test "a made valley that's chosen before its par is known opens once it is" {
 }
 
 test "storage can't give a made valley a false par, a best below it, or a way that it hasn't" {
+  form = each(Form.all)
   tab = open_game()
-  tab.store(:local, "valleys", "valley={small}&sun=n&name=A&par=3\nvalley={small}&sun=w&name=B")
-  tab.store(:local, "scores", `{"bests":{"made/n/` + small + `":3}}`)
-  tab.store(:local, "bookmark", `{"level":"made/w/` + small + `","route":[]}`)
+  form.store_valleys(tab, [("n", "A"), ("w", "B")])
+  form.store_bests(tab, [("made/n/{small}", "3")])
+  form.store_bookmark(tab, "made/w/{small}", "")
   reload(tab)
   expect heading(tab) == "Follow the Shade"
   tab.click("Valleys")
   expect my_valleys(tab) == ["A Par 8", "B No way to the hut"]
   expect tab.is_disabled(css(".made:last-child .valley"))
-  tab.store(:local, "scores", `{"bests":{"made/n/` + small + `":9}}`)
+  form.store_bests(tab, [("made/n/{small}", "9")])
   expect my_valleys(tab)[0] == "A Best 9 · Par 8"
 }
 
@@ -77,7 +80,7 @@ test "a copied link opens the same valley in another browser" {
 
 test "deleting the open valley opens the first, and takes its best and its trip but no other's" {
   set_time_limit(120s)
-  tab = open_two_ferries()
+  tab = open_two_ferries(each(Form.all))
   open_link(tab, ferry_link)
   drive(tab, "e")
   tab.click("Valleys")
@@ -111,7 +114,7 @@ test "a long name fits a phone, in the panel, the list and Delete's question" {
 
 test "Delete asks first, and leaves another valley open" {
   set_time_limit(120s)
-  tab = open_two_ferries()
+  tab = open_two_ferries(each(Form.all))
   tab.click("Valleys")
   press_delete(tab, "The Ferry")
   expect tab.is_visible("Delete “The Ferry”?")
@@ -187,6 +190,6 @@ test "the list leaves out a trip that's finished or restarted, and moves that th
   choose_valley(tab, 2)
   drive(tab, "ee")
   tab.press("r")
-  tab.store(:local, "bookmark", `{"level":"The Ferry","route":["east","south","east"]}`)
+  each(Form.all).store_bookmark(tab, "The Ferry", "ese")
   expect listed_trips(tab) == ["4. The Ferry Par 7 1 move under way"]
 }

@@ -1,9 +1,10 @@
-// What the page does with the earlier form of saves.
+// What the page does with the earlier form of saves. Tests in other files try it too, beside the
+// current form, wherever they say `each(Form.all)`.
 import test_tabs
 import ./drawing_helpers { grove }
 import ./list_helpers { cards, choose_valley, crossed, delete_valley }
 import ./play_helpers { drive, figures, heading, open_game, open_link, open_still }
-import ./storage_helpers { all_saved, earlier_saves, fill_storage, notice }
+import ./storage_helpers { Form, all_saved, earlier_saves, fill_storage, notice }
 
 with test_tabs
 
@@ -21,7 +22,7 @@ test "what an earlier version saved opens untouched, and its valleys keep their 
 
 test "a trip that was saved as a lone bookmark outlasts a visit to another valley" {
   tab = open_game()
-  tab.store(:local, "bookmark", `{"level":"The Ferry","route":["east","east"]}`)
+  Form.earlier.store_bookmark(tab, "The Ferry", "ee")
   tab.reload()
   expect figures(tab) == "Moves 2, Par 7, Sun NE 3 am"
   choose_valley(tab, 1)
@@ -33,7 +34,7 @@ test "a trip that was saved as a lone bookmark outlasts a visit to another valle
 
 test "a lone bookmark isn't replaced while there's no room to keep its trip" {
   tab = open_game()
-  tab.store(:local, "bookmark", `{"level":"The Ferry","route":["east","east"]}`)
+  Form.earlier.store_bookmark(tab, "The Ferry", "ee")
   fill_storage(tab)
   tab.reload()
   choose_valley(tab, 8)

@@ -3,6 +3,7 @@ import ./canvas_helpers { five_wide, halo_color }
 import ./levels { levels }
 import ./list_helpers { choose_valley }
 import ./play_helpers { drive, figures, open_game, open_still, report }
+import ./storage_helpers { Form }
 import ./window_helpers { desktop, phone }
 
 with test_tabs
@@ -58,14 +59,9 @@ test "Undo brings back the moves that Go back took off" {
 }
 
 test "going back takes off every move that it said it would, even after a thousand in circles" {
-  lead_in = `"east","north","south","east","east","south","north","south"`
-  lap = `,"south","east","east","north","south","west","west","north"`
+  (lead_in, lap) = ("enseesns", "seenswwn")
   tab = open_game()
-  tab.store(
-    :local,
-    "bookmark",
-    `{"level":"Special Delivery","route":[` + lead_in + lap.repeat(130) + "]}",
-  )
+  each(Form.all).store_bookmark(tab, "Special Delivery", lead_in + lap.repeat(130))
   tab.reload()
   expect figures(tab) == "Moves 1048, Par 16, Sun S Noon"
   tab.click("Hint")

@@ -2,26 +2,36 @@
 import test_tabs { css }
 import ./list_helpers { choose_valley, crossed }
 import ./play_helpers { drive, figures, first_route, open_game }
-import ./storage_helpers { saved_keys }
+import ./storage_helpers { Form, saved_keys }
 
 with test_tabs
 
 test "a saved game is followed only as far as it keeps the rules" {
-  (saved, expected) = each(
-    (`{"level":"Follow the Shade","route":["east","east","north"]}`, "Moves 1, Par 6, Sun SE 9 am"),
-    (`{"level":"Atlantis","route":["east"]}`, "Moves 0, Par 6, Sun E 6 am"),
-    ("nonsense", "Moves 0, Par 6, Sun E 6 am"),
+  (course, route, expected) = each(
+    ("Follow the Shade", "een", "Moves 1, Par 6, Sun SE 9 am"),
+    ("Atlantis", "e", "Moves 0, Par 6, Sun E 6 am"),
   )
   tab = open_game()
-  tab.store(:local, "bookmark", saved)
+  each(Form.all).store_bookmark(tab, course, route)
   tab.reload()
   expect figures(tab) == expected
 }
 
-test "a score is saved only at the hut, beside the others, and leaves out moves taken back" {
-  earlier = `{"bests":{"Follow the Shade":14}}`
+test "a saved game that can't be read opens the first valley afresh" {
   tab = open_game()
-  tab.store(:local, "scores", earlier)
+  match each(Form.all) {
+    :current => for key in ["open", "trip/Follow the Shade"] { tab.store(:local, key, "nonsense") }
+    :earlier => tab.store(:local, "bookmark", "nonsense")
+  }
+
+  tab.reload()
+  expect figures(tab) == "Moves 0, Par 6, Sun E 6 am"
+}
+
+test "a score is saved only at the hut, beside the others, and leaves out moves taken back" {
+  tab = open_game()
+  each(Form.all).store_bests(tab, [("Follow the Shade", "14")])
+  (others, earlier_scores) = (saved_keys(tab, "best/"), tab.stored(:local, "scores"))
   choose_valley(tab, 4)
   drive(tab, "ee")
   tab.click("Restart")
@@ -30,13 +40,13 @@ test "a score is saved only at the hut, beside the others, and leaves out moves 
   drive(tab, "ne")
   tab.click("Hint")
   tab.click("+1")
-  expect saved_keys(tab, "best/").is_empty()
+  expect saved_keys(tab, "best/") == others
   drive(tab, "n")
-  expect saved_keys(tab, "best/") == ["best/7/The Ferry"]
+  expect saved_keys(tab, "best/") == others + ["best/7/The Ferry"]
   for key in ["z", "r", "z"] { tab.press(key) }
   choose_valley(tab, 2)
-  expect saved_keys(tab, "best/") == ["best/7/The Ferry"]
-    and tab.stored(:local, "scores") == earlier
+  expect saved_keys(tab, "best/") == others + ["best/7/The Ferry"]
+    and tab.stored(:local, "scores") == earlier_scores
   expect crossed(tab)
     == ["1. Follow the Shade Best 14 · Par 6", "4. The Ferry Best 7 · Par 7 6 moves under way"]
 }
@@ -91,8 +101,8 @@ test "looking at another valley keeps the trip, and Undo then takes its moves ba
 
 test "a trip or a bookmark that can't be read costs no other valley its trip" {
   set_time_limit(120s)
-  is_earlier = each(false, true)
-  sound = if is_earlier {
+  form = each(Form.all)
+  sound = if form == :earlier {
     `{"level":"Stepping Stones","route":["east","east"]}`
   } else {
     `["east","east"]`
@@ -100,7 +110,7 @@ test "a trip or a bookmark that can't be read costs no other valley its trip" {
 
   damaged = each(sound.replace("east", "up"), sound[..sound.size - 11], "null")
   tab = open_game()
-  if is_earlier {
+  if form == :earlier {
     first = `{"level":"Follow the Shade","route":["east","north","east"]}`
     last = `{"level":"The Ferry","route":["east","east"]}`
     tab.store(:local, "routes", "{first}\n{damaged}\n{last}")
@@ -127,7 +137,7 @@ test "a trip or a bookmark that can't be read costs no other valley its trip" {
 test "a bad best counts as no score for its valley alone, until the next arrival there" {
   bad = each("-5", "5", "6.5", `"six"`)
   tab = open_game()
-  tab.store(:local, "scores", `{"bests":{"Follow the Shade":` + bad + `,"The Ferry":7}}`)
+  each(Form.all).store_bests(tab, [("Follow the Shade", bad), ("The Ferry", "7")])
   tab.reload()
   tab.click("Valleys")
   expect tab.texts(css("dialog small"))[..4] == ["Par 6", "Par 9", "Par 10", "Best 7 · Par 7"]

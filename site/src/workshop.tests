@@ -266,6 +266,8 @@ test "a new version has no best or trip, even if a lost valley with its drawing 
   copy_open_valley(tab)
   tab.click("SE")
   expect verdict(tab) == "Par 6"
+
+  // It left them in both forms of saves, the earlier and then the current.
   tab.store(:local, "scores", `{"bests":{"made/se/` + small + `":9}}`)
   tab.store(:local, "routes", `{"level":"made/se/` + small + `","route":["east"]}`)
   tab.store(:local, "best/8/made/se/{small}", "")
