@@ -1,6 +1,6 @@
 """Drives the built site in Chromium, for what a page test can't do.
 
-A page test's tabs take turns, and its browser always has the usual font.
+A page test's tabs take turns, its browser always has the usual font, and its workers always load.
 """
 import contextlib
 import fcntl
@@ -115,10 +115,13 @@ class Tab:
             f".findLast(it => (it.ariaLabel ?? it.innerText.trim()) == {json.dumps(label)}).click()"
         )
 
+    def press(self, key, code):
+        for kind in ["keyDown", "keyUp"]:
+            self.call("Input.dispatchKeyEvent", type=kind, key=key, code=code)
+
     def drive(self, route):
         for way in route:
-            for kind in ["keyDown", "keyUp"]:
-                self.call("Input.dispatchKeyEvent", type=kind, key=ARROWS[way], code=ARROWS[way])
+            self.press(ARROWS[way], ARROWS[way])
 
     def my_valleys(self):
         self.click("Valleys")
@@ -129,9 +132,9 @@ class Tab:
 
 
 @contextlib.contextmanager
-def open_browser():
+def open_browser(handler_class=QuietHandler):
     """Serves the site that SITE names on the loopback address, and starts Chromium."""
-    handler = functools.partial(QuietHandler, directory=os.environ["SITE"])
+    handler = functools.partial(handler_class, directory=os.environ["SITE"])
     server = http.server.ThreadingHTTPServer(("127.0.0.1", 0), handler)
     threading.Thread(target=server.serve_forever, daemon=True).start()
     program = os.environ.get("CHROME") or os.environ.get("CHROME_PATH") or shutil.which("chromium")

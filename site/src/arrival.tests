@@ -77,6 +77,16 @@ test "a longer trip earns fewer stars, and doesn't spoil the best" {
   expect tab.texts(css(".total")) == ["3 of 36 stars"]
 }
 
+test "more than eight moves over par earns one star" {
+  tab = open_game()
+  drive(tab, "eneessww" + "nneessww" + "nneese")
+  expect arrival(tab)
+    == ["1 of 3 stars", "Home in 22 moves", "There's a way that's 16 moves shorter."]
+  tab.click("Valleys")
+  expect tab.texts(css("dialog small")).first() == "Best 22 · Par 6"
+  expect tab.texts(css(".total")) == ["1 of 36 stars"]
+}
+
 test "the last valley ends with the total, and leads back to the list" {
   tab = open_game()
   choose_valley(tab, 12)

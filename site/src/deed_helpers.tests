@@ -1,8 +1,8 @@
 // Things that a player can do to some small made valleys, and a plain model of what they leave.
 import random
-import test_tabs { BrowserTab, css }
+import test_tabs { BrowserTab }
 import ./compass { Sun }
-import ./list_helpers { delete_valley, my_valleys }
+import ./list_helpers { choose_made, delete_valley }
 import ./maker_helpers { open_maker, save_as }
 import ./play_helpers { drive }
 
@@ -30,9 +30,7 @@ pub fn Deed.perform(self, tab: BrowserTab) {
 }
 
 fn play(tab: BrowserTab, sun: Sun, route: Str) {
-  tab.click("Valleys")
-  _ = my_valleys(tab)
-  tab.click(css(".made:has([aria-label='{sun.name}']) .valley"))
+  choose_made(tab, sun.name)
   tab.press("r")
   drive(tab, route)
 }

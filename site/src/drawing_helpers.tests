@@ -11,6 +11,11 @@ pub const big =
 // Its snow is firm under every sun, so each sun makes it another valley with a par of 1.
 pub const grove = "ttttt-tosht-ttttt"
 
+// Links to three made valleys, whose pars are 8, 6 and 1.
+pub const link_a = "valley={small}&sun=n&name=A"
+pub const link_b = "valley={small}&sun=se&name=B"
+pub const link_d = "valley=sh&sun=n&name=D"
+
 // What a generated drawing is made from. It has bare margins of any width, and one sled and one
 // hut, unless they fall on the same square.
 pub data Sketch { ground: [u8; 81], edges: [u8; 4], sled: u8, hut: u8, sun: Sun }

@@ -1,6 +1,6 @@
 import test_tabs { BrowserTab, becomes_true, css, wait }
 import ./drawing_helpers { big, small }
-import ./list_helpers { choose_valley }
+import ./list_helpers { cards, choose_valley }
 import ./play_helpers { drive, figures, heading, open_game, open_link, reload, report }
 import ./storage_helpers { all_saved, saved_keys }
 
@@ -27,6 +27,26 @@ test "a link that can't be opened says why, and changes nothing saved" {
     expect heading(tab) == "Follow the Shade" and figures(tab) == "Moves 1, Par 6, Sun SE 9 am"
     expect all_saved(tab) == before and tab.address() == "/"
   }
+}
+
+test "a link in capitals is refused, and an address with only a name isn't a link" {
+  set_time_limit(120s)
+  (query, reason) = each<(Text, Text?)>(
+    ("valley=SH&sun=n", "Its drawing has a letter that isn't one of o, x, w, b, c, t, h and s"),
+    ("valley=sh&sun=N", "Its sun isn't one of n, ne, e, se, s, sw, w and nw"),
+    ("name=A", none),
+  )
+  tab = open_game()
+  drive(tab, "e")
+  open_link(tab, query)
+  if reason is some(given) {
+    expect tab.is_visible("That link can't be opened. {given}.")
+  } else {
+    expect not tab.has_text(css("body"), "That link") and tab.address() == "/?name=A"
+  }
+
+  expect heading(tab) == "Follow the Shade" and figures(tab) == "Moves 1, Par 6, Sun SE 9 am"
+  expect cards(tab).is_empty()
 }
 
 test "a bad link leaves a made valley open, with its trip" {

@@ -12,6 +12,12 @@ pub fn my_valleys(tab: BrowserTab) -> List<Text> {
   tab.texts(css(".made .valley"))
 }
 
+pub fn choose_made(tab: BrowserTab, name: Str) {
+  tab.click("Valleys")
+  _ = my_valleys(tab)
+  tab.click(css(".made:has([aria-label='{name}']) .valley"))
+}
+
 // Opens the list, reads the cards under My valleys, and closes it.
 pub fn cards(tab: BrowserTab) -> List<Text> {
   tab.click("Valleys")

@@ -36,3 +36,9 @@ pub fn save_as(tab: BrowserTab, name: Str) {
   expect verdict(tab).starts_with("Par")
   tab.click("Save and play")
 }
+
+// The draft has to be a copy of the small drawing, with the sun in the north.
+pub fn move_hut_north(tab: BrowserTab) {
+  paint(tab, "Hut", 6, 3)
+  expect verdict(tab) == "Par 7"
+}

@@ -17,6 +17,18 @@ test "a saved game is followed only as far as it keeps the rules" {
   expect figures(tab) == expected
 }
 
+test "the least of a valley's saved bests counts, unless it's below par" {
+  tab = open_game()
+  tab.store(:local, "trip/Follow the Shade", `["east","east","north"]`)
+  for moves in [5, 14, 22] { tab.store(:local, "best/{moves}/Follow the Shade", "") }
+
+  tab.reload()
+  expect figures(tab) == "Moves 1, Par 6, Sun SE 9 am"
+  expect crossed(tab) == ["1. Follow the Shade Best 14 · Par 6 1 move under way"]
+  tab.click("Valleys")
+  expect tab.texts(css(".total")) == ["2 of 36 stars"]
+}
+
 test "a saved game that can't be read opens the first valley afresh" {
   tab = open_game()
   match each(Form.all) {

@@ -3,10 +3,10 @@ import random
 import test_tabs { BrowserTab, css }
 import ./compass { Sun }
 import ./deed_helpers { Deed, Model }
-import ./drawing_helpers { small }
+import ./drawing_helpers { link_a, link_b, link_d }
 import ./levels { levels }
 import ./list_helpers { cards, choose_valley, crossed, delete_valley, say_yes }
-import ./maker_helpers { open_maker, save_as, verdict }
+import ./maker_helpers { copy_open_valley, move_hut_north, open_maker, save_as, verdict }
 import ./play_helpers { drive, figures, heading, open_game, open_link, open_still, reload }
 import ./solver
 import ./storage_helpers { all_saved, earlier_saves, notice }
@@ -15,10 +15,6 @@ import ./window_helpers { desktop, phone }
 import ./words
 
 with test_tabs
-
-const link_a = "valley={small}&sun=n&name=A"
-const link_b = "valley={small}&sun=se&name=B"
-const link_d = "valley=sh&sun=n&name=D"
 
 test "a tab that met full storage saves its bests and its trip, beside another tab's best" {
   set_time_limit(180s)
@@ -66,6 +62,54 @@ test "a tab that met full storage saves its valley, and brings back none that wa
   for tab in [first, second] {
     expect cards(tab).sorted() == ["A Par 8 1 move under way", "B Par 6"]
   }
+}
+
+test "another tab's name for a valley takes the place of one that had no room" {
+  set_time_limit(180s)
+  first = open_still()
+  open_link(first, link_a)
+  first.set_storage_full(true)
+  copy_open_valley(first)
+  save_as(first, "Morning")
+  expect heading(first) == "Morning" and first.is_visible(notice)
+  first.set_storage_full(false)
+  second = open_still()
+  expect heading(second) == "A"
+  copy_open_valley(second)
+  save_as(second, "Evening")
+  drive(first, "e")
+  expect heading(first) == "Evening" and figures(first) == "Moves 1, Par 8, Sun NE 3 am"
+  expect not first.is_visible(notice)
+  reload(first)
+  expect cards(first) == ["Evening Par 8 1 move under way"]
+}
+
+test "a Replace that had no room deletes the old version later, unless another tab renames it" {
+  set_time_limit(180s)
+  is_renamed = each(false, true)
+  first = open_still()
+  open_link(first, link_a)
+  copy_open_valley(first)
+  move_hut_north(first)
+  first.set_storage_full(true)
+  first.click("Replace")
+  say_yes(first)
+  expect figures(first) == "Moves 0, Par 7, Sun N Midnight" and first.is_visible(notice)
+  first.set_storage_full(false)
+  second = open_still()
+  expect figures(second) == "Moves 0, Par 8, Sun N Midnight"
+  drive(second, "ensneees")
+  if is_renamed {
+    copy_open_valley(second)
+    save_as(second, "Kept")
+  }
+
+  drive(first, "e")
+  expect not first.is_visible(notice)
+  expect heading(second) == if is_renamed { "Kept" } else { "Follow the Shade" }
+  var expected: List<Text> = ["A Par 7 1 move under way"]
+  if is_renamed { expected.push("Kept Best 8 · Par 8") }
+  expect cards(first).sorted() == expected
 }
 
 test "whatever two tabs do round a spell of full storage, the next move leaves all of it saved" {

@@ -1,7 +1,9 @@
 import test_tabs { BrowserTab, css, wait }
 import ./drawing_helpers { small }
-import ./list_helpers { cards, choose_valley, delete_valley, my_valleys, say_yes }
-import ./maker_helpers { copy_open_valley, mark_at, open_maker, paint, save_as, verdict }
+import ./list_helpers { cards, choose_made, choose_valley, delete_valley, say_yes }
+import ./maker_helpers {
+  copy_open_valley, mark_at, move_hut_north, open_maker, paint, save_as, verdict,
+}
 import ./play_helpers {
   drive, figures, heading, open_game, open_link, open_still, reload, report, wait_for_valley,
 }
@@ -23,18 +25,11 @@ fn copy_first() -> BrowserTab {
   open_link(tab, first_link)
   drive(tab, "ensneees")
   open_link(tab, "valley=sh&sun=n&name=Second")
-  tab.click("Valleys")
-  _ = my_valleys(tab)
-  tab.click(css(".made:first-child .valley"))
+  choose_made(tab, "First")
   drive(tab, "e")
   copy_open_valley(tab)
   expect verdict(tab) == "Par 8"
   tab
-}
-
-fn move_hut_north(tab: BrowserTab) {
-  paint(tab, "Hut", 6, 3)
-  expect verdict(tab) == "Par 7"
 }
 
 fn replace_first(tab: BrowserTab) {
