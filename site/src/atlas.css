@@ -46,7 +46,7 @@ small, .total, .none-yet { color: var(--mist); }
 .under-way { color: var(--gold); font-size: 0.85em; }
 
 .map { width: 5.5rem; height: 5.5rem; }
-.tile-tundra { fill: none; }
+.tile-bare { fill: none; }
 .tile-snow { fill: #d9e2fa; }
 .tile-water { fill: #2b7594; }
 .tile-boulder { fill: #6d6885; }

@@ -15,7 +15,7 @@ const horizon_margin = 0.85
 pub data Camera { center: Vector, radius: F64, scale: F64, focus: Vector }
 
 pub fn Camera.new(terrain: Terrain, width: F64, height: F64) -> Camera {
-  places = squares.filter(square => terrain.at(square) != :tundra).map(middle_of)
+  places = squares.filter(square => terrain.at(square) != :bare).map(middle_of)
   focus = Vector(midrange(places.map(place => place.x)), midrange(places.map(place => place.y)))
   farthest = places.map(place => place.minus(focus).length()).max() else 0.0
   radius = min(width, height) / 2.0 / sky_reach

@@ -6,7 +6,7 @@ import ./valley { Valley }
 
 table tile_for(symbol: u8) -> Tile? {
   '.' or 'S' => :snow
-  ' '        => :tundra
+  ' '        => :bare
   '~'        => :water
   'o'        => :boulder
   'H'        => :hut
@@ -17,7 +17,7 @@ table tile_for(symbol: u8) -> Tile? {
 
 // Gives none unless the chart fits the grid, and has one sled and one hut.
 pub fn read(chart: Str, sun: Sun) -> Valley? {
-  var tiles = List.filled(square_count, Tile.tundra), sleds = List<Square>()
+  var tiles = List.filled(square_count, Tile.bare), sleds = List<Square>()
   for y, line in chart.lines() {
     for x, symbol in line.bytes {
       square = Square { x, y }

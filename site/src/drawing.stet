@@ -6,7 +6,7 @@ import ./valley { Valley }
 
 pub table Mark | letter: u8 | tile: Tile | label: Str {
   snow         | 'o'        | :snow      | "Snow"
-  bare         | 'x'        | :tundra    | "Bare ground"
+  bare         | 'x'        | :bare      | "Bare ground"
   water        | 'w'        | :water     | "Water"
   boulder      | 'b'        | :boulder   | "Boulder"
   crate        | 'c'        | :crate     | "Crate"

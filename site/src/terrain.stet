@@ -5,7 +5,7 @@ import ./grid { Square, square_count }
 // A thing's height is the number of squares that its shadow covers.
 pub table Tile | height: Int {
   snow         | 0
-  tundra       | 0
+  bare         | 0
   water        | 0
   boulder      | 1
   hut          | 1
@@ -19,9 +19,9 @@ pub data Terrain { tiles: List<Tile> } where tiles.size == square_count
 
 pub fn Terrain.at(self, square: Square) -> Tile {
   claim every index in 0..square_count { square != Square.at(index) or result == @tiles[index] }
-  claim square.is_on_grid() or result == :tundra
+  claim square.is_on_grid() or result == :bare
 
-  if square.is_on_grid() { @tiles[square.index()] } else { :tundra }
+  if square.is_on_grid() { @tiles[square.index()] } else { :bare }
 }
 
 // Whether something that's `distance` squares toward the sun is tall enough to hide it. At a

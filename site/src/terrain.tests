@@ -19,7 +19,7 @@ test "a shadow points away from the sun, and is as long as its thing is tall" {
 }
 
 test "flat ground casts no shade" (sun: Sun) {
-  expect shade(snowfield([(4, 4, :water), (5, 5, :tundra)]), sun).is_empty()
+  expect shade(snowfield([(4, 4, :water), (5, 5, :bare)]), sun).is_empty()
 }
 
 test "a shadow doesn't wrap round the edge" {

@@ -86,7 +86,7 @@ pub fn Valley.refusal(self, direction: Direction) -> Refusal? {
     match reason {
       :already_home => @is_home()
       :obstacle(thing) =>
-        @terrain.at(ahead) == thing and thing is :tundra | :water | :boulder | :spruce
+        @terrain.at(ahead) == thing and thing is :bare | :water | :boulder | :spruce
       :slush => @terrain.at(ahead) == :snow and @snow_at(ahead) == :slush
       :stuck_crate => @terrain.at(ahead) == :crate and @terrain.at(ahead.next(direction)) != :snow
     }

@@ -46,7 +46,7 @@ test "a crate goes only onto open snow" (sun: Sun) {
 
 test "shade doesn't make water, bare ground or a boulder fit for a sled" {
   expect valley_of("S~TH", :east).refusal(:east) == :obstacle(:water)
-  expect valley_of("S TH", :east).refusal(:east) == :obstacle(:tundra)
+  expect valley_of("S TH", :east).refusal(:east) == :obstacle(:bare)
   expect valley_of("SoTH", :east).refusal(:east) == :obstacle(:boulder)
   expect valley_of("SoTH", :east).is_stranded()
 }

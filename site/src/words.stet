@@ -72,7 +72,7 @@ pub fn for_fault(fault: Fault) -> Text {
 
 // The picture, for someone who can't see it.
 pub fn for_picture(valley: Valley) -> Text {
-  things = squares.filter(square => valley.terrain.at(square) is not :snow | :tundra)
+  things = squares.filter(square => valley.terrain.at(square) is not :snow | :bare)
   places = things.map(square => "{valley.terrain.at(square).name} {offset(valley.sled, square)}")
   "The sun is in the {valley.sun.name}. From the sled: {places.join(", ")}. "
     + "Shaded snow: {for_snow(valley, :frozen)}. Thawing snow: {for_snow(valley, :thawing)}. "
@@ -102,12 +102,12 @@ fn for_bare_ground(valley: Valley) -> Text {
     reaches.all(((way, most)) => distance(valley.sled, square, way) <= most)
   })
 
-  nearest_first(valley.sled, within.filter(square => valley.terrain.at(square) == :tundra))
+  nearest_first(valley.sled, within.filter(square => valley.terrain.at(square) == :bare))
 }
 
 // How far beyond the sled there's anything but bare ground.
 fn reach(valley: Valley, way: Direction) -> Int {
-  ground = squares.filter(square => valley.terrain.at(square) != :tundra)
+  ground = squares.filter(square => valley.terrain.at(square) != :bare)
   ground.map(square => distance(valley.sled, square, way)).max() else panic("the sled is on snow")
 }
 

@@ -66,7 +66,7 @@ test "a listener takes every square, on the grid or off it, for just what it is"
     for x in -1..=grid.side {
       square = Square { x, y }
       truth = match shown.terrain.at(square) {
-        :tundra => "Bare ground"
+        :bare => "Bare ground"
         :snow if not shown.is_firm(square) => "slush"
         :snow if shown.terrain.is_shaded(square, shown.sun) => "Shaded snow"
         :snow => "Thawing snow"

@@ -9,7 +9,7 @@ import ./sky { daylight }
 
 pub fn draw(pen: Pen, scene: Scene) {
   terrain = scene.terrain
-  floor = squares.filter(square => terrain.at(square) != :tundra)
+  floor = squares.filter(square => terrain.at(square) != :bare)
   water = squares.filter(square => terrain.at(square) == :water)
   fill_region(pen, "#8b86ab", floor, 0.09)
   fill_region(pen, blend(0xd3b0bd, 0xd3c6c6, daylight(scene.sun)), floor, 0.04)

@@ -23,7 +23,7 @@ pub fn draw(pen: Pen, piece: Piece, scene: Scene) {
       :crate => draw_crate(pen, light)
       :spruce => draw_spruce(pen, light)
       :hut => draw_hut(pen, light, scene.seconds)
-      :snow | :tundra | :water => {}
+      :snow | :bare | :water => {}
     }
   })
 }

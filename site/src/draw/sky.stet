@@ -17,7 +17,7 @@ pub fn draw(pen: Pen, corner: Vector, bearing: F64) {
   draw_sun(pen, bearing)
   draw_range(pen, bearing, peaks: 24, height: 0.24, haze: 0.45)
   draw_range(pen, bearing, peaks: 40, height: 0.14, haze: 0.0)
-  draw_tundra(pen, bearing)
+  draw_bare_ground(pen, bearing)
   draw_compass(pen, bearing)
 }
 
@@ -86,7 +86,7 @@ fn Slope.outline(self, corners: [(F64, F64)]) -> List<(F64, F64)> {
 
 const plant_colors: List<Text> = ["#a9a06b70", "#3f436055", "#c9788a70", "#77855f80"]
 
-fn draw_tundra(pen: Pen, bearing: F64) {
+fn draw_bare_ground(pen: Pen, bearing: F64) {
   disc(pen, blend(0x35345f, 0x3b4a6c, daylight(bearing)), 0.0, 0.0, 1.005)
   disc(pen, blend(0x45416b, 0x4a6070, daylight(bearing)), 0.0, 0.0, 0.985)
   for plant in 0..200 {
