@@ -21,7 +21,7 @@ pub view Arrival(on.browse) {
     <div class="choices">
       <button on.click={game.restart()}>"Play again"</button>
       if game.course is :level(number) and number < levels.size {
-        <button id="onward" class="primary" on.click={game.open_level(:level(number + 1))}>
+        <button id="onward" class="primary" on.click={game.open_course(:level(number + 1))}>
           "Next valley"
         </button>
       } else {

@@ -8,7 +8,7 @@ import ./game
 import ./grid { squares }
 import ./camera { Camera }
 import ./copier { Copier }
-import ./course { Course, key_for, most_stars }
+import ./course { Course, id_for, most_stars }
 import ./design { Design }
 import ./drawing { Drawing }
 import ./levels { levels }
@@ -26,7 +26,7 @@ pub view Atlas(on.close) {
 
     drawing = @wanted else return
     if await checks.check(drawing) is :playable(made) {
-      game.open_level(:made(made))
+      game.open_course(:made(made))
       await on.close()
     }
   }
@@ -50,7 +50,7 @@ pub view Atlas(on.close) {
             aria-current={is_current}
             autofocus={is_current}
             on.click={
-              game.open_level(course)
+              game.open_course(course)
               on.close()
             }
           >
@@ -66,7 +66,7 @@ pub view Atlas(on.close) {
       <p class="none-yet">"The valleys that you make, or open from a link, are kept here."</p>
     } else {
       <ul aria-labelledby="my-valleys">
-        for (drawing, card) in progress.shelf.listed() key key_for(drawing) {
+        for (drawing, card) in progress.shelf.listed() key id_for(drawing) {
           <MadeCard design={Design { drawing, name: card.name }} on.choose={@wanted = drawing}/>
         }
       </ul>

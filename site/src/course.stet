@@ -1,4 +1,5 @@
-// A valley to play, which is one of the twelve or one that a player made.
+// A valley to play. The code calls it a course, since a `Valley` is one position in it. A course is
+// a level, which is one of the twelve, or else one that a player made.
 import ./drawing { Drawing }
 import ./levels { levels }
 import ./valley { Valley }
@@ -25,15 +26,17 @@ pub fn Course.par(self) -> Int {
   }
 }
 
-// What its best and its trip are saved under.
-pub fn Course.key(self) -> Text {
+// What storage knows a course by.
+pub type CourseId = Text
+
+pub fn Course.id(self) -> CourseId {
   match self {
     :level(number) => levels[number - 1].name
-    :made(made) => key_for(made.drawing)
+    :made(made) => id_for(made.drawing)
   }
 }
 
-pub fn key_for(drawn: Drawing) -> Text {
+pub fn id_for(drawn: Drawing) -> CourseId {
   // A made valley never shares a best or a trip with one of the twelve.
   claim every level in levels { level.name != result }
 
@@ -41,17 +44,17 @@ pub fn key_for(drawn: Drawing) -> Text {
 }
 
 // Nor do two made valleys.
-pub proof fn keys_differ(first: Drawing, second: Drawing) {
-  claim first == second or key_for(first) != key_for(second)
+pub proof fn ids_differ(first: Drawing, second: Drawing) {
+  claim first == second or id_for(first) != id_for(second)
 }
 
-// The trimmed drawing that has this key, if there is one.
-pub fn drawing_for(key: Str) -> Drawing? {
-  claim if result is some(drawn) { key_for(drawn) == key }
+// The trimmed drawing that has this id, if there is one.
+pub fn drawing_for(id: CourseId) -> Drawing? {
+  claim if result is some(drawn) { id_for(drawn) == id }
 
-  (point, some(rows)) = (try key.strip_prefix("made/")).cut('/') else return none
+  (point, some(rows)) = (try id.strip_prefix("made/")).cut('/') else return none
   drawn = (Drawing.read(rows, point) catch _ { return none }).trimmed()
-  if key_for(drawn) == key { drawn } else { none }
+  if id_for(drawn) == id { drawn } else { none }
 }
 
 // Three stars for par, and two for arriving within one more turn of the sun.

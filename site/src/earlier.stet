@@ -2,7 +2,7 @@
 // and it's written only to take out a valley that's deleted.
 import json { Json }
 import ./compass { Direction }
-import ./course { key_for }
+import ./course { CourseId, id_for }
 import ./design { Design }
 import ./drawing { Drawing }
 import ./entries { Entries, Name }
@@ -11,7 +11,7 @@ import ./scores { Scores, read_scores }
 
 pub const names = [Name.valleys, :scores, :routes, :bookmark]
 
-pub data Earlier { scores: Scores, routes: Routes, latest: Text }
+pub data Earlier { scores: Scores, routes: Routes, latest: CourseId }
 
 pub fn Earlier.read(saved: Entries) -> Earlier {
   bookmark = json.try_decode<Bookmark>(saved.get(:named(:bookmark)) else "") else Bookmark {}
@@ -19,7 +19,7 @@ pub fn Earlier.read(saved: Entries) -> Earlier {
     scores: read_scores(saved.get(:named(:scores)) else "") else Scores(),
     // The first version saved only the bookmark, so that has the last word on its valley.
     routes: read_routes(saved.get(:named(:routes)) else "").keeping(bookmark),
-    latest: bookmark.level,
+    latest: bookmark.course,
   }
 }
 
@@ -39,7 +39,7 @@ pub fn without(name: Name, text: Str, drawing: Drawing) -> Text {
     }
     :routes | :bookmark => text.split('\n')
       .list()
-      .filter(line => json.try_decode<Bookmark>(line)?.level != key_for(drawing))
+      .filter(line => json.try_decode<Bookmark>(line)?.course != id_for(drawing))
       .join("\n")
     else => text
   }
@@ -51,20 +51,20 @@ pub fn valley_on(line: Str) -> Design? {
   Design { ..found, drawing: found.drawing.trimmed() }
 }
 
-// The latest route in each valley, under the valley's key.
-pub type Routes { by_level: Map<Text, List<Direction>> = Map() }
+// The latest route in each valley, under the course's id.
+pub type Routes { by_course: Map<CourseId, List<Direction>> = Map() }
 
-pub fn Routes.of(self, level: Str) -> List<Direction> { @by_level.get(level) else [] }
+pub fn Routes.of(self, id: CourseId) -> List<Direction> { @by_course.get(id) else [] }
 
 fn Routes.keeping(take self, mark: Bookmark) -> Routes {
-  claim mark.level == "" or result.of(mark.level) == mark.route
+  claim mark.course == "" or result.of(mark.course) == mark.route
 
   // No other valley gains a trip, or has its own changed.
   claim every other: Text {
-    other == mark.level or result.of(other) == (old self).of(other)
+    other == mark.course or result.of(other) == (old self).of(other)
   }
 
-  if mark.level != "" { @by_level[mark.level] = mark.route }
+  if mark.course != "" { @by_course[mark.course] = mark.route }
   self
 }
 

@@ -2,31 +2,31 @@
 //
 // A browser has no lock for storage, so of two tabs that write one key at the same moment, one
 // loses. So no two valleys share a key, and nor do two bests.
+import ./course { CourseId }
 
 // The last four are what earlier versions saved, with all the valleys under each.
 pub type Name = open | draft | sound | valleys | scores | routes | bookmark
 
-// `valley` is a course's key.
 pub type Key =
-  | card(valley: Text)
-  | best(valley: Text, moves: Int)
-  | trip(valley: Text)
+  | card(id: CourseId)
+  | best(id: CourseId, moves: Int)
+  | trip(id: CourseId)
   | named(Name)
 
 pub type Entries = Map<Key, Text>
 
-pub fn Key.valley(self) -> Text? {
+pub fn Key.course(self) -> CourseId? {
   match self {
-    :card(valley) | :best(valley, _) | :trip(valley) => valley
+    :card(id) | :best(id, _) | :trip(id) => id
     :named(_) => none
   }
 }
 
 pub fn Key.spelling(self) -> Text {
   match self {
-    :card(valley) => "card/{valley}"
-    :best(valley, moves) => "best/{moves}/{valley}"
-    :trip(valley) => "trip/{valley}"
+    :card(id) => "card/{id}"
+    :best(id, moves) => "best/{moves}/{id}"
+    :trip(id) => "trip/{id}"
     :named(name) => name.name
   }
 }
@@ -38,8 +38,8 @@ pub fn Key.read(text: Str) -> Key? {
   (kind, some(rest)) = text.cut('/') else return Name.from_name(text).map(name => Key.named(name))
   if kind == "card" { return :card(rest) }
   if kind == "trip" { return :trip(rest) }
-  (count, some(valley)) = rest.cut('/') else return none
-  best = Key.best(valley, try count.to_int())
+  (count, some(id)) = rest.cut('/') else return none
+  best = Key.best(id, try count.to_int())
   if best.spelling() == text { best } else { none }
 }
 

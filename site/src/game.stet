@@ -73,7 +73,7 @@ fn follow_bookmark() -> Bool {
     return true
   }
 
-  @current.open_level(:level(1), progress.route(:level(1)))
+  @current.open_course(:level(1), progress.route(:level(1)))
   false
 }
 
@@ -88,25 +88,25 @@ fn follow_link(query: Str) -> Text? {
 
 pub fn keep_and_open(made: Made, name: Str) {
   progress.keep(made, name)
-  open_level(:made(made))
+  open_course(:made(made))
 }
 
 pub fn replace_and_open(former: Drawing, made: Made, name: Str) -> Bool {
   if not progress.replace_valley(former, made, name) { return false }
-  open_level(:made(made))
+  open_course(:made(made))
   true
 }
 
 pub fn delete(drawing: Drawing) {
   progress.forget(drawing)
-  if @course is :made(open) and open.drawing == drawing { open_level(:level(1)) }
+  if @course is :made(open) and open.drawing == drawing { open_course(:level(1)) }
 }
 
 // Another tab may delete the valley. This saves nothing, since that tab's bookmark is the later.
 task leave_deleted_valley {
   run while progress.is_deleted(@course)
 
-  @current.open_level(:level(1), progress.route(:level(1)))
+  @current.open_course(:level(1), progress.route(:level(1)))
 }
 
 task search_for_hint {
@@ -120,13 +120,13 @@ task search_for_hint {
   @current.take_advice(advice)
 }
 
-pub fn open_level(chosen: Course) {
-  @current.open_level(chosen, progress.route(chosen))
+pub fn open_course(chosen: Course) {
+  @current.open_course(chosen, progress.route(chosen))
   progress.save(@current)
 }
 
 pub fn steer(direction: Direction) {
-  claim never uses Session.open_level
+  claim never uses Session.open_course
 
   if @valley.is_home() { return }
   if @current.steer(direction) {
@@ -142,7 +142,7 @@ pub fn steer(direction: Direction) {
 pub fn take_bump() -> Direction? { @bump.take() }
 
 pub fn undo_move() {
-  claim never uses Session.open_level
+  claim never uses Session.open_course
 
   before = @current.trip
   @current.undo()
@@ -150,7 +150,7 @@ pub fn undo_move() {
 }
 
 pub fn restart() {
-  claim never uses Session.open_level
+  claim never uses Session.open_course
 
   before = @current.trip
   @current.restart()
@@ -158,7 +158,7 @@ pub fn restart() {
 }
 
 pub fn ask_for_hint() {
-  claim never uses Session.open_level
+  claim never uses Session.open_course
 
   before = @current.trip
   @current.ask_for_hint()

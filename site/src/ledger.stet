@@ -1,5 +1,5 @@
 // What a tab last saw in storage, and the changes that it's holding until there's room for them.
-import ./course { key_for }
+import ./course { CourseId, id_for }
 import ./drawing { Drawing }
 import ./earlier
 import ./entries { Entries, Key }
@@ -13,13 +13,13 @@ pub type Change = put(Key, Text) | erase(Drawing)
 const deleted = "deleted "
 
 pub fn deletion(drawing: Drawing, now: Moment) -> List<Change> {
-  [:erase(drawing), :put(:card(key_for(drawing)), "{deleted}{now.ms()}")]
+  [:erase(drawing), :put(:card(id_for(drawing)), "{deleted}{now.ms()}")]
 }
 
 pub fn Change.key(self) -> Key {
   match self {
     :put(key, _) => key
-    :erase(drawing) => :card(key_for(drawing))
+    :erase(drawing) => :card(id_for(drawing))
   }
 }
 
@@ -28,18 +28,18 @@ pub fn Change.writes(self, saved: Entries) -> List<(Key, Text?)> {
   claim if self is :put(key, text) { result == [(key, some(text))] }
 
   // No other valley's card, best or trip is touched.
-  claim every write in result { write.0 is :named(_) or write.0.valley() == @key().valley() }
+  claim every write in result { write.0 is :named(_) or write.0.course() == @key().course() }
 
   match self {
     :put(key, text) => [(key, text)]
     :erase(drawing) => {
       var writes = List<(Key, Text?)>()
-      valley = key_for(drawing)
+      id = id_for(drawing)
       for key, text in saved {
         if key is :named(name) {
           left = earlier.without(name, text, drawing)
           if left != text { writes.push((key, left)) }
-        } else if key is not :card(_) and key.valley() == valley {
+        } else if key is not :card(_) and key.course() == id {
           writes.push((key, none))
         }
       }
@@ -74,10 +74,8 @@ pub fn Ledger.entries(self) -> Entries {
   saved
 }
 
-spec fn is_newly_deleted(valley: Text, before: Entries, now: Entries) -> Bool {
-  now.get(:card(valley)) is some(card)
-    and card.starts_with(deleted)
-    and before.get(:card(valley)) != card
+spec fn is_newly_deleted(id: CourseId, before: Entries, now: Entries) -> Bool {
+  now.get(:card(id)) is some(card) and card.starts_with(deleted) and before.get(:card(id)) != card
 }
 
 // Takes in what other tabs have saved. That's later than anything that this tab holds.
@@ -90,9 +88,7 @@ pub fn Ledger.catch_up(edit self, take now: Entries) {
     @held.has(change)
       == ((old @held).has(change)
         and @stored.get(change.key()) == before.get(change.key())
-        and if change.key().valley() is some(valley) {
-          not is_newly_deleted(valley, before, @stored)
-        })
+        and if change.key().course() is some(id) { not is_newly_deleted(id, before, @stored) })
   }
 
   @held = @held.filter(change => not is_overruled(change.key(), @stored, now))
@@ -101,7 +97,7 @@ pub fn Ledger.catch_up(edit self, take now: Entries) {
 
 fn is_overruled(key: Key, before: Entries, now: Entries) -> Bool {
   if now.get(key) != before.get(key) { return true }
-  card = Key.card(key.valley() else return false)
+  card = Key.card(key.course() else return false)
   now.get(card) is some(text) and text.starts_with(deleted) and before.get(card) != text
 }
 
@@ -117,9 +113,9 @@ pub fn Ledger.hold(edit self, change: Change) {
 // A deletion makes room, so it doesn't wait its turn.
 pub fn Ledger.delete(edit self, drawing: Drawing, now: Moment) {
   claim @stored == old @stored
-  claim every other in old @held { @held.has(other) or other.key().valley() == key_for(drawing) }
+  claim every other in old @held { @held.has(other) or other.key().course() == id_for(drawing) }
 
-  others = @held.filter(change => change.key().valley() != key_for(drawing))
+  others = @held.filter(change => change.key().course() != id_for(drawing))
   @held = deletion(drawing, now) + others
 }
 

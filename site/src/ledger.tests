@@ -13,13 +13,11 @@ test "a held change shows, until another tab saves that very thing" {
 }
 
 test "all that's held of a valley goes if another tab has deleted it, even unseen and again" {
-  (drawing, valley) = (Drawing.read("sh", "n"), "made/n/sh")
+  (drawing, id) = (Drawing.read("sh", "n"), "made/n/sh")
   var before = Entries()
-  if each(false, true) { before[:card(valley)] = "deleted 1" }
+  if each(false, true) { before[:card(id)] = "deleted 1" }
   var ledger = Ledger(before), other = Ledger(before)
-  for key in [Key.card(valley), :best(valley, 1), :trip(valley), :trip("B")] {
-    ledger.hold(:put(key, "held"))
-  }
+  for key in [Key.card(id), :best(id, 1), :trip(id), :trip("B")] { ledger.hold(:put(key, "held")) }
 
   ledger.catch_up(before)
   expect ledger.held.size == 4

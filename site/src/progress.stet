@@ -1,7 +1,7 @@
 // What the browser remembers between visits.
 import json { Json }
 import ./compass { Direction }
-import ./course { Course, drawing_for, key_for }
+import ./course { Course, CourseId, drawing_for, id_for }
 import ./drawing { Drawing }
 import ./earlier { Earlier }
 import ./entries { Entries, Key }
@@ -16,29 +16,33 @@ import ./verdict { Made }
 
 // Where the player left off. The moves are made again to get back there, so a saved game that has
 // been tampered with can't break a rule.
-pub data Bookmark { level: Text = "", route: List<Direction> = [] }
-pub Bookmark is Json { is_saved = true }
+pub data Bookmark { course: CourseId = "", route: List<Direction> = [] }
+
+pub Bookmark is Json {
+  is_saved = true
+  course as "level"
+}
 
 fn Bookmark.new(session: Session) -> Bookmark {
-  Bookmark { level: session.course.key(), route: session.trip.route }
+  Bookmark { course: session.course.id(), route: session.trip.route }
 }
 
 // It can lead to one of the twelve, or to the made valley that it's given.
 pub fn Bookmark.resume(self, made: Made?) -> Session? {
   claim if result is some(session) {
-    session.course.key() == @level
+    session.course.id() == @course
       and session.trip.has_followed(@route)
       and (played(session.trip.start, @route) is none or session.trip.route == @route)
   } else {
-    (every level in levels { level.name != @level })
-      and if made is some(given) { Course.made(given).key() != @level }
+    (every level in levels { level.name != @course })
+      and if made is some(given) { Course.made(given).id() != @course }
   }
 
-  if made is some(given) and Course.made(given).key() == @level {
+  if made is some(given) and Course.made(given).id() == @course {
     return Session(:made(given), @route)
   }
 
-  index = try levels.find_where(level => level.name == @level)
+  index = try levels.find_where(level => level.name == @course)
   Session(:level(index + 1), @route)
 }
 
@@ -58,7 +62,7 @@ live from_earlier = Earlier.read(@earlier_entries)
 live last_opened = vault.saved.get(:named(:open)) else @from_earlier.latest
 
 pub live shelf = Shelf.read(@shelf_entries)
-pub live bookmark = Bookmark { level: @last_opened, route: saved_route(@last_opened) }
+pub live bookmark = Bookmark { course: @last_opened, route: saved_route(@last_opened) }
 pub live total_stars = List.filled_by(levels.size, index => stars(:level(index + 1))).sum()
 
 fn part(saved: Entries, is_wanted: fn(Key) -> Bool) -> Entries {
@@ -86,7 +90,7 @@ pub data Listing { name: Text?, card: Text? }
 
 pub fn listing_of(drawing: Drawing) -> Listing {
   name = name_of(drawing)
-  Listing { name, card: vault.saved.get(:card(key_for(drawing))) }
+  Listing { name, card: vault.saved.get(:card(id_for(drawing))) }
 }
 
 pub fn keep(made: Made, name: Str) {
@@ -116,7 +120,7 @@ pub fn replace_valley(former: Drawing, made: Made, name: Str) -> Bool {
 
 fn save_card(changed: Shelf, drawing: Drawing) {
   card = changed.cards.get(drawing) else panic("the valley has just been kept")
-  if @shelf.cards.get(drawing) != card { vault.put(:card(key_for(drawing)), json.encode(card)) }
+  if @shelf.cards.get(drawing) != card { vault.put(:card(id_for(drawing)), json.encode(card)) }
 }
 
 pub fn is_deleted(course: Course) -> Bool {
@@ -125,16 +129,16 @@ pub fn is_deleted(course: Course) -> Bool {
 
 pub fn route(course: Course) -> List<Direction> {
   vault.catch_up()
-  saved_route(course.key())
+  saved_route(course.id())
 }
 
-fn saved_route(valley: Str) -> List<Direction> {
-  text = vault.saved.get(:trip(valley)) else return @from_earlier.routes.of(valley)
+fn saved_route(id: CourseId) -> List<Direction> {
+  text = vault.saved.get(:trip(id)) else return @from_earlier.routes.of(id)
   json.try_decode<List<Direction>>(text) else []
 }
 
 pub fn moves_under_way(course: Course) -> Int {
-  Trip.unfinished(course.start(), saved_route(course.key())).route.size
+  Trip.unfinished(course.start(), saved_route(course.id())).route.size
 }
 
 pub fn best(course: Course) -> Int? { best_of(course, vault.saved, @from_earlier.scores) }
@@ -145,7 +149,7 @@ pub fn stars(course: Course) -> Int { best(course).map(moves => course.stars(mov
 // what's new, since any write overrules a change that another tab is holding.
 pub fn save(session: Session) {
   mark = Bookmark(session)
-  vault.catch_up_on([:card(mark.level), :trip(mark.level), :named(:open)])
+  vault.catch_up_on([:card(mark.course), :trip(mark.course), :named(:open)])
   vault.try_again()
 
   // A tab that missed a deletion would bring back that valley's best and its trip.
@@ -157,6 +161,9 @@ pub fn save(session: Session) {
     vault.record(session)
   }
 
-  if saved_route(mark.level) != mark.route { vault.put(:trip(mark.level), json.encode(mark.route)) }
-  if @last_opened != mark.level { vault.put(:named(:open), mark.level) }
+  if saved_route(mark.course) != mark.route {
+    vault.put(:trip(mark.course), json.encode(mark.route))
+  }
+
+  if @last_opened != mark.course { vault.put(:named(:open), mark.course) }
 }

@@ -1,6 +1,6 @@
 // The fewest moves in which each valley has been crossed.
 import json { Json }
-import ./course { Course, key_for }
+import ./course { Course, id_for }
 import ./drawing { Drawing }
 import ./entries { Entries }
 import ./levels { levels }
@@ -33,24 +33,24 @@ fn salvage(text: Str) -> Scores? {
 
 pub fn Scores.best(self, course: Course) -> Int? {
   // No best that's shown, or that earns stars, is below par.
-  claim if result is some(moves) { moves >= course.par() and @bests.get(course.key()) == moves }
-  claim if @bests.get(course.key()) is some(moves) and moves >= course.par() { result == moves }
+  claim if result is some(moves) { moves >= course.par() and @bests.get(course.id()) == moves }
+  claim if @bests.get(course.id()) is some(moves) and moves >= course.par() { result == moves }
 
-  moves = try @bests.get(course.key())
+  moves = try @bests.get(course.id())
   if moves >= course.par() { moves } else { none }
 }
 
 pub fn Scores.forget(edit self, drawing: Drawing) {
-  claim not @bests.has(key_for(drawing))
+  claim not @bests.has(id_for(drawing))
 
   // No other valley has its best changed, and so none of the twelve does.
   claim every other: Text {
-    other == key_for(drawing) or @bests.get(other) == (old @bests).get(other)
+    other == id_for(drawing) or @bests.get(other) == (old @bests).get(other)
   }
 
   claim every level in levels { @bests.get(level.name) == (old @bests).get(level.name) }
 
-  _ = @bests.swap_remove(key_for(drawing))
+  _ = @bests.swap_remove(id_for(drawing))
 }
 
 // Each best that a valley has had keeps its own key, so saving one can't make another worse.
@@ -58,21 +58,21 @@ pub fn best_of(course: Course, saved: Entries, earlier: Scores) -> Int? {
   // No best that's shown, or that earns stars, is below par or is another valley's.
   claim if result is some(moves) {
     moves >= course.par()
-      and (saved.has(:best(course.key(), moves)) or earlier.best(course) == moves)
+      and (saved.has(:best(course.id(), moves)) or earlier.best(course) == moves)
   }
 
   // No better one has been saved.
   claim if earlier.best(course) is some(moves) { result is some(best) and best <= moves }
   claim every key, _ in saved {
-    if key is :best(valley, moves) and valley == course.key() and moves >= course.par() {
+    if key is :best(id, moves) and id == course.id() and moves >= course.par() {
       result is some(best) and best <= moves
     }
   }
 
-  (wanted, par) = (course.key(), course.par())
+  (wanted, par) = (course.id(), course.par())
   var best = earlier.best(course)
   for key, _ in saved {
-    if key is :best(valley, moves) and valley == wanted and moves >= par {
+    if key is :best(id, moves) and id == wanted and moves >= par {
       best = min(moves, best else moves)
     }
   }

@@ -27,7 +27,7 @@ pub type Session {
   claim @refusal is none or any way: Direction { @trip.valley.refusal(way) == @refusal }
   // A hint in one of the twelve comes at once, and never gives up.
   claim @course is :made(_) or (not @awaits_advice and @hint != :cannot_tell)
-  claim every method except [open_level] { @course == old @course }
+  claim every method except [open_course] { @course == old @course }
 
 spec fn is_right_for(advice: Hint, trip: Trip) -> Bool {
   match advice {
@@ -93,7 +93,7 @@ pub fn Session.shown_valley(self) -> Valley {
 }
 
 // Resumes the trip that a valley has saved. If that's the one being played, its history is kept.
-pub fn Session.open_level(edit self, course: Course, saved: [Direction]) {
+pub fn Session.open_course(edit self, course: Course, saved: [Direction]) {
   claim @course == course and @trip == Trip.unfinished(course.start(), saved)
   claim if course == old @course and @trip == old @trip {
     identical(self, old self)

@@ -46,7 +46,7 @@ test "a session agrees with a plain stack of trips" (steps: [Step; 40]) {
       :open(has_crate) => {
         chosen = if has_crate { 4 } else { 1 }
         saved[number] = next
-        session.open_level(:level(chosen), saved.get(chosen)?.route else [])
+        session.open_course(:level(chosen), saved.get(chosen)?.route else [])
         if chosen != number or next.valley.is_home() {
           left = saved.get(chosen) else Trip(levels[chosen - 1].start())
           trips = if left.valley.is_home() { [Trip(left.start)] } else { move_by_move(left) }

@@ -1,12 +1,12 @@
 // The made valleys that a player has kept, oldest first.
 import json { Json }
-import ./course { drawing_for, key_for }
+import ./course { drawing_for, id_for }
 import ./design { Design, title }
 import ./drawing { Drawing }
 import ./earlier { valley_on }
 import ./entries { Entries }
 
-// Two tabs may give out one number at the same moment, so `first` is the key of the valley that
+// Two tabs may give out one number at the same moment, so `first` is the id of the valley that
 // first had this place. For a valley that an earlier version saved, the number is its line's.
 pub data Place { number: Int, first: Text }
 Place is Json
@@ -44,7 +44,7 @@ pub fn Shelf.keep(edit self, drawing: Drawing, name: Str, now: Moment) {
 
   place = @cards.get(drawing)?.place else {
     last = @cards.values().map(card => card.place.number).max() else 0
-    Place { number: max(last + 1, now.ms()), first: key_for(drawing) }
+    Place { number: max(last + 1, now.ms()), first: id_for(drawing) }
   }
 
   @cards[drawing] = Card { name: title(name), place }
@@ -85,8 +85,8 @@ pub fn Shelf.read(saved: Entries) -> Shelf {
   }
 
   for key, text in saved {
-    :card(valley) = key else continue
-    drawing = drawing_for(valley) else continue
+    :card(id) = key else continue
+    drawing = drawing_for(id) else continue
     if json.try_decode<Card>(text) is some(card) {
       cards[drawing] = Card { ..card, name: title(card.name) }
     } else {

@@ -21,7 +21,7 @@ test "a shelf is read back as it was written, in order" (valleys: [(Sketch, Text
     order.add(sketch.drawing().trimmed())
   }
 
-  cards = shelf.cards.map((drawing, card) => (key_for(drawing), json.encode(card)))
+  cards = shelf.cards.map((drawing, card) => (id_for(drawing), json.encode(card)))
   found = shelf_of("", cards: cards.reversed())
   expect found == shelf and found.listed().map(pair => pair.0) == order.keys()
 }

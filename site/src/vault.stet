@@ -2,7 +2,7 @@
 //
 // It doesn't use storage.slot, which stops hearing other tabs once a save has failed.
 import storage
-import ./course { key_for }
+import ./course { id_for }
 import ./drawing { Drawing }
 import ./entries { Entries, Key }
 import ./ledger { Change, Ledger, deletion }
@@ -52,10 +52,10 @@ pub fn put(key: Key, text: Str) {
 pub fn record(session: Session) {
   proved require leads_home(session.course.start(), session.trip.route)
   claim before save(changes) {
-    changes == [Change.put(:best(session.course.key(), session.trip.route.size), "")]
+    changes == [Change.put(:best(session.course.id(), session.trip.route.size), "")]
   }
 
-  key = Key.best(session.course.key(), session.trip.route.size)
+  key = Key.best(session.course.id(), session.trip.route.size)
   catch_up_on([key])
   save([:put(key, "")])
 }
@@ -75,7 +75,7 @@ pub fn delete(drawing: Drawing) {
   catch_up()
   @book.delete(drawing, Clock.now())
   write_held()
-  if @book.held.first()?.key() == Key.card(key_for(drawing)) { @is_dismissed = false }
+  if @book.held.first()?.key() == Key.card(id_for(drawing)) { @is_dismissed = false }
 }
 
 pub fn try_again() {
