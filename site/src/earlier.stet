@@ -1,31 +1,33 @@
-// What earlier versions of the page saved. It's read where it lies, since a copy would need room,
-// and it's written only to take out a valley that's deleted.
+// The earlier form of saves, in which all the valleys share four keys. No other file knows how it's
+// spelled. It's read where it lies, since a copy would need room, and it's written only to take a
+// valley out.
 import json { Json }
+import ./card { Card, Place }
 import ./compass { Direction }
-import ./course { CourseId, id_for }
-import ./design { Design }
+import ./course { Course, CourseId, id_for }
+import ./design { Design, title }
 import ./drawing { Drawing }
-import ./entries { Entries, Name }
-import ./progress { Bookmark }
-import ./scores { Scores, read_scores }
+import ./levels { levels }
 
-pub const names = [Name.valleys, :scores, :routes, :bookmark]
+pub type EarlierKey = valleys | scores | routes | bookmark
 
-pub data Earlier { scores: Scores, routes: Routes, latest: CourseId }
+// `latest` is the course that was last open.
+pub data Earlier { cards: Map<Drawing, Card>, scores: Scores, routes: Routes, latest: CourseId }
 
-pub fn Earlier.read(saved: Entries) -> Earlier {
-  bookmark = json.try_decode<Bookmark>(saved.get(:named(:bookmark)) else "") else Bookmark {}
+pub fn Earlier.read(texts: Map<EarlierKey, Text>) -> Earlier {
+  bookmark = trip_on(texts.get(:bookmark) else "") else TripLine {}
   Earlier {
-    scores: read_scores(saved.get(:named(:scores)) else "") else Scores(),
+    cards: read_cards(texts.get(:valleys) else ""),
+    scores: read_scores(texts.get(:scores) else "") else Scores(),
     // The first version saved only the bookmark, so that has the last word on its valley.
-    routes: read_routes(saved.get(:named(:routes)) else "").keeping(bookmark),
+    routes: read_routes(texts.get(:routes) else "").keeping(bookmark),
     latest: bookmark.course,
   }
 }
 
 // Takes a made valley out of a saved text.
-pub fn without(name: Name, text: Str, drawing: Drawing) -> Text {
-  match name {
+pub fn without(key: EarlierKey, text: Str, drawing: Drawing) -> Text {
+  match key {
     // A valley's place is its line's number, so the line stays, empty.
     :valleys => text.split('\n')
       .list()
@@ -37,42 +39,109 @@ pub fn without(name: Name, text: Str, drawing: Drawing) -> Text {
       kept.forget(drawing)
       if kept == found { text } else { json.encode(kept) }
     }
-    :routes | :bookmark => text.split('\n')
-      .list()
-      .filter(line => json.try_decode<Bookmark>(line)?.course != id_for(drawing))
-      .join("\n")
-    else => text
+    :routes | :bookmark =>
+      text.split('\n').list().filter(line => trip_on(line)?.course != id_for(drawing)).join("\n")
   }
 }
 
-// Reads a line of "valleys".
-pub fn valley_on(line: Str) -> Design? {
+// "valleys" has a line for each made valley, which is spelled as its link is. One that can't be
+// read costs no other its place.
+fn read_cards(text: Str) -> Map<Drawing, Card> {
+  var cards = Map<Drawing, Card>()
+  for number, line in text.lines() {
+    found = valley_on(line) else continue
+    place = cards.get(found.drawing)?.place else Place { number, first: "" }
+    cards[found.drawing] = Card { name: title(found.name), place }
+  }
+
+  cards
+}
+
+fn valley_on(line: Str) -> Design? {
   found = Design.read(line) catch _ { return none }
   Design { ..found, drawing: found.drawing.trimmed() }
 }
+
+// "scores" has all the bests. It may hold a number that no trip could make, so other files have to
+// go through `best`.
+pub type Scores { bests: Map<CourseId, Int> = Map() }
+pub Scores is Json { is_saved = true }
+
+fn Scores.new() -> Scores {
+  claim result.bests.is_empty()
+
+  Scores {}
+}
+
+fn read_scores(text: Str) -> Scores? { json.try_decode<Scores>(text) else salvage(text) }
+
+// Reads each best by itself, so that one which isn't a whole number costs no other valley its own.
+fn salvage(text: Str) -> Scores? {
+  lenient = json.Options { allow_duplicates: true, keep_deeper_raw: true }
+  saved = json.parse_with(text, lenient) catch _ { return none }
+  var scores = Scores()
+  for member in try saved.at("bests").as_object() {
+    number = member.value.as_float() else continue
+    if number.to_int() is some(moves) and F64(moves) == number { scores.bests[member.name] = moves }
+  }
+
+  scores
+}
+
+pub fn Scores.best(self, course: Course) -> Int? {
+  // No best that's shown, or that earns stars, is below par.
+  claim if result is some(moves) { moves >= course.par() and @bests.get(course.id()) == moves }
+  claim if @bests.get(course.id()) is some(moves) and moves >= course.par() { result == moves }
+
+  moves = try @bests.get(course.id())
+  if moves >= course.par() { moves } else { none }
+}
+
+fn Scores.forget(edit self, drawing: Drawing) {
+  claim not @bests.has(id_for(drawing))
+
+  // No other valley has its best changed, and so none of the twelve does.
+  claim every other: Text {
+    other == id_for(drawing) or @bests.get(other) == (old @bests).get(other)
+  }
+
+  claim every level in levels { @bests.get(level.name) == (old @bests).get(level.name) }
+
+  _ = @bests.swap_remove(id_for(drawing))
+}
+
+// "routes" has a line for each valley's trip, and "bookmark" is one more such line.
+data TripLine { course: CourseId = "", route: List<Direction> = [] }
+
+TripLine is Json {
+  is_saved = true
+  course as "level"
+}
+
+fn trip_on(line: Str) -> TripLine? { json.try_decode<TripLine>(line) }
 
 // The latest route in each valley, under the course's id.
 pub type Routes { by_course: Map<CourseId, List<Direction>> = Map() }
 
 pub fn Routes.of(self, id: CourseId) -> List<Direction> { @by_course.get(id) else [] }
 
-fn Routes.keeping(take self, mark: Bookmark) -> Routes {
-  claim mark.course == "" or result.of(mark.course) == mark.route
+fn Routes.keeping(take self, trip: TripLine) -> Routes {
+  claim trip.course == "" or result.of(trip.course) == trip.route
 
   // No other valley gains a trip, or has its own changed.
   claim every other: Text {
-    other == mark.course or result.of(other) == (old self).of(other)
+    other == trip.course or result.of(other) == (old self).of(other)
   }
 
-  if mark.course != "" { @by_course[mark.course] = mark.route }
+  if trip.course != "" { @by_course[trip.course] = trip.route }
   self
 }
 
-// Each valley has a line of its own, so one that can't be read costs no other its trip.
+// A line that can't be read costs no other valley its trip.
 fn read_routes(text: Str) -> Routes {
   var found = Routes {}
   for line in text.lines() {
-    if json.try_decode<Bookmark>(line) is some(mark) { found = found.keeping(mark) }
+    if trip_on(line) is some(trip) { found = found.keeping(trip) }
   }
 
   found

@@ -3,22 +3,23 @@
 // A browser has no lock for storage, so of two tabs that write one key at the same moment, one
 // loses. So no two valleys share a key, and nor do two bests.
 import ./course { CourseId }
+import ./earlier { EarlierKey }
 
-// The last four are what earlier versions saved, with all the valleys under each.
-pub type Name = open | draft | sound | valleys | scores | routes | bookmark
+pub type Name = open | draft | sound
 
 pub type Key =
   | card(id: CourseId)
   | best(id: CourseId, moves: Int)
   | trip(id: CourseId)
   | named(Name)
+  | earlier(EarlierKey)
 
 pub type Entries = Map<Key, Text>
 
 pub fn Key.course(self) -> CourseId? {
   match self {
     :card(id) | :best(id, _) | :trip(id) => id
-    :named(_) => none
+    :named(_) | :earlier(_) => none
   }
 }
 
@@ -28,6 +29,7 @@ pub fn Key.spelling(self) -> Text {
     :best(id, moves) => "best/{moves}/{id}"
     :trip(id) => "trip/{id}"
     :named(name) => name.name
+    :earlier(key) => key.name
   }
 }
 
@@ -35,7 +37,9 @@ pub fn Key.spelling(self) -> Text {
 pub fn Key.read(text: Str) -> Key? {
   claim if result is some(key) { key.spelling() == text }
 
-  (kind, some(rest)) = text.cut('/') else return Name.from_name(text).map(name => Key.named(name))
+  if Name.from_name(text) is some(name) { return :named(name) }
+  if EarlierKey.from_name(text) is some(key) { return :earlier(key) }
+  (kind, some(rest)) = text.cut('/') else return none
   if kind == "card" { return :card(rest) }
   if kind == "trip" { return :trip(rest) }
   (count, some(id)) = rest.cut('/') else return none

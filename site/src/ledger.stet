@@ -28,7 +28,9 @@ pub fn Change.writes(self, saved: Entries) -> List<(Key, Text?)> {
   claim if self is :put(key, text) { result == [(key, some(text))] }
 
   // No other valley's card, best or trip is touched.
-  claim every write in result { write.0 is :named(_) or write.0.course() == @key().course() }
+  claim every write in result {
+    write.0 is :earlier(_) or write.0.course() == @key().course()
+  }
 
   match self {
     :put(key, text) => [(key, text)]
@@ -36,7 +38,7 @@ pub fn Change.writes(self, saved: Entries) -> List<(Key, Text?)> {
       var writes = List<(Key, Text?)>()
       id = id_for(drawing)
       for key, text in saved {
-        if key is :named(name) {
+        if key is :earlier(name) {
           left = earlier.without(name, text, drawing)
           if left != text { writes.push((key, left)) }
         } else if key is not :card(_) and key.course() == id {

@@ -30,10 +30,10 @@ test "a deletion takes its valley out of what earlier versions saved, and leaves
   (gone, kept) = (`{"level":"made/n/sh","route":[]}`, `{"level":"made/e/sh","route":["east"]}`)
   (bookmark, bookmark_left) = each((gone, ""), (kept, kept))
   var ledger = Ledger(entries_of([
-    (:named(:valleys), "valley=xsh&sun=n&name=A\nnull\nvalley=sh&sun=e&name=B"),
-    (:named(:scores), `{"bests":{"made/n/sh":1,"made/e/sh":1}}`),
-    (:named(:routes), "{gone}\nnull\n{kept}"),
-    (:named(:bookmark), bookmark),
+    (:earlier(:valleys), "valley=xsh&sun=n&name=A\nnull\nvalley=sh&sun=e&name=B"),
+    (:earlier(:scores), `{"bests":{"made/n/sh":1,"made/e/sh":1}}`),
+    (:earlier(:routes), "{gone}\nnull\n{kept}"),
+    (:earlier(:bookmark), bookmark),
     (:best("made/n/sh", 3), ""),
     (:best("made/e/sh", 3), ""),
     (:trip("made/n/sh"), "[]"),
@@ -41,10 +41,10 @@ test "a deletion takes its valley out of what earlier versions saved, and leaves
   ledger.hold(:put(:best("made/n/sh", 1), ""))
   ledger.delete(Drawing.read("sh", "n"), noon)
   expect ledger.entries() == entries_of([
-    (:named(:valleys), "\nnull\nvalley=sh&sun=e&name=B"),
-    (:named(:scores), `{"bests":{"made/e/sh":1}}`),
-    (:named(:routes), "null\n{kept}"),
-    (:named(:bookmark), bookmark_left),
+    (:earlier(:valleys), "\nnull\nvalley=sh&sun=e&name=B"),
+    (:earlier(:scores), `{"bests":{"made/e/sh":1}}`),
+    (:earlier(:routes), "null\n{kept}"),
+    (:earlier(:bookmark), bookmark_left),
     (:best("made/e/sh", 3), ""),
     (:card("made/n/sh"), "deleted 1800000000000"),
   ])

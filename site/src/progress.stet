@@ -1,10 +1,10 @@
 // What the browser remembers between visits.
-import json { Json }
+import json
 import ./compass { Direction }
 import ./course { Course, CourseId, drawing_for, id_for }
 import ./drawing { Drawing }
-import ./earlier { Earlier }
-import ./entries { Entries, Key }
+import ./earlier { Earlier, EarlierKey }
+import ./entries { Entries }
 import ./levels { levels }
 import ./scores { best_of }
 import ./session { Session }
@@ -16,12 +16,7 @@ import ./verdict { Made }
 
 // Where the player left off. The moves are made again to get back there, so a saved game that has
 // been tampered with can't break a rule.
-pub data Bookmark { course: CourseId = "", route: List<Direction> = [] }
-
-pub Bookmark is Json {
-  is_saved = true
-  course as "level"
-}
+pub data Bookmark { course: CourseId, route: List<Direction> }
 
 fn Bookmark.new(session: Session) -> Bookmark {
   Bookmark { course: session.course.id(), route: session.trip.route }
@@ -55,20 +50,20 @@ pub proof fn resumes_where_left(left: Session, made: Made?) {
 }
 
 // These two change less often than the rest of what's saved, and take longer to read.
-live earlier_entries = part(vault.saved, key => key is :named(name) and earlier.names.has(name))
-live shelf_entries = part(vault.saved, key => key is :card(_) | :named(:valleys))
+live earlier_texts = Map.of(EarlierKey.all, key => (key, vault.saved.get(:earlier(key)) else ""))
+live card_entries = only_cards(vault.saved)
 
-live from_earlier = Earlier.read(@earlier_entries)
+live from_earlier = Earlier.read(@earlier_texts)
 live last_opened = vault.saved.get(:named(:open)) else @from_earlier.latest
 
-pub live shelf = Shelf.read(@shelf_entries)
+pub live shelf = Shelf.read(@card_entries, @from_earlier.cards)
 pub live bookmark = Bookmark { course: @last_opened, route: saved_route(@last_opened) }
 pub live total_stars = List.filled_by(levels.size, index => stars(:level(index + 1))).sum()
 
-fn part(saved: Entries, is_wanted: fn(Key) -> Bool) -> Entries {
+fn only_cards(saved: Entries) -> Entries {
   var found = Entries()
   for key, text in saved {
-    if is_wanted(key) { found[key] = text }
+    if key is :card(_) { found[key] = text }
   }
 
   found

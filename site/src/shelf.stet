@@ -1,18 +1,10 @@
 // The made valleys that a player has kept, oldest first.
-import json { Json }
+import json
+import ./card { Card, Place }
 import ./course { drawing_for, id_for }
-import ./design { Design, title }
+import ./design { title }
 import ./drawing { Drawing }
-import ./earlier { valley_on }
 import ./entries { Entries }
-
-// Two tabs may give out one number at the same moment, so `first` is the id of the valley that
-// first had this place. For a valley that an earlier version saved, the number is its line's.
-pub data Place { number: Int, first: Text }
-Place is Json
-
-pub data Card { name: Text, place: Place }
-pub Card is Json { is_saved = true }
 
 // A valley is known by its trimmed drawing, which includes its starting sun.
 pub type Shelf { pub readonly cards: Map<Drawing, Card> = Map() }
@@ -76,14 +68,8 @@ pub fn Shelf.replace(edit self, former: Drawing, drawing: Drawing, name: Str) {
 }
 
 // A valley's own card has the last word. One that can't be read costs no other valley its place.
-pub fn Shelf.read(saved: Entries) -> Shelf {
-  var cards = Map<Drawing, Card>()
-  for number, line in (saved.get(:named(:valleys)) else "").lines() {
-    found = valley_on(line) else continue
-    place = cards.get(found.drawing)?.place else Place { number, first: "" }
-    cards[found.drawing] = Card { name: title(found.name), place }
-  }
-
+pub fn Shelf.read(saved: Entries, earlier_cards: Map<Drawing, Card>) -> Shelf {
+  var cards = earlier_cards
   for key, text in saved {
     :card(id) = key else continue
     drawing = drawing_for(id) else continue

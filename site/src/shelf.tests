@@ -1,13 +1,13 @@
 import ./drawing_helpers { Sketch }
+import ./earlier { Earlier, EarlierKey }
 import ./entries { Key }
 
 const noon = Moment.checked_from_ms(1_800_000_000_000) else panic("that's a time")
 
 // Reads a list that an earlier version saved, with some cards beside it.
 fn shelf_of(lines: Str, cards: [(Text, Text)] = []) -> Shelf {
-  var saved = Map.of(cards, card => (Key.card(card.0), card.1))
-  saved[:named(:valleys)] = lines
-  Shelf.read(saved)
+  listed = Earlier.read(Map.of([EarlierKey.valleys], key => (key, Text(lines)))).cards
+  Shelf.read(Map.of(cards, card => (Key.card(card.0), card.1)), listed)
 }
 
 fn summary(shelf: Shelf) -> Text {

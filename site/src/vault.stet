@@ -100,7 +100,7 @@ fn kind_of(change: Change) -> Key {
     :card(_) => :card("")
     :best(_, _) => :best("", 0)
     :trip(_) => :named(:open)
-    :named(name) => :named(name)
+    :named(_) | :earlier(_) => change.key()
   }
 }
 

@@ -1,3 +1,5 @@
+// Reading the earlier form of saves. earlier_saves.tests has what the page does with it.
+
 // What a valley may have in storage. `over_par` is a whole number, which may be below par too.
 type Entry = missing | over_par(i8) | fraction(u8) | quoted(u8) | other(json.Sample)
 
