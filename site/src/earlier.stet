@@ -25,23 +25,63 @@ pub fn Earlier.read(texts: Map<EarlierKey, Text>) -> Earlier {
   }
 }
 
-// Takes a made valley out of a saved text.
+// A text has lost this valley, and has kept every other's name, place, best and trip. A line that
+// can't be read stays too.
+pub spec fn loses_only(drawing: Drawing, key: EarlierKey, before: Str, after: Str) -> Bool {
+  (id, lines, left) = (id_for(drawing), before.split('\n').remaining(), after.parts('\n'))
+  match key {
+    :valleys => left.size == lines.size and every number in 0..lines.size {
+      left[number] == if valley_on(lines[number])?.drawing == drawing { "" } else { lines[number] }
+    }
+    :scores => if read_scores(before) is some(found) and found.bests.has(id) {
+      any kept: Scores {
+        json.spells(after, kept) and not kept.bests.has(id) and every other: CourseId {
+          other == id or kept.bests.get(other) == found.bests.get(other)
+        }
+      }
+    } else {
+      after == before
+    }
+    :routes | :bookmark => {
+      others = lines.filter(line => trip_on(line)?.course != id)
+      if others.is_empty() { after == "" } else { left == others }
+    }
+  }
+}
+
+// Takes a made valley out of one of the four texts.
 pub fn without(key: EarlierKey, text: Str, drawing: Drawing) -> Text {
+  claim loses_only(drawing, key, text, result)
+
+  (id, lines) = (id_for(drawing), text.split('\n').list())
   match key {
     // A valley's place is its line's number, so the line stays, empty.
-    :valleys => text.split('\n')
-      .list()
-      .map(line => if valley_on(line)?.drawing == drawing { "" } else { line })
-      .join("\n")
+    :valleys =>
+      joined(lines.map(line => if valley_on(line)?.drawing == drawing { "" } else { line }))
     :scores => {
       found = read_scores(text) else return text
-      var kept = copy found
-      kept.forget(drawing)
-      if kept == found { text } else { json.encode(kept) }
+      if found.bests.has(id) { json.encode(found.without(drawing)) } else { text }
     }
-    :routes | :bookmark =>
-      text.split('\n').list().filter(line => trip_on(line)?.course != id_for(drawing)).join("\n")
+    :routes | :bookmark => {
+      spec all = text.split('\n').remaining()
+      var others = List<Str>()
+      for done, line in lines {
+        invariant others == all[..done].filter(it => trip_on(it)?.course != id)
+        invariant every it in others { not it.has('\n') }
+
+        if trip_on(line)?.course != id { others.push(line) }
+      }
+
+      joined(others)
+    }
   }
+}
+
+fn joined(lines: [Str]) -> Text {
+  proved require every line in lines { not line.has('\n') }
+  claim if lines.is_empty() { result == "" } else { result.parts('\n') == lines }
+
+  lines.join("\n")
 }
 
 // "valleys" has a line for each made valley, which is spelled as its link is. One that can't be
@@ -97,17 +137,19 @@ pub fn Scores.best(self, course: Course) -> Int? {
   if moves >= course.par() { moves } else { none }
 }
 
-fn Scores.forget(edit self, drawing: Drawing) {
-  claim not @bests.has(id_for(drawing))
+fn Scores.without(self, drawing: Drawing) -> Scores {
+  claim not result.bests.has(id_for(drawing))
 
   // No other valley has its best changed, and so none of the twelve does.
-  claim every other: Text {
-    other == id_for(drawing) or @bests.get(other) == (old @bests).get(other)
+  claim every other: CourseId {
+    other == id_for(drawing) or result.bests.get(other) == @bests.get(other)
   }
 
-  claim every level in levels { @bests.get(level.name) == (old @bests).get(level.name) }
+  claim every level in levels { result.bests.get(level.name) == @bests.get(level.name) }
 
-  _ = @bests.swap_remove(id_for(drawing))
+  var kept = self
+  _ = kept.bests.swap_remove(id_for(drawing))
+  kept
 }
 
 // "routes" has a line for each valley's trip, and "bookmark" is one more such line.

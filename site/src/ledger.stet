@@ -13,6 +13,8 @@ pub type Change = put(Key, Text) | erase(Drawing)
 const deleted = "deleted "
 
 pub fn deletion(drawing: Drawing, now: Moment) -> List<Change> {
+  claim every change in result { change.key() == Key.card(id_for(drawing)) }
+
   [:erase(drawing), :put(:card(id_for(drawing)), "{deleted}{now.ms()}")]
 }
 
@@ -27,9 +29,29 @@ pub fn Change.key(self) -> Key {
 pub fn Change.writes(self, saved: Entries) -> List<(Key, Text?)> {
   claim if self is :put(key, text) { result == [(key, some(text))] }
 
-  // No other valley's card, best or trip is touched.
-  claim every write in result {
-    write.0 is :earlier(_) or write.0.course() == @key().course()
+  // No other valley's card, best or trip is touched, in either form of saves.
+  claim if self is :erase(drawing) {
+    every (key, text) in result {
+      if key is :earlier(shared) {
+        saved.get(key) is some(before)
+          and text is some(after)
+          and earlier.loses_only(drawing, shared, before, after)
+      } else {
+        key.course() == id_for(drawing)
+      }
+    }
+  }
+
+  // All of its bests go, and its trip, and so does whatever the earlier form has of it.
+  claim if self is :erase(drawing) {
+    every key, text in saved {
+      match key {
+        :best(id, _) | :trip(id) => id != id_for(drawing) or result.has((key, none))
+        :earlier(shared) => earlier.loses_only(drawing, shared, text, text)
+          or any write in result { write.0 == key }
+        else => true
+      }
+    }
   }
 
   match self {

@@ -41,7 +41,7 @@ pub fn catch_up_on(keys: [Key]) {
 }
 
 pub fn put(key: Key, text: Str) {
-  proved require key is not :best(_, _)
+  proved require key is not :best(_, _) | :earlier(_)
 
   catch_up_on([key])
   save([:put(key, text)])
