@@ -29,21 +29,20 @@ claim never uses Storage.set except [
   progress.save,
   progress.keep,
   progress.replace_valley,
-  progress.forget,
+  vault.delete_at_once,
   sound.toggle,
   workshop.save,
 ]
 
 // A made valley is deleted, or replaced by a changed one, only after the player has said yes.
-claim before progress.forget(_) { dialog.confirm returned true }
+claim before vault.delete_at_once(_) { dialog.confirm returned true }
 
 claim before progress.replace_valley(former, made, _) {
   former == made.drawing or dialog.confirm returned true
 }
 
-claim never uses vault.delete except [progress.forget]
-claim before vault.erase(_) { dialog.confirm returned true }
-claim before vault.retire(_) { dialog.confirm returned true }
+claim before vault.clear(_) { dialog.confirm returned true }
+claim before vault.delete_in_turn(_) { dialog.confirm returned true }
 
 type DialogName = atlas | rules
 

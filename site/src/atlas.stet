@@ -110,7 +110,7 @@ view MadeCard(design: Design, on.choose) {
       is_destructive: true,
     )
     if not is_sure { return }
-    game.delete(design.drawing)
+    game.delete_and_leave(design.drawing)
     Window.focus("my-valleys")
   }
 

@@ -2,6 +2,7 @@
 //
 // A browser has no lock for storage, so of two tabs that write one key at the same moment, one
 // loses. So no two valleys share a key, and nor do two bests.
+import ./card { SavedCard }
 import ./course { CourseId }
 import ./earlier { EarlierKey }
 
@@ -15,6 +16,8 @@ pub type Key =
   | earlier(EarlierKey)
 
 pub type Entries = Map<Key, Text>
+
+pub fn card_in(saved: Entries, id: CourseId) -> SavedCard? { SavedCard.read(try saved.get(:card(id))) }
 
 pub fn Key.course(self) -> CourseId? {
   match self {

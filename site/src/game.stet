@@ -12,6 +12,7 @@ import ./progress
 import ./session { Session, advise }
 import ./sound
 import ./trip { Trip }
+import ./vault
 import ./verdict { Made }
 import ./words
 
@@ -73,7 +74,7 @@ fn follow_bookmark() -> Bool {
     return true
   }
 
-  @current.open_course(:level(1), progress.route(:level(1)))
+  take_up(:level(1))
   false
 }
 
@@ -82,7 +83,8 @@ fn follow_link(query: Str) -> Text? {
   linked = Design.read(query) catch fault { return words.for_fault(fault) }
   verdict = await checks.check(linked.drawing)
   :playable(made) = verdict else return words.for_verdict(verdict)
-  keep_and_open(made, progress.name_of(made.drawing) else linked.name)
+  vault.catch_up()
+  keep_and_open(made, progress.shelf.name_of(made.drawing) else linked.name)
   none
 }
 
@@ -97,8 +99,8 @@ pub fn replace_and_open(former: Drawing, made: Made, name: Str) -> Bool {
   true
 }
 
-pub fn delete(drawing: Drawing) {
-  progress.forget(drawing)
+pub fn delete_and_leave(drawing: Drawing) {
+  vault.delete_at_once(drawing)
   if @course is :made(open) and open.drawing == drawing { open_course(:level(1)) }
 }
 
@@ -106,7 +108,7 @@ pub fn delete(drawing: Drawing) {
 task leave_deleted_valley {
   run while progress.is_deleted(@course)
 
-  @current.open_course(:level(1), progress.route(:level(1)))
+  take_up(:level(1))
 }
 
 task search_for_hint {
@@ -121,8 +123,14 @@ task search_for_hint {
 }
 
 pub fn open_course(chosen: Course) {
-  @current.open_course(chosen, progress.route(chosen))
+  take_up(chosen)
   progress.save(@current)
+}
+
+// Opens a course on the trip that any tab last saved there, and saves nothing.
+fn take_up(chosen: Course) {
+  vault.catch_up()
+  @current.open_course(chosen, progress.saved_route(chosen.id()))
 }
 
 pub fn steer(direction: Direction) {

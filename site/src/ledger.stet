@@ -1,27 +1,25 @@
 // What a tab last saw in storage, and the changes that it's holding until there's room for them.
+import ./card { SavedCard }
 import ./course { CourseId, id_for }
 import ./drawing { Drawing }
 import ./earlier
-import ./entries { Entries, Key }
+import ./entries { Entries, Key, card_in }
 
-// To erase a made valley is to remove its bests and its trip, and all that earlier versions saved
-// of it.
-pub type Change = put(Key, Text) | erase(Drawing)
+// To clear a made valley is to remove its bests, its trip and all that the earlier form of saves
+// has of it. Its card isn't touched.
+pub type Change = put(Key, Text) | clear(Drawing)
 
-// It takes the place of a deleted valley's card, with the time. A tab that slept while a valley was
-// added and deleted can then still tell.
-const deleted = "deleted "
-
+// To delete one is to clear it, and then to mark its card as deleted.
 pub fn deletion(drawing: Drawing, now: Moment) -> List<Change> {
   claim every change in result { change.key() == Key.card(id_for(drawing)) }
 
-  [:erase(drawing), :put(:card(id_for(drawing)), "{deleted}{now.ms()}")]
+  [:clear(drawing), :put(:card(id_for(drawing)), SavedCard.deleted("{now.ms()}").spelling())]
 }
 
 pub fn Change.key(self) -> Key {
   match self {
     :put(key, _) => key
-    :erase(drawing) => :card(id_for(drawing))
+    :clear(drawing) => :card(id_for(drawing))
   }
 }
 
@@ -30,7 +28,7 @@ pub fn Change.writes(self, saved: Entries) -> List<(Key, Text?)> {
   claim if self is :put(key, text) { result == [(key, some(text))] }
 
   // No other valley's card, best or trip is touched, in either form of saves.
-  claim if self is :erase(drawing) {
+  claim if self is :clear(drawing) {
     every (key, text) in result {
       if key is :earlier(shared) {
         saved.get(key) is some(before)
@@ -43,7 +41,7 @@ pub fn Change.writes(self, saved: Entries) -> List<(Key, Text?)> {
   }
 
   // All of its bests go, and its trip, and so does whatever the earlier form has of it.
-  claim if self is :erase(drawing) {
+  claim if self is :clear(drawing) {
     every key, text in saved {
       match key {
         :best(id, _) | :trip(id) => id != id_for(drawing) or result.has((key, none))
@@ -56,7 +54,7 @@ pub fn Change.writes(self, saved: Entries) -> List<(Key, Text?)> {
 
   match self {
     :put(key, text) => [(key, text)]
-    :erase(drawing) => {
+    :clear(drawing) => {
       var writes = List<(Key, Text?)>()
       id = id_for(drawing)
       for key, text in saved {
@@ -99,7 +97,7 @@ pub fn Ledger.entries(self) -> Entries {
 }
 
 spec fn is_newly_deleted(id: CourseId, before: Entries, now: Entries) -> Bool {
-  now.get(:card(id)) is some(card) and card.starts_with(deleted) and before.get(:card(id)) != card
+  card_in(now, id) is some(:deleted(_)) and before.get(:card(id)) != now.get(:card(id))
 }
 
 // Takes in what other tabs have saved. That's later than anything that this tab holds.
@@ -121,8 +119,8 @@ pub fn Ledger.catch_up(edit self, take now: Entries) {
 
 fn is_overruled(key: Key, before: Entries, now: Entries) -> Bool {
   if now.get(key) != before.get(key) { return true }
-  card = Key.card(key.course() else return false)
-  now.get(card) is some(text) and text.starts_with(deleted) and before.get(card) != text
+  id = key.course() else return false
+  now.get(:card(id)) != before.get(:card(id)) and card_in(now, id) is some(:deleted(_))
 }
 
 pub fn Ledger.hold(edit self, change: Change) {
@@ -134,8 +132,8 @@ pub fn Ledger.hold(edit self, change: Change) {
   @held.push(change)
 }
 
-// A deletion makes room, so it doesn't wait its turn.
-pub fn Ledger.delete(edit self, drawing: Drawing, now: Moment) {
+// Puts a valley's deletion ahead of all that's held, and gives up that valley's other changes.
+pub fn Ledger.hold_deletion_first(edit self, drawing: Drawing, now: Moment) {
   claim @stored == old @stored
   claim every other in old @held { @held.has(other) or other.key().course() == id_for(drawing) }
 

@@ -21,7 +21,7 @@ test "all that's held of a valley goes if another tab has deleted it, even unsee
 
   ledger.catch_up(before)
   expect ledger.held.size == 4
-  other.delete(drawing, noon)
+  other.hold_deletion_first(drawing, noon)
   ledger.catch_up(other.entries())
   expect ledger.held == [:put(:trip("B"), "held")]
 }
@@ -39,7 +39,7 @@ test "a deletion takes its valley out of what earlier versions saved, and leaves
     (:trip("made/n/sh"), "[]"),
   ]))
   ledger.hold(:put(:best("made/n/sh", 1), ""))
-  ledger.delete(Drawing.read("sh", "n"), noon)
+  ledger.hold_deletion_first(Drawing.read("sh", "n"), noon)
   expect ledger.entries() == entries_of([
     (:earlier(:valleys), "\nnull\nvalley=sh&sun=e&name=B"),
     (:earlier(:scores), `{"bests":{"made/e/sh":1}}`),

@@ -1,10 +1,14 @@
 // What the browser remembers between visits.
+//
+// Each question here is answered from what this tab last saw in storage. Code that's about to act on
+// an answer calls `vault.catch_up` first, as the functions here that save do.
 import json
+import ./card { SavedCard }
 import ./compass { Direction }
 import ./course { Course, CourseId, drawing_for, id_for }
 import ./drawing { Drawing }
 import ./earlier { Earlier, EarlierKey }
-import ./entries { Entries }
+import ./entries { Entries, card_in }
 import ./levels { levels }
 import ./scores { best_of }
 import ./session { Session }
@@ -75,17 +79,11 @@ pub fn bookmarked_drawing() -> Drawing? {
   if @shelf.cards.has(drawing) { drawing } else { none }
 }
 
-pub fn name_of(drawing: Drawing) -> Text? {
-  vault.catch_up()
-  @shelf.name_of(drawing)
-}
-
 // How a valley stands in My valleys. Its card also shows if it has come and gone, or gone and come.
-pub data Listing { name: Text?, card: Text? }
+pub data Listing { name: Text?, card: SavedCard? }
 
 pub fn listing_of(drawing: Drawing) -> Listing {
-  name = name_of(drawing)
-  Listing { name, card: vault.saved.get(:card(id_for(drawing))) }
+  Listing { name: @shelf.name_of(drawing), card: card_in(vault.saved, id_for(drawing)) }
 }
 
 pub fn keep(made: Made, name: Str) {
@@ -95,39 +93,32 @@ pub fn keep(made: Made, name: Str) {
   save_card(kept, made.drawing)
 }
 
-// Removes a made valley, with its best and its trip.
-pub fn forget(drawing: Drawing) { vault.delete(drawing) }
-
 // Puts a valley in another's place, or just renames it if they're the same. Gives false, and
 // changes nothing, if another tab has already deleted or replaced that one.
 pub fn replace_valley(former: Drawing, made: Made, name: Str) -> Bool {
-  if name_of(former) is none { return false }
+  vault.catch_up()
+  if @shelf.name_of(former) is none { return false }
   is_changed = former != made.drawing
   var kept = copy @shelf
   kept.replace(former, made.drawing, name)
 
   // A valley whose card was lost may have left a best or a trip behind.
-  if is_changed and not @shelf.cards.has(made.drawing) { vault.erase(made.drawing) }
+  if is_changed and not @shelf.cards.has(made.drawing) { vault.clear(made.drawing) }
   save_card(kept, made.drawing)
-  if is_changed { vault.retire(former) }
+  if is_changed { vault.delete_in_turn(former) }
   true
 }
 
 fn save_card(changed: Shelf, drawing: Drawing) {
   card = changed.cards.get(drawing) else panic("the valley has just been kept")
-  if @shelf.cards.get(drawing) != card { vault.put(:card(id_for(drawing)), json.encode(card)) }
+  if @shelf.cards.get(drawing) != card { vault.put(:card(id_for(drawing)), SavedCard.kept(card).spelling()) }
 }
 
 pub fn is_deleted(course: Course) -> Bool {
   course is :made(made) and not @shelf.cards.has(made.drawing)
 }
 
-pub fn route(course: Course) -> List<Direction> {
-  vault.catch_up()
-  saved_route(course.id())
-}
-
-fn saved_route(id: CourseId) -> List<Direction> {
+pub fn saved_route(id: CourseId) -> List<Direction> {
   text = vault.saved.get(:trip(id)) else return @from_earlier.routes.of(id)
   json.try_decode<List<Direction>>(text) else []
 }

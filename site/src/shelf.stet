@@ -1,6 +1,5 @@
 // The made valleys that a player has kept, oldest first.
-import json
-import ./card { Card, Place }
+import ./card { Card, Place, SavedCard }
 import ./course { drawing_for, id_for }
 import ./design { title }
 import ./drawing { Drawing }
@@ -73,10 +72,9 @@ pub fn Shelf.read(saved: Entries, earlier_cards: Map<Drawing, Card>) -> Shelf {
   for key, text in saved {
     :card(id) = key else continue
     drawing = drawing_for(id) else continue
-    if json.try_decode<Card>(text) is some(card) {
-      cards[drawing] = Card { ..card, name: title(card.name) }
-    } else {
-      _ = cards.swap_remove(drawing)
+    match SavedCard.read(text) {
+      :kept(card) => cards[drawing] = Card { ..card, name: title(card.name) }
+      :deleted(_) | :unreadable(_) => _ = cards.swap_remove(drawing)
     }
   }
 

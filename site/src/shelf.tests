@@ -1,3 +1,4 @@
+import json
 import ./drawing_helpers { Sketch }
 import ./earlier { Earlier, EarlierKey }
 import ./entries { Key }

@@ -28,7 +28,7 @@ fn read_storage() -> Entries {
   found
 }
 
-// A tab that was frozen may have missed a save.
+// Reads all of storage again. A tab that was frozen may have missed a save.
 pub fn catch_up() {
   found = read_storage()
   if found != @book.stored { @book.catch_up(found) }
@@ -60,20 +60,21 @@ pub fn record(session: Session) {
   save([:put(key, "")])
 }
 
-pub fn erase(drawing: Drawing) {
+pub fn clear(drawing: Drawing) {
   catch_up()
-  save([:erase(drawing)])
+  save([:clear(drawing)])
 }
 
-// Deletes a valley once its replacement has been saved.
-pub fn retire(drawing: Drawing) {
+// Deletes a valley once all that's held has been saved.
+pub fn delete_in_turn(drawing: Drawing) {
   catch_up()
   save(deletion(drawing, Clock.now()))
 }
 
-pub fn delete(drawing: Drawing) {
+// Deletes a valley ahead of all that's held. That makes room, so it needn't wait for any.
+pub fn delete_at_once(drawing: Drawing) {
   catch_up()
-  @book.delete(drawing, Clock.now())
+  @book.hold_deletion_first(drawing, Clock.now())
   write_held()
   if @book.held.first()?.key() == Key.card(id_for(drawing)) { @is_dismissed = false }
 }
@@ -95,12 +96,16 @@ fn save(changes: [Change]) {
   write_held()
 }
 
-fn kind_of(change: Change) -> Key {
+// Which valley is open counts with its trip, since one move saves both.
+type Kind = made_valley | best | trip | draft | sound
+
+fn kind_of(change: Change) -> Kind {
   match change.key() {
-    :card(_) => :card("")
-    :best(_, _) => :best("", 0)
-    :trip(_) => :named(:open)
-    :named(_) | :earlier(_) => change.key()
+    :card(_) | :earlier(_) => :made_valley
+    :best(_, _) => :best
+    :trip(_) | :named(:open) => :trip
+    :named(:draft) => :draft
+    :named(:sound) => :sound
   }
 }
 

@@ -102,7 +102,12 @@ pub fn start_from_snow() {
 
 // A made valley's name comes too, or saving it unchanged would take its name away.
 pub fn start_from_open_valley() {
-  called = if game.course is :made(made) { progress.name_of(made.drawing) else "" } else { "" }
+  var called = ""
+  if game.course is :made(made) {
+    vault.catch_up()
+    called = progress.shelf.name_of(made.drawing) else ""
+  }
+
   @current.start_from(Design { drawing: Drawing.of(game.trip.start).centered(), name: called })
   save()
 }
@@ -126,7 +131,8 @@ pub fn replace_open_valley() {
   some(:playable(made)) = @verdict else return
   :made(opened) = game.course else return
   (former, called) = (opened.drawing, @name)
-  former_name = progress.name_of(former) else return say_too_late()
+  vault.catch_up()
+  former_name = progress.shelf.name_of(former) else return say_too_late()
   if former != made.drawing {
     asked = [former, made.drawing].map(drawing => progress.listing_of(drawing))
     is_sure = await dialog.confirm(
@@ -136,7 +142,8 @@ pub fn replace_open_valley() {
       is_destructive: true,
     )
     if not is_sure { return }
-    if progress.name_of(former) is none { return say_too_late() }
+    vault.catch_up()
+    if progress.shelf.name_of(former) is none { return say_too_late() }
     if [former, made.drawing].map(drawing => progress.listing_of(drawing)) != asked {
       return say_not_replaced("Another tab changed My valleys while you were being asked.")
     }
