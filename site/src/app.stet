@@ -36,11 +36,7 @@ claim never uses Storage.set except [
 
 // A made valley is deleted, or replaced by a changed one, only after the player has said yes.
 claim before vault.delete_at_once(_) { dialog.confirm returned true }
-
-claim before progress.replace_valley(former, made, _) {
-  former == made.drawing or dialog.confirm returned true
-}
-
+claim before progress.replace_valley(_, _, _) { dialog.confirm returned true }
 claim before vault.clear(_) { dialog.confirm returned true }
 claim before vault.delete_in_turn(_) { dialog.confirm returned true }
 

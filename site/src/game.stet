@@ -93,10 +93,11 @@ pub fn keep_and_open(made: Made, name: Str) {
   open_course(:made(made))
 }
 
-pub fn replace_and_open(former: Drawing, made: Made, name: Str) -> Bool {
-  if not progress.replace_valley(former, made, name) { return false }
+pub fn replace_and_open(former: Drawing, made: Made, name: Str) {
+  proved require former != made.drawing
+
+  progress.replace_valley(former, made, name)
   open_course(:made(made))
-  true
 }
 
 pub fn delete_and_leave(drawing: Drawing) {

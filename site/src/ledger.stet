@@ -11,7 +11,10 @@ pub type Change = put(Key, Text) | clear(Drawing)
 
 // To delete one is to clear it, and then to mark its card as deleted.
 pub fn deletion(drawing: Drawing, now: Moment) -> List<Change> {
-  claim every change in result { change.key() == Key.card(id_for(drawing)) }
+  claim result.size == 2 and result[0] == :clear(drawing)
+  claim result[1] is :put(key, text)
+    and key == :card(id_for(drawing))
+    and SavedCard.read(text) is :deleted(_)
 
   [:clear(drawing), :put(:card(id_for(drawing)), SavedCard.deleted("{now.ms()}").spelling())]
 }
@@ -78,8 +81,7 @@ fn write(edit saved: Entries, key: Key, text: Text?) {
   if text is some(given) { saved[key] = given } else { _ = saved.swap_remove(key) }
 }
 
-// The changes are saved in order, so that a valley is saved before its trip, and before the version
-// that it replaces goes.
+// The changes are saved in the order that they were made, so a valley is saved before its trip.
 pub type Ledger { pub readonly stored: Entries, pub readonly held: List<Change> = [] }
 
 pub fn Ledger.new(take stored: Entries) -> Ledger { Ledger { stored } }

@@ -1,15 +1,16 @@
 // What the browser remembers between visits.
 //
-// Each question here is answered from what this tab last saw in storage. Code that's about to act on
-// an answer calls `vault.catch_up` first, as the functions here that save do.
+// Each question here is answered from what this tab last saw in storage. So code that's about to
+// act on an answer calls `vault.catch_up` first.
 import json
-import ./card { SavedCard }
+import ./card { Card, SavedCard }
 import ./compass { Direction }
 import ./course { Course, CourseId, drawing_for, id_for }
 import ./drawing { Drawing }
 import ./earlier { Earlier, EarlierKey }
-import ./entries { Entries, card_in }
+import ./entries { Entries, Key, card_in }
 import ./levels { levels }
+import ./replacement { Listing }
 import ./scores { best_of }
 import ./session { Session }
 import ./shelf { Shelf }
@@ -79,39 +80,45 @@ pub fn bookmarked_drawing() -> Drawing? {
   if @shelf.cards.has(drawing) { drawing } else { none }
 }
 
-// How a valley stands in My valleys. Its card also shows if it has come and gone, or gone and come.
-pub data Listing { name: Text?, card: SavedCard? }
-
 pub fn listing_of(drawing: Drawing) -> Listing {
   Listing { name: @shelf.name_of(drawing), card: card_in(vault.saved, id_for(drawing)) }
 }
 
+// Adds a valley, or renames it if it's listed already.
 pub fn keep(made: Made, name: Str) {
+  claim before save_card(drawing, _) { drawing == made.drawing }
+
   vault.catch_up()
-  var kept = copy @shelf
-  kept.keep(made.drawing, name, Clock.now())
-  save_card(kept, made.drawing)
+  save_card(made.drawing, @shelf.card_for(made.drawing, name, Clock.now()))
 }
 
-// Puts a valley in another's place, or just renames it if they're the same. Gives false, and
-// changes nothing, if another tab has already deleted or replaced that one.
-pub fn replace_valley(former: Drawing, made: Made, name: Str) -> Bool {
-  vault.catch_up()
-  if @shelf.name_of(former) is none { return false }
-  is_changed = former != made.drawing
-  var kept = copy @shelf
-  kept.replace(former, made.drawing, name)
+// Puts a changed valley in the place of one that the caller has just seen listed.
+pub fn replace_valley(former: Drawing, made: Made, name: Str) {
+  proved require former != made.drawing
 
-  // A valley whose card was lost may have left a best or a trip behind.
-  if is_changed and not @shelf.cards.has(made.drawing) { vault.clear(made.drawing) }
-  save_card(kept, made.drawing)
-  if is_changed { vault.delete_in_turn(former) }
-  true
+  // It saves the new version's card and then deletes the old version, and touches no other valley.
+  claim before vault.clear(drawing) { drawing == made.drawing and save_card never called }
+  claim before save_card(drawing, _) { drawing == made.drawing }
+  claim before vault.delete_in_turn(drawing) { drawing == former and save_card called }
+  claim after save_card(_, _) returned _ { vault.delete_in_turn called }
+
+  card = @shelf.card_replacing(former, made.drawing, name) else panic("the former valley has gone")
+
+  // Storage takes these three in order, and each waits while the one before it has no room. A
+  // valley whose card was lost may have left a best or a trip, which have to go before it's listed.
+  if not @shelf.cards.has(made.drawing) { vault.clear(made.drawing) }
+  save_card(made.drawing, card)
+
+  // This comes last, so that the old version stays saved until the new one is.
+  vault.delete_in_turn(former)
 }
 
-fn save_card(changed: Shelf, drawing: Drawing) {
-  card = changed.cards.get(drawing) else panic("the valley has just been kept")
-  if @shelf.cards.get(drawing) != card { vault.put(:card(id_for(drawing)), SavedCard.kept(card).spelling()) }
+fn save_card(drawing: Drawing, card: Card) {
+  claim before vault.put(key, _) { key == Key.card(id_for(drawing)) }
+
+  if @shelf.cards.get(drawing) != card {
+    vault.put(:card(id_for(drawing)), SavedCard.kept(card).spelling())
+  }
 }
 
 pub fn is_deleted(course: Course) -> Bool {

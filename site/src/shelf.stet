@@ -1,9 +1,9 @@
 // The made valleys that a player has kept, oldest first.
 import ./card { Card, Place, SavedCard }
-import ./course { drawing_for, id_for }
+import ./course { drawing_for, id_for, ids_differ }
 import ./design { title }
 import ./drawing { Drawing }
-import ./entries { Entries }
+import ./entries { Entries, Key }
 
 // A valley is known by its trimmed drawing, which includes its starting sun.
 pub type Shelf { pub readonly cards: Map<Drawing, Card> = Map() }
@@ -20,58 +20,67 @@ pub fn Shelf.listed(self) -> List<(Drawing, Card)> {
 
 fn rank(card: Card) -> (Int, Text) { (card.place.number, card.place.first) }
 
-// Adds a valley at the end, or renames it if it's here already.
-pub fn Shelf.keep(edit self, drawing: Drawing, name: Str, now: Moment) {
-  spec before = old @cards
-  claim @cards.get(drawing) is some(kept)
-    and kept.name == title(name)
-    and if before.get(drawing) is some(card) {
-      kept.place == card.place
-    } else {
-      every _, other in before { other.place.number < kept.place.number }
-    }
-
-  claim every other: Drawing { other == drawing or @cards.get(other) == before.get(other) }
+// The card that adds a valley at the end, or renames it if it's here already.
+pub fn Shelf.card_for(self, drawing: Drawing, name: Str, now: Moment) -> Card {
+  claim result.name == title(name)
+  claim if @cards.get(drawing) is some(card) {
+    result.place == card.place
+  } else {
+    every _, other in @cards { other.place.number < result.place.number }
+  }
 
   place = @cards.get(drawing)?.place else {
     last = @cards.values().map(card => card.place.number).max() else 0
     Place { number: max(last + 1, now.ms()), first: id_for(drawing) }
   }
 
-  @cards[drawing] = Card { name: title(name), place }
+  Card { name: title(name), place }
 }
 
-// Puts a drawing in a valley's place. If the drawing has a place already, it keeps that one.
-pub fn Shelf.replace(edit self, former: Drawing, drawing: Drawing, name: Str) {
-  spec before = old @cards
-  claim if before.get(former) is some(card) {
-    @cards.get(drawing) == Card { name: title(name), place: (before.get(drawing) else card).place }
-      and (former == drawing or not @cards.has(former))
-  } else {
-    identical(self, old self)
+// The card that puts a drawing in a valley's place, or none if that valley has gone.
+pub fn Shelf.card_replacing(self, former: Drawing, drawing: Drawing, name: Str) -> Card? {
+  claim result == @cards.get(former)
+    .map(card => Card { name: title(name), place: (@cards.get(drawing) else card).place })
+
+  // Once it's saved and the former valley is deleted, the list is no longer, and the valleys that
+  // stay in it have kept their places.
+  claim if result is some(card) {
+    after = SpecMap.of(@cards).without(former).with_entry(drawing, card)
+    after.size() <= @cards.size and every other, before in @cards {
+      if after.get(other) is some(kept) { kept.place == before.place }
+    }
   }
 
-  claim every other: Drawing {
-    other == former or other == drawing or @cards.get(other) == before.get(other)
-  }
-
-  // The list never grows, and the valleys that stay in it keep their places.
-  claim @cards.size <= before.size
-  claim every other, card in before {
-    if @cards.get(other) is some(kept) { kept.place == card.place }
-  }
-
-  replaced = @cards.swap_remove(former) else return
-  place = @cards.get(drawing)?.place else replaced.place
-  @cards[drawing] = Card { name: title(name), place }
+  former_place = (try @cards.get(former)).place
+  Card { name: title(name), place: @cards.get(drawing)?.place else former_place }
 }
 
 // A valley's own card has the last word. One that can't be read costs no other valley its place.
 pub fn Shelf.read(saved: Entries, earlier_cards: Map<Drawing, Card>) -> Shelf {
+  // So saving or deleting one valley's card changes no other's drawing, name or place.
+  claim every drawing: Drawing {
+    result.cards.get(drawing)
+      == listed_card(drawing, saved.get(:card(id_for(drawing))), earlier_cards.get(drawing))
+  }
+
   var cards = earlier_cards
   for key, text in saved {
+    invariant every drawing: Drawing {
+      own = Key.card(id_for(drawing))
+      cards.get(drawing)
+        == if _rest.has(own) {
+          earlier_cards.get(drawing)
+        } else {
+          listed_card(drawing, saved.get(own), earlier_cards.get(drawing))
+        }
+    }
+
     :card(id) = key else continue
     drawing = drawing_for(id) else continue
+    prove every other: Drawing { other == drawing or id_for(other) != id } by {
+      ids_differ(other, drawing)
+    }
+
     match SavedCard.read(text) {
       :kept(card) => cards[drawing] = Card { ..card, name: title(card.name) }
       :deleted(_) | :unreadable(_) => _ = cards.swap_remove(drawing)
@@ -79,4 +88,12 @@ pub fn Shelf.read(saved: Entries, earlier_cards: Map<Drawing, Card>) -> Shelf {
   }
 
   Shelf { cards }
+}
+
+// A valley's card, from the text under its own key and what the earlier form of saves has of it.
+spec fn listed_card(drawing: Drawing, own: Text?, earlier_card: Card?) -> Card? {
+  text = own else return earlier_card
+  if drawing_for(id_for(drawing)) != drawing { return earlier_card }
+  :kept(card) = SavedCard.read(text) else return none
+  Card { name: title(card.name), place: card.place }
 }

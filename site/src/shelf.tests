@@ -11,6 +11,20 @@ fn shelf_of(lines: Str, cards: [(Text, Text)] = []) -> Shelf {
   Shelf.read(Map.of(cards, card => (Key.card(card.0), card.1)), listed)
 }
 
+// The shelf once this is saved under a drawing's key.
+fn Shelf.saving(self, drawing: Drawing, card: SavedCard) -> Shelf {
+  Shelf.read(Map.of([card], it => (Key.card(id_for(drawing)), it.spelling())), @cards)
+}
+
+fn Shelf.keep(edit self, drawing: Drawing, name: Str, now: Moment) {
+  self = @saving(drawing, :kept(@card_for(drawing, name, now)))
+}
+
+fn Shelf.replace(edit self, former: Drawing, drawing: Drawing, name: Str) {
+  card = @card_replacing(former, drawing, name) else return
+  self = @saving(former, :deleted("1")).saving(drawing, :kept(card))
+}
+
 fn summary(shelf: Shelf) -> Text {
   shelf.listed().map(((drawing, card)) => "{drawing.sun.point} {card.name}").join(", ")
 }

@@ -2,6 +2,7 @@
 import ./compass { Direction }
 import ./drawing { Drawing, Fault, Mark }
 import ./grid { Square, squares }
+import ./replacement { TooLate }
 import ./solver { Hint }
 import ./valley { Refusal, Snow, Valley, starting_snow }
 import ./verdict { Verdict }
@@ -175,4 +176,11 @@ pub fn for_replacing(twin: Text?) -> Text {
   name = twin else return loss
   "{loss} You already have the new version, as “{name}”. That one takes the draft's name, and "
     + "keeps its own place, best and trip."
+}
+
+pub fn for_too_late(reason: TooLate) -> Text {
+  "Nothing was replaced. " + match reason {
+    :former_has_gone => "Another tab has deleted or replaced that valley."
+    :list_has_changed => "Another tab changed My valleys while you were being asked."
+  }
 }

@@ -11,6 +11,7 @@ import ./drawing { Drawing, Mark }
 import ./game
 import ./grid { Square }
 import ./progress
+import ./replacement { Listings, why_too_late }
 import ./vault
 import ./words
 
@@ -125,35 +126,40 @@ pub fn save_and_play() {
   close()
 }
 
-// A yes is for the draft that was asked about, even if another tab changes it meanwhile. It counts
-// only while the two valleys stand as they did when the question was worded.
+// A yes is for the draft that was asked about, even if another tab changes it meanwhile.
 pub fn replace_open_valley() {
   some(:playable(made)) = @verdict else return
   :made(opened) = game.course else return
   (former, called) = (opened.drawing, @name)
-  vault.catch_up()
-  former_name = progress.shelf.name_of(former) else return say_too_late()
-  if former != made.drawing {
-    asked = [former, made.drawing].map(drawing => progress.listing_of(drawing))
-    is_sure = await dialog.confirm(
-      "Replace “{former_name}”?",
-      detail: words.for_replacing(asked[1].name),
-      accept: "Replace",
-      is_destructive: true,
-    )
-    if not is_sure { return }
-    vault.catch_up()
-    if progress.shelf.name_of(former) is none { return say_too_late() }
-    if [former, made.drawing].map(drawing => progress.listing_of(drawing)) != asked {
-      return say_not_replaced("Another tab changed My valleys while you were being asked.")
-    }
+  is_only_renamed = former == made.drawing
+  asked = read_listings(former, made.drawing)
+  if not is_only_renamed and asked.former.name is some(former_name) {
+    if not await ask_to_replace(former_name, asked.twin.name) { return }
   }
 
-  if game.replace_and_open(former, made, called) { close() } else { say_too_late() }
+  if why_too_late(asked, read_listings(former, made.drawing)) is some(reason) {
+    return toasts.show(words.for_too_late(reason), kind: :error)
+  }
+
+  if is_only_renamed {
+    game.keep_and_open(made, called)
+  } else {
+    game.replace_and_open(former, made, called)
+  }
+
+  close()
 }
 
-fn say_too_late() {
-  say_not_replaced("Another tab has deleted or replaced that valley.")
+fn read_listings(former: Drawing, drafted: Drawing) -> Listings {
+  vault.catch_up()
+  Listings { former: progress.listing_of(former), twin: progress.listing_of(drafted) }
 }
 
-fn say_not_replaced(reason: Str) { toasts.show("Nothing was replaced. {reason}", kind: :error) }
+fn ask_to_replace(former_name: Str, twin_name: Text?) -> Bool {
+  await dialog.confirm(
+    "Replace “{former_name}”?",
+    detail: words.for_replacing(twin_name),
+    accept: "Replace",
+    is_destructive: true,
+  )
+}
