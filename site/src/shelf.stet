@@ -1,6 +1,6 @@
 // The made valleys that a player has kept, oldest first.
 import ./card { Card, Place, SavedCard }
-import ./course { drawing_for, id_for, ids_differ }
+import ./course { drawing_for, id_for }
 import ./design { title }
 import ./drawing { Drawing }
 import ./entries { Entries, Key }
@@ -77,10 +77,6 @@ pub fn Shelf.read(saved: Entries, earlier_cards: Map<Drawing, Card>) -> Shelf {
 
     :card(id) = key else continue
     drawing = drawing_for(id) else continue
-    prove every other: Drawing { other == drawing or id_for(other) != id } by {
-      ids_differ(other, drawing)
-    }
-
     match SavedCard.read(text) {
       :kept(card) => cards[drawing] = Card { ..card, name: title(card.name) }
       :deleted(_) | :unreadable(_) => _ = cards.swap_remove(drawing)
