@@ -17,7 +17,9 @@ pub type Key =
 
 pub type Entries = Map<Key, Text>
 
-pub fn card_in(saved: Entries, id: CourseId) -> SavedCard? { SavedCard.read(try saved.get(:card(id))) }
+pub fn card_in(saved: Entries, id: CourseId) -> SavedCard? {
+  SavedCard.read(try saved.get(:card(id)))
+}
 
 pub fn Key.course(self) -> CourseId? {
   match self {

@@ -86,7 +86,9 @@ pub fn listing_of(drawing: Drawing) -> Listing {
 
 // Adds a valley, or renames it if it's listed already.
 pub fn keep(made: Made, name: Str) {
-  claim before save_card(drawing, _) { drawing == made.drawing }
+  claim before save_card(drawing, card) {
+    drawing == made.drawing and Shelf.card_for(_, made.drawing, name, _) returned card
+  }
 
   vault.catch_up()
   save_card(made.drawing, @shelf.card_for(made.drawing, name, Clock.now()))
@@ -98,7 +100,11 @@ pub fn replace_valley(former: Drawing, made: Made, name: Str) {
 
   // It saves the new version's card and then deletes the old version, and touches no other valley.
   claim before vault.clear(drawing) { drawing == made.drawing and save_card never called }
-  claim before save_card(drawing, _) { drawing == made.drawing }
+  claim before save_card(drawing, card) {
+    drawing == made.drawing
+      and Shelf.card_replacing(_, former, made.drawing, name) returned some(card)
+  }
+
   claim before vault.delete_in_turn(drawing) { drawing == former and save_card called }
   claim after save_card(_, _) returned _ { vault.delete_in_turn called }
 
@@ -114,7 +120,9 @@ pub fn replace_valley(former: Drawing, made: Made, name: Str) {
 }
 
 fn save_card(drawing: Drawing, card: Card) {
-  claim before vault.put(key, _) { key == Key.card(id_for(drawing)) }
+  claim before vault.put(key, text) {
+    key == Key.card(id_for(drawing)) and text == SavedCard.kept(card).spelling()
+  }
 
   if @shelf.cards.get(drawing) != card {
     vault.put(:card(id_for(drawing)), SavedCard.kept(card).spelling())
